@@ -1,25 +1,27 @@
 // Who is calling, and which rows they may reach. A statement takes each table from one of these
-// functions, and the library adds the owner's condition, so a handler can't forget it.
+// functions, so a handler can't forget to keep a member to their own group.
 
 import json { Json }
 import keys
-import sql { Row }
+import sql { Everyone, Row, Rows, Writable }
 import server/auth
-import server/http { MaybeStaff, SignedIn, Staff }
+import server/db { Tx }
+import server/http { MaybeStaff, Staff }
+import server/row
 import server/row_ids { Id }
 import server/tables
+import server/verbs
 
 // ## Callers
-// A handler's first parameter is a SignedIn, a Staff or a MaybeStaff. For another check, such as a
-// third role or a customer's own key, give a type a line for `verbs.Caller`
-// (`stet doc ROUTES.own`).
+// A handler's first parameter is a User, a Technician or a Manager.
 
-// In order of rank, since the library knows a role by its number.
-pub type Role = member | staff
+// In order of rank, since the library knows a role by its number. Each may do all that a lower one
+// may. Technicians and managers are the lab's staff, and belong to no group.
+pub type Role = member | technician | manager
 pub Role is Json
 pub Role is Row
 
-// The first migration adds this account, which is staff.
+// The first migration adds this account, which is a manager's.
 const admin_id: Str = "1"
 
 data TokenOwner is Row { id: Int, role: Role }
@@ -31,13 +33,44 @@ pub fn sign_in(request: http.SignInRequest, admin_token: keys.Key) -> auth.SignI
   }
 
   if proof is not none {
-    return auth.by_proof_lookup(proof, _ => :found(copy admin_id, Int(Role.staff)))
+    return auth.by_proof_lookup(proof, _ => :found(copy admin_id, Int(Role.manager)))
   }
 
   auth.by_hash(request.bearer(), hash => {
     owner = Accounts.whole().find_by_token<TokenOwner>("token_hash", hash) else return :unknown
     :found("{owner.id}", Int(owner.role))
   })
+}
+
+// Anyone who has signed in. Staff reach every group's rows, and a member only their own group's.
+pub check User { reach: Reach }
+
+type Reach = all_groups | one_group(Int)
+
+pub User is verbs.Caller<Text> {
+  checks = ["group"]
+
+  fn admit(take by: MaybeStaff<Text>, _given: (), edit tx: Tx) -> User {
+    if by.staff is not none { return User { reach: :all_groups } }
+    account = Accounts.readable(by.caller.owner())
+    group_id =
+      row.required(tx.one<Int>("select group_id from {account} where group_id is not null"))
+    User { reach: :one_group(group_id) }
+  }
+}
+
+// A technician or a manager.
+pub type Technician = Staff<Text>
+
+pub check Manager { pub staff: Staff<Text> }
+
+pub Manager is verbs.Caller<Text> {
+  checks = ["manager"]
+  role = Int(Role.manager)
+
+  fn admit(take by: Staff<Text>, _given: (), edit _tx: verbs.NoDatabase) -> Manager {
+    Manager { staff: by }
+  }
 }
 
 // ## Tables
@@ -47,10 +80,16 @@ pub type Accounts {}
 Accounts is tables.OfMember {
   name = "account"
   member_column = "id"
+  fixed = ["role", "group_id"]
 }
 
-pub fn accounts_for_staff(staff: Staff<Text>) -> sql.Writable<Accounts, sql.Everyone> {
-  Accounts.whole().for_staff(staff)
+pub Accounts is row_ids.Table {
+  Key = Int
+  fn column() -> row_ids.Column { Accounts.whole().ids_in("id") }
+}
+
+pub fn accounts(manager: Manager) -> Writable<Accounts, Everyone> {
+  Accounts.whole().for_staff(manager.staff)
 }
 
 pub type Groups {}
@@ -61,4 +100,11 @@ pub Groups is row_ids.Table {
   fn column() -> row_ids.Column { Groups.whole().ids_in("id") }
 }
 
-pub fn groups(_: Staff<Text>) -> sql.Writable<Groups, sql.Everyone> { Groups.rows() }
+pub fn groups(_: Manager) -> Writable<Groups, Everyone> { Groups.rows() }
+
+pub fn visible_groups(user: User) -> Rows<Groups> {
+  match user.reach {
+    :all_groups => Groups.rows().read_only()
+    :one_group(id) => Groups.rows().where("id = {id}").read_only()
+  }
+}

@@ -14,19 +14,21 @@ pub Migrations is db.Schema {
     db.app_id("b672b96b13b2597d"),
     idempotency_sql.create_table,
     db.step(
+      "create_group",
+      "create table research_group (id bigserial primary key, name text not null unique)",
+    ),
+    db.step(
       "create_account",
       """
         create table account (
           id bigserial primary key,
           name text not null,
-          role text not null,
-          token_hash bytea unique);
-        insert into account (name, role) values ('admin', 'staff')
+          role text not null check (role in ('member', 'technician', 'manager')),
+          group_id bigint references research_group,
+          token_hash bytea unique,
+          constraint members_have_a_group check ((role = 'member') = (group_id is not null)));
+        insert into account (name, role) values ('admin', 'manager')
         """,
-    ),
-    db.step(
-      "create_group",
-      "create table research_group (id bigserial primary key, name text not null unique)",
     ),
   ]
 }

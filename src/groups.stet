@@ -2,22 +2,29 @@
 import error
 import json { Json }
 import sql { Row }
-import server/db { Tx }
-import server/http { Created, Staff }
+import server/db { Page, Tx }
+import server/http { Created }
 import server/row_ids { Id }
 import server/verbs { Verbs }
-import ./access { Groups }
+import ./access { Groups, Manager, User }
+import ./inputs { Name, Paging }
 
-pub fn add_routes(edit router: http.Router<Text>) { router.change("POST /groups", add_group) }
+pub fn add_routes(edit router: http.Router<Text>) {
+  router.query("GET /groups", list_groups)
+  router.change("POST /groups", add_group)
+}
 
-pub type Name = Text where 1 <= it.char_count() <= 100 and not it.is_blank()
-
-data NewGroup is Json { name: Name }
 data Group is Json, Row { id: Id<Groups>, name: Text }
 
-fn add_group(staff: Staff<Text>, edit tx: Tx, new: NewGroup) -> Created<Group> {
+fn list_groups(user: User, edit tx: Tx, paging: Paging) -> Page<Group> {
+  tx.page<Group>(access.visible_groups(user), "id", paging.page())
+}
+
+data NewGroup is Json { name: Name }
+
+fn add_group(manager: Manager, edit tx: Tx, new: NewGroup) -> Created<Group> {
   group = tx.execute_one<Group>("""
-    insert into {access.groups(staff)} (name) values ({new.name})
+    insert into {access.groups(manager)} (name) values ({new.name})
     on conflict (name) do nothing returning *
     """)
     else fail error.conflict("Another group has that name.", code: "name_taken")

@@ -1,11 +1,12 @@
 // What the scenes share. They run the real server beside an empty database, on a simulated network
 // and a clock that starts on 2027-03-01.
+import json
 import keys { FakeKeys }
 import server/db { Schema }
 import server/scenarios { TestClient, as_user }
 import server/test_db
-import ./database
-import ./main
+import ../database
+import ../main
 
 const admin_token: Str = "the admin's token for tests"
 
@@ -16,8 +17,26 @@ pub fn fake_keys() -> FakeKeys {
 
 pub fn with_server(scene: fn()) { test_db.run(main.main, database.Migrations.steps, scene) }
 
-pub fn with_token(name: Str, token: Str) -> TestClient {
+fn with_token(name: Str, token: Str) -> TestClient {
   as_user(name).with_header("authorization", "Bearer {token}")
 }
 
 pub fn admin() -> TestClient { with_token("admin", admin_token) }
+
+pub fn add_group(name: Str) -> Int {
+  admin().post("/groups", json.object().put("name", name).finish()).int_at("id")
+}
+
+fn add_account(name: Str, body: Str) -> TestClient {
+  id = admin().post("/accounts", body).int_at("id")
+  with_token(name, admin().post("/accounts/{id}/token", "").text_at("token"))
+}
+
+pub fn add_member(name: Str, group_id: Int) -> TestClient {
+  body = json.object().put("name", name).put("role", "member").put("group_id", group_id)
+  add_account(name, body.finish())
+}
+
+pub fn add_technician(name: Str) -> TestClient {
+  add_account(name, json.object().put("name", name).put("role", "technician").finish())
+}

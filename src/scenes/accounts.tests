@@ -1,0 +1,31 @@
+import keys
+import server/scenarios { anonymous }
+import ./lab { add_group, add_member, add_technician, admin, with_server }
+
+with scenarios, keys.Keys, keys.KeyChecks = lab.fake_keys()
+
+test "only managers hand out tokens, and a new or revoked token ends the last one" {
+  with_server(() => {
+    (ann, tess) = (add_member("ann", add_group("Optics")), add_technician("tess"))
+    expect ann.get("/groups").status() == 200 and anonymous().get("/groups").status() == 401
+    for client in [ann, tess] {
+      expect client.post("/accounts/2/token", "").status() == 403
+      expect client.post("/accounts", `{"name":"eve","role":"manager"}`).status() == 403
+      expect client.get("/accounts").status() == 403
+    }
+
+    expect admin().post("/accounts/2/token", "").status() == 201
+    expect admin().delete("/accounts/3/token").status() == 204
+    expect ann.get("/groups").status() == 401 and tess.get("/groups").status() == 401
+  })
+}
+
+test "a member belongs to a group, and staff to none" {
+  with_server(() => {
+    _ = add_group("Optics")
+    expect admin().post("/accounts", `{"name":"a","role":"member"}`).status() == 400
+    expect admin().post("/accounts", `{"name":"a","role":"member","group_id":9}`).status() == 404
+    expect admin().post("/accounts", `{"name":"a","role":"manager","group_id":1}`).status() == 400
+    expect admin().get("/accounts").int_at("items.size") == 1
+  })
+}
