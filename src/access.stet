@@ -108,3 +108,18 @@ pub fn visible_groups(user: User) -> Rows<Groups> {
     :one_group(id) => Groups.rows().where("id = {id}").read_only()
   }
 }
+
+pub type Flasks {}
+Flasks is tables.Shared { name = "flask" }
+
+pub Flasks is row_ids.Table {
+  Key = Int
+  fn column() -> row_ids.Column { Flasks.whole().ids_in("id") }
+}
+
+pub fn flasks(_: Technician) -> Writable<Flasks, Everyone> { Flasks.rows() }
+
+pub type Fills {}
+Fills is tables.Shared { name = "fill" }
+
+pub fn fills(_: Technician) -> Writable<Fills, Everyone> { Fills.rows() }

@@ -30,5 +30,23 @@ pub Migrations is db.Schema {
         insert into account (name, role) values ('admin', 'manager')
         """,
     ),
+    db.step(
+      "create_flask",
+      """
+        create table flask (
+          id bigserial primary key,
+          label text not null unique,
+          capacity numeric(8, 2) not null check (capacity > 0),
+          boil_off_per_day numeric(8, 2) not null check (boil_off_per_day >= 0),
+          litres numeric(8, 2) not null check (litres between 0 and capacity),
+          measured_on date not null);
+        create table fill (
+          id bigserial primary key,
+          flask_id bigint not null references flask,
+          litres numeric(8, 2) not null check (litres >= 0),
+          filled_on date not null);
+        create index fill_by_flask on fill (flask_id, id)
+        """,
+    ),
   ]
 }

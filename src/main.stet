@@ -12,11 +12,13 @@ import server/http
 import ./access { Role }
 import ./accounts
 import ./database
+import ./flasks
 import ./groups
 
 fn add_routes(edit router: http.Router<Text>) {
   accounts.add_routes(edit router)
   groups.add_routes(edit router)
+  flasks.add_routes(edit router)
   router.health("/healthz", () => true)
 }
 

@@ -3,10 +3,11 @@
 import json
 import keys { FakeKeys }
 import server/db { Schema }
-import server/scenarios { TestClient, as_user }
+import server/scenarios { Reply, TestClient, as_user, kill, start, wait }
 import server/test_db
 import ../database
 import ../main
+import ../units { Volume }
 
 const admin_token: Str = "the admin's token for tests"
 
@@ -39,4 +40,23 @@ pub fn add_member(name: Str, group_id: Int) -> TestClient {
 
 pub fn add_technician(name: Str) -> TestClient {
   add_account(name, json.object().put("name", name).put("role", "technician").finish())
+}
+
+// Time passes quickest while the server is off.
+pub fn skip_days(days: Int) {
+  kill()
+  wait(24h * days)
+  start([])
+}
+
+// Adds a flask of 250 litres, which loses one a day.
+pub fn add_flask(label: Str, litres: Volume) -> Int {
+  body = json.object().put("label", label).put("litres", litres)
+  admin()
+    .post("/flasks", body.put("capacity", 250).put("boil_off_per_day", 1).finish())
+    .int_at("id")
+}
+
+pub fn fill(flask_id: Int, litres: Volume) -> Reply {
+  admin().post("/flasks/{flask_id}/fills", json.object().put("litres", litres).finish())
 }

@@ -1,0 +1,131 @@
+// The lab's flasks, and their fills.
+import error
+import json { Json }
+import sql { Row }
+import time { Date }
+import server/db { Page, Tx }
+import server/http { Created }
+import server/row
+import server/row_ids { Id }
+import server/verbs { Verbs }
+import ./access { Flasks, Technician }
+import ./calendar
+import ./evaporation { Reading }
+import ./inputs { Name, Paging }
+import ./units { Amount, Level }
+
+pub fn add_routes(edit router: http.Router<Text>) {
+  router.query("GET /flasks", list_flasks)
+  router.change("POST /flasks", add_flask)
+  router.query("GET /flasks/:id", show_flask)
+  router.change("PATCH /flasks/:id", set_boil_off)
+  router.query("GET /flasks/:id/fills", list_fills)
+  router.change("POST /flasks/:id/fills", record_fill)
+}
+
+pub data Flask { id: Id<Flasks>, label: Text, capacity: Amount, reading: Reading }
+Flask is Row
+
+pub fn find(edit tx: Tx, staff: Technician, id: Int) -> Flask {
+  error.found(tx.find<Flask>(access.flasks(staff), id))
+}
+
+pub fn check_fits(litres: Level, capacity: Amount) {
+  error.check(litres <= capacity, "The flask doesn't hold that much.", code: "over_capacity")
+}
+
+// Saves a new measurement. A flask's events have to be recorded in the order of their days.
+pub fn record_level(edit tx: Tx, staff: Technician, flask: Flask, litres: Level, day: Date) {
+  check_fits(litres, flask.capacity)
+  if day < flask.reading.measured_on {
+    fail error.conflict("The flask has been measured since that day.", code: "out_of_order")
+  }
+
+  tx.must_change("""
+    update {access.flasks(staff)} set litres = {litres}, measured_on = {day} where id = {flask.id}
+    """)
+}
+
+data FlaskView is Json {
+  id: Id<Flasks>,
+  label: Text,
+  capacity: Amount,
+  boil_off_per_day: Level,
+  litres: Level,
+  measured_on: Date,
+  expected_today: Level,
+}
+
+fn Flask.view(self, today: Date) -> FlaskView {
+  FlaskView {
+    id: @id,
+    label: @label,
+    capacity: @capacity,
+    boil_off_per_day: @reading.boil_off_per_day,
+    litres: @reading.litres,
+    measured_on: @reading.measured_on,
+    expected_today: @reading.litres_on(today),
+  }
+}
+
+fn list_flasks(staff: Technician, edit tx: Tx, paging: Paging) -> Page<FlaskView> {
+  page = tx.page<Flask>(access.flasks(staff), "id", paging.page())
+  today = calendar.today()
+  Page { items: page.items.map(flask => flask.view(today)), next: page.next }
+}
+
+fn show_flask(staff: Technician, edit tx: Tx, id: Int) -> FlaskView {
+  find(edit tx, staff, id).view(calendar.today())
+}
+
+data NewFlask is Json {
+  label: Name,
+  capacity: Amount,
+  boil_off_per_day: Level,
+  litres: Level = 0,
+  measured_on: Date?,
+}
+
+fn add_flask(staff: Technician, edit tx: Tx, new: NewFlask) -> Created<FlaskView> {
+  check_fits(new.litres, new.capacity)
+  day = calendar.day_of_event(new.measured_on)
+  id = tx.execute_one<Int>("""
+    insert into {access.flasks(staff)} (label, capacity, boil_off_per_day, litres, measured_on)
+    values ({new.label}, {new.capacity}, {new.boil_off_per_day}, {new.litres}, {day})
+    on conflict (label) do nothing returning id
+    """)
+    else fail error.conflict("Another flask has that label.", code: "label_taken")
+
+  Created(show_flask(staff, edit tx, id))
+}
+
+data BoilOff is Json { boil_off_per_day: Level }
+
+fn set_boil_off(staff: Technician, edit tx: Tx, id: Int, new: BoilOff) -> FlaskView {
+  tx.must_change(
+    "update {access.flasks(staff)} set boil_off_per_day = {new.boil_off_per_day} where id = {id}"
+  )
+
+  show_flask(staff, edit tx, id)
+}
+
+// `litres` is the level after the fill, and not the amount that was added.
+data Fill is Json, Row { id: Int, flask_id: Int, litres: Level, filled_on: Date }
+data NewFill is Json { litres: Level, filled_on: Date? }
+
+fn list_fills(staff: Technician, edit tx: Tx, id: Int, paging: Paging) -> Page<Fill> {
+  flask = find(edit tx, staff, id)
+  tx.page<Fill>(access.fills(staff).where("flask_id = {flask.id}"), "id", paging.page())
+}
+
+fn record_fill(staff: Technician, edit tx: Tx, id: Int, new: NewFill) -> Created<Fill> {
+  flask = find(edit tx, staff, id)
+  day = calendar.day_of_event(new.filled_on)
+  record_level(edit tx, staff, flask, new.litres, day)
+  fill = row.required(tx.execute_one<Fill>("""
+    insert into {access.fills(staff)} (flask_id, litres, filled_on)
+    values ({id}, {new.litres}, {day}) returning *
+    """))
+
+  Created(fill)
+}
