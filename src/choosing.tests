@@ -1,0 +1,83 @@
+fn day(number: Int) -> Date { Date.from_day_number(20_000 + number) }
+
+fn flask(flask_id: Int, litres: Level, boil_off: Level = 1, promised_to: Int? = none) -> Stock {
+  reading = Reading { litres, measured_on: day(0), boil_off_per_day: boil_off }
+  Stock { flask_id, reading, promised_to }
+}
+
+fn need(order_id: Int, litres: Amount, days_ahead: Int) -> Need {
+  Need { order_id, litres, day: day(days_ahead) }
+}
+
+// Returns the ids of each need's flasks.
+fn chosen(stock: List<Stock>, needs: List<Need>) -> List<List<Int>> {
+  choices = plan(stock, needs).sorted_by(choice => choice.need.order_id)
+  choices.map(choice => choice.flasks.map(each => each.flask_id))
+}
+
+test "an order gets the emptiest flask that will still hold enough on its day" {
+  stock: List<Stock> = [flask(1, 200), flask(2, 105), flask(3, 110, boil_off: 3)]
+  expect chosen(stock, [need(1, 100, 0)]) == [[2]]
+  expect chosen(stock, [need(1, 100, 3)]) == [[3]]
+  expect chosen(stock, [need(1, 100, 5)]) == [[2]]
+  expect chosen(stock, [need(1, 100, 6)]) == [[1]]
+}
+
+test "a large order takes several flasks, and a far one takes none that will be empty" {
+  stock: List<Stock> = [flask(1, 30), flask(2, 100), flask(3, 60)]
+  expect chosen(stock, [need(1, 120, 0)]) == [[2, 1]]
+  expect chosen(stock, [need(1, 500, 30)]) == [[2, 3]]
+  expect chosen(stock, [need(1, 1, 1_000_000)]) == [[]]
+  expect chosen([], [need(1, 1, 0)]) == [[]]
+}
+
+test "the soonest need goes first, and then the oldest order" {
+  expect chosen([flask(1, 100)], [need(1, 50, 9), need(2, 50, 2)]) == [[], [1]]
+  expect chosen([flask(1, 100)], [need(2, 50, 2), need(1, 50, 2)]) == [[1], []]
+}
+
+test "a promise is kept while it covers its order" {
+  stock: List<Stock> = [flask(1, 100, promised_to: 1)]
+  expect chosen(stock, [need(1, 91, 9), need(2, 50, 2)]) == [[1], []]
+  expect chosen(stock, [need(1, 92, 9), need(2, 50, 2)]) == [[], [1]]
+  expect chosen(stock, [need(2, 50, 2)]) == [[1]]
+}
+
+// Small numbers make for ties and for contention.
+type Few = Int where 0 <= it <= 4
+type Dozen = Int where 0 <= it <= 12
+
+test "any plan is sound, thrifty and keeps its promises" (
+  flasks: List<(Dozen, Few, Few?)>,
+  orders: List<(Dozen, Few)>,
+) {
+  var stock = List<Stock>(), needs = List<Need>()
+  for id, (litres, boil_off, promised_to) in flasks {
+    stock.push(flask(id, Volume(litres), Volume(boil_off), promised_to.map(order => Int(order))))
+  }
+
+  for id, (litres, days_ahead) in orders { needs.push(need(id, Volume(litres + 1), days_ahead)) }
+
+  choices = plan(stock, needs)
+  expect choices.map(choice => choice.need).sorted_by(each => each.order_id) == needs
+  taken = choices.flat_map(choice => choice.flasks.map(each => each.flask_id))
+  expect Set.of(taken).size == taken.size
+
+  for choice in choices {
+    (wanted, days_ahead) = orders[choice.need.order_id]
+    will_hold = flasks.map(((litres, boil_off, _)) => max(litres - boil_off * days_ahead, 0))
+    total = choice.flasks.sum(each => will_hold[each.flask_id])
+    expect choice.is_covered() == (total > wanted)
+
+    // It needs each of its flasks, and is only short if no idle flask would help.
+    expect choice.flasks.all(each => will_hold[each.flask_id] > 0)
+    expect choice.flasks.all(each => total - will_hold[each.flask_id] <= wanted)
+    idle = stock.filter(each => not taken.has(each.flask_id))
+    expect choice.is_covered() or idle.all(each => will_hold[each.flask_id] == 0)
+
+    promised = stock.filter(each => each.promised_to == choice.need.order_id)
+    if promised.sum(each => will_hold[each.flask_id]) > wanted {
+      expect choice.is_covered() and choice.flasks.all(each => promised.has(each))
+    }
+  }
+}
