@@ -59,6 +59,13 @@ pub User is verbs.Caller<Text> {
   }
 }
 
+pub fn User.own_group(self) -> Int? {
+  match @reach {
+    :all_groups => none
+    :one_group(id) => id
+  }
+}
+
 // A technician or a manager.
 pub type Technician = Staff<Text>
 
@@ -119,7 +126,36 @@ pub Flasks is row_ids.Table {
 
 pub fn flasks(_: Technician) -> Writable<Flasks, Everyone> { Flasks.rows() }
 
+// For showing the flasks of an order or a delivery that the caller can see.
+pub fn flask_details() -> Rows<Flasks> { Flasks.rows().read_only() }
+
 pub type Fills {}
 Fills is tables.Shared { name = "fill" }
 
 pub fn fills(_: Technician) -> Writable<Fills, Everyone> { Fills.rows() }
+
+pub type Orders {}
+
+Orders is tables.Shared {
+  name = "helium_order"
+  fixed = ["group_id", "litres", "needed_on"]
+}
+
+pub fn orders(user: User) -> Writable<Orders, Everyone> {
+  match user.reach {
+    :all_groups => Orders.rows()
+    :one_group(id) => Orders.rows().restrict_to("group_id = {id}")
+  }
+}
+
+pub type Reservations {}
+Reservations is tables.Shared { name = "reservation" }
+
+pub fn visible_reservations(user: User) -> Rows<Reservations> {
+  Reservations.rows().read_only().where("order_id in (select helium_order.id from {orders(user)})")
+}
+
+// Every group's, whoever is calling. package.stet lets only reservations.stet call this.
+pub fn for_planning() -> (Rows<Orders>, Writable<Reservations, Everyone>) {
+  (Orders.rows().read_only(), Reservations.rows())
+}

@@ -1,6 +1,7 @@
 // The tables. `stet test` checks every statement in the program against them.
 import server/db
 import server/idempotency_sql
+import server/jobs_sql
 
 pub type Migrations {}
 
@@ -46,6 +47,30 @@ pub Migrations is db.Schema {
           litres numeric(8, 2) not null check (litres >= 0),
           filled_on date not null);
         create index fill_by_flask on fill (flask_id, id)
+        """,
+    ),
+    jobs_sql.create_calls_table,
+    db.step(
+      "create_order",
+      """
+        create table helium_order (
+          id bigserial primary key,
+          group_id bigint not null references research_group,
+          litres numeric(8, 2) not null check (litres > 0),
+          needed_on date not null,
+          delivered numeric(18, 2) not null default 0 check (delivered >= 0),
+          is_cancelled boolean not null default false,
+          status text not null generated always as (
+            case when is_cancelled then 'cancelled' when delivered >= litres then 'delivered'
+            else 'open' end) stored);
+        create index order_by_day on helium_order (needed_on, id);
+        create index order_by_group on helium_order (group_id, needed_on, id);
+        create index open_order on helium_order (group_id) where status = 'open';
+        create table reservation (
+          flask_id bigint primary key references flask,
+          order_id bigint not null references helium_order,
+          is_promised boolean not null);
+        create index reservation_by_order on reservation (order_id)
         """,
     ),
   ]

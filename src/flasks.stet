@@ -12,6 +12,7 @@ import ./access { Flasks, Technician }
 import ./calendar
 import ./evaporation { Reading }
 import ./inputs { Name, Paging }
+import ./reservations
 import ./units { Amount, Level }
 
 pub fn add_routes(edit router: http.Router<Text>) {
@@ -96,6 +97,7 @@ fn add_flask(staff: Technician, edit tx: Tx, new: NewFlask) -> Created<FlaskView
     """)
     else fail error.conflict("Another flask has that label.", code: "label_taken")
 
+  reservations.replan(edit tx)
   Created(show_flask(staff, edit tx, id))
 }
 
@@ -106,6 +108,7 @@ fn set_boil_off(staff: Technician, edit tx: Tx, id: Int, new: BoilOff) -> FlaskV
     "update {access.flasks(staff)} set boil_off_per_day = {new.boil_off_per_day} where id = {id}"
   )
 
+  reservations.replan(edit tx)
   show_flask(staff, edit tx, id)
 }
 
@@ -127,5 +130,6 @@ fn record_fill(staff: Technician, edit tx: Tx, id: Int, new: NewFill) -> Created
     values ({id}, {new.litres}, {day}) returning *
     """))
 
+  reservations.replan(edit tx)
   Created(fill)
 }

@@ -31,3 +31,8 @@ fn add_group(manager: Manager, edit tx: Tx, new: NewGroup) -> Created<Group> {
 
   Created(group)
 }
+
+// Fails with 404 if there's no such group, or the caller can't see it.
+pub fn check_exists(edit tx: Tx, user: User, id: Int) {
+  _ = error.found(tx.find<Group>(access.visible_groups(user), id))
+}

@@ -14,11 +14,15 @@ import ./accounts
 import ./database
 import ./flasks
 import ./groups
+import ./orders
+import ./reservations
 
 fn add_routes(edit router: http.Router<Text>) {
   accounts.add_routes(edit router)
   groups.add_routes(edit router)
   flasks.add_routes(edit router)
+  orders.add_routes(edit router)
+  router.background(reservations.replan_hourly)
   router.health("/healthz", () => true)
 }
 

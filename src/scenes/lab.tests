@@ -60,3 +60,13 @@ pub fn add_flask(label: Str, litres: Volume) -> Int {
 pub fn fill(flask_id: Int, litres: Volume) -> Reply {
   admin().post("/flasks/{flask_id}/fills", json.object().put("litres", litres).finish())
 }
+
+pub fn order(client: TestClient, litres: Volume, needed_on: Str) -> Reply {
+  client.post("/orders", json.object().put("litres", litres).put("needed_on", needed_on).finish())
+}
+
+// Returns the labels of the flasks that are set aside for an order.
+pub fn labels(order_id: Int) -> List<Text> {
+  reply = admin().get("/orders/{order_id}")
+  List.filled_by(reply.int_at("flasks.size"), i => reply.text_at("flasks.{i}.label"))
+}

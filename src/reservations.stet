@@ -1,0 +1,44 @@
+// Keeps the flasks that are set aside for orders in line with the stock.
+import sql { Row }
+import server/db { Tx }
+import server/jobs_sql
+import ./access
+import ./calendar
+import ./choosing { Need, Stock }
+
+// A reservation is a promise if its order is covered. Otherwise a sooner order may take the flask.
+data Reservation is Row { flask_id: Int, order_id: Int, is_promised: Bool }
+
+// Call this after any change to a flask or an order, in the same transaction.
+pub fn replan(edit tx: Tx) {
+  (orders, reservations) = access.for_planning()
+  stock = tx.all<Stock>("""
+    select flask.id as flask_id, flask.litres, flask.measured_on, flask.boil_off_per_day,
+      reservation.order_id as promised_to
+    from {access.flask_details()}
+    left join {reservations} on reservation.flask_id = flask.id and reservation.is_promised
+    where flask.litres > 0
+    """)
+
+  needs = tx.all<Need>("""
+    select id as order_id, litres - delivered as litres,
+      greatest(needed_on, {calendar.today()}::date) as day
+    from {orders} where status = 'open' order by id
+    """)
+
+  var planned = Set<Reservation>()
+  for choice in choosing.plan(stock, needs) {
+    (order_id, is_promised) = (choice.need.order_id, choice.is_covered())
+    for flask in choice.flasks {
+      planned.add(Reservation { flask_id: flask.flask_id, order_id, is_promised })
+    }
+  }
+
+  saved = Set.of(tx.all<Reservation>("select * from {reservations}"))
+  ended = saved.difference(planned).map(reservation => reservation.flask_id)
+  tx.execute("delete from {reservations} where flask_id = any({ended})")
+  _ = tx.insert_all(reservations, planned.difference(saved).keys())
+}
+
+// An order that isn't collected can fall short with no change but the date.
+pub fn replan_hourly() { jobs_sql.every("replan", 1h, tx => replan(edit tx)) }

@@ -1,0 +1,92 @@
+import keys
+import tasks
+import server/scenarios { becomes_true }
+import ./lab {
+  add_flask, add_group, add_member, admin, fill, labels, order, skip_days, with_server,
+}
+
+with scenarios, keys.Keys, keys.KeyChecks = lab.fake_keys()
+
+test "an order gets a flask that will still hold enough on its day" {
+  with_server(() => {
+    ann = add_member("ann", add_group("Optics"))
+    _ = (add_flask("A", 102), add_flask("B", 110))
+    placed = order(ann, 100, "2027-03-08")
+    expect placed.status() == 201 and placed.json_at("shortfall") == "0.00"
+    expect placed.json_at("flasks") == `[{"id":2,"label":"B","expected_litres":103.00}]`
+  })
+}
+
+test "a shortfall stays open until a fill covers it" {
+  with_server(() => {
+    ann = add_member("ann", add_group("Optics"))
+    (_, b) = (add_flask("A", 62), add_flask("B", 0))
+    expect order(ann, 100, "2027-03-03").json_at("shortfall") == "40.00"
+    _ = fill(b, 42)
+    expect ann.get("/orders/1").json_at("shortfall") == "0.00" and labels(1) == ["A", "B"]
+
+    // The flask's vacuum has gone soft.
+    _ = admin().patch("/flasks/{b}", `{"boil_off_per_day":6}`)
+    expect ann.get("/orders/1").json_at("shortfall") == "10.00"
+    _ = add_flask("C", 150)
+    expect labels(1) == ["C"]
+  })
+}
+
+test "a covered order keeps its flask until it's cancelled" {
+  with_server(() => {
+    (ann, bo) = (add_member("ann", add_group("Optics")), add_member("bo", add_group("Magnets")))
+    _ = add_flask("A", 100)
+    _ = order(ann, 50, "2027-03-20")
+    expect order(bo, 50, "2027-03-02").json_at("shortfall") == "50.00"
+    expect bo.post("/orders/1/cancel", "").status() == 404
+    expect ann.post("/orders/1/cancel", "").text_at("status") == "cancelled"
+    expect labels(1).is_empty() and labels(2) == ["A"]
+    expect admin().get("/orders?status=open").int_at("items.size") == 1
+  })
+}
+
+test "a refill goes to the soonest need, and not to a short order that held the dregs" {
+  with_server(() => {
+    ann = add_member("ann", add_group("Optics"))
+    (a, _) = (add_flask("A", 30), add_flask("B", 30))
+    _ = (order(ann, 10, "2027-03-02"), order(ann, 100, "2027-03-20"))
+    expect labels(1) == ["A"] and labels(2) == ["B"]
+    _ = (order(ann, 100, "2027-03-03"), fill(a + 1, 200))
+    expect labels(2).is_empty() and labels(3) == ["B"]
+  })
+}
+
+test "an order that isn't collected is topped up as its flask boils off" {
+  with_server(() => {
+    ann = add_member("ann", add_group("Optics"))
+    _ = (add_flask("A", 101), add_flask("B", 20))
+    _ = order(ann, 100, "2027-03-02")
+    expect labels(1) == ["A"]
+    skip_days(4)
+    expect becomes_true(61m, () => labels(1) == ["A", "B"])
+  })
+}
+
+test "when groups order at once, each flask goes to one of them" {
+  with_server(() => {
+    members = ["ann", "bo", "cy"].map(name => add_member(name, add_group(name)))
+    _ = (add_flask("A", 100), add_flask("B", 100))
+    replies = tasks.map_index(3, i => order(members[i], 90, "2027-03-02"))
+    expect replies.map(reply => reply.json_at("shortfall")).sorted() == ["0.00", "0.00", "90.00"]
+    expect replies.flat_map(reply => labels(reply.int_at("id"))).sorted() == ["A", "B"]
+  })
+}
+
+test "an order is for the caller's own group, some helium and a day to come" {
+  with_server(() => {
+    (ann, _) = (add_member("ann", add_group("Optics")), add_group("Magnets"))
+    for_magnets = `{"litres":5,"needed_on":"2027-03-01","group_id":2}`
+    expect ann.post("/orders", for_magnets).status() == 404
+    expect admin().post("/orders", for_magnets).status() == 201
+    expect order(admin(), 5, "2027-03-01").status() == 400
+    expect order(ann, 0, "2027-03-01").status() == 400
+    expect order(ann, 5, "2027-02-28").text_at("code") == "in_the_past"
+    expect ann.get("/orders").int_at("items.size") == 0
+  })
+}
