@@ -59,6 +59,8 @@ pub User is verbs.Caller<Text> {
   }
 }
 
+pub fn User.of_staff(_: Technician) -> User { User { reach: :all_groups } }
+
 pub fn User.own_group(self) -> Int? {
   match @reach {
     :all_groups => none
@@ -129,6 +131,14 @@ pub fn flasks(_: Technician) -> Writable<Flasks, Everyone> { Flasks.rows() }
 // For showing the flasks of an order or a delivery that the caller can see.
 pub fn flask_details() -> Rows<Flasks> { Flasks.rows().read_only() }
 
+pub fn flasks_in_store() -> Rows<Flasks> {
+  flask_details().where("""
+    not exists (
+      select 1 from {Deliveries.rows()}
+      where delivery.flask_id = flask.id and delivery.returned_on is null)
+    """)
+}
+
 pub type Fills {}
 Fills is tables.Shared { name = "fill" }
 
@@ -158,4 +168,20 @@ pub fn visible_reservations(user: User) -> Rows<Reservations> {
 // Every group's, whoever is calling. package.stet lets only reservations.stet call this.
 pub fn for_planning() -> (Rows<Orders>, Writable<Reservations, Everyone>) {
   (Orders.rows().read_only(), Reservations.rows())
+}
+
+pub type Deliveries {}
+
+Deliveries is tables.Shared {
+  name = "delivery"
+  fixed = ["flask_id", "order_id", "group_id", "handed_on", "due_on"]
+}
+
+pub fn deliveries(_: Technician) -> Writable<Deliveries, Everyone> { Deliveries.rows() }
+
+pub fn visible_deliveries(user: User) -> Rows<Deliveries> {
+  match user.reach {
+    :all_groups => Deliveries.rows().read_only()
+    :one_group(id) => Deliveries.rows().where("group_id = {id}").read_only()
+  }
 }

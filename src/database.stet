@@ -1,5 +1,6 @@
 // The tables. `stet test` checks every statement in the program against them.
 import server/db
+import server/db_rules
 import server/idempotency_sql
 import server/jobs_sql
 
@@ -71,6 +72,45 @@ pub Migrations is db.Schema {
           order_id bigint not null references helium_order,
           is_promised boolean not null);
         create index reservation_by_order on reservation (order_id)
+        """,
+    ),
+    db.step(
+      "create_delivery",
+      """
+        alter table helium_order add unique (id, group_id);
+        create table delivery (
+          id bigserial primary key,
+          flask_id bigint not null references flask,
+          order_id bigint not null,
+          group_id bigint not null,
+          litres_out numeric(8, 2) not null check (litres_out > 0),
+          handed_on date not null,
+          due_on date not null check (due_on >= handed_on),
+          litres_back numeric(8, 2) check (litres_back between 0 and litres_out),
+          returned_on date check (returned_on >= handed_on),
+          constraint returns_have_a_level check ((returned_on is null) = (litres_back is null)),
+          foreign key (order_id, group_id) references helium_order (id, group_id));
+        create unique index out_with_one_group on delivery (flask_id) where returned_on is null;
+        create index delivery_by_flask on delivery (flask_id, id);
+        create index delivery_by_order on delivery (order_id);
+        create index delivery_by_group on delivery (group_id, id);
+        create index delivery_by_return on delivery (returned_on)
+        """,
+    ),
+    db_rules.always(
+      "delivered_adds_up",
+      "helium_order",
+      """
+        delivered = (
+          select coalesce(sum(litres_out), 0) from delivery where order_id = helium_order.id)
+        """,
+    ),
+    db_rules.always(
+      "reserved_is_in_store",
+      "reservation",
+      """
+        not exists (
+          select 1 from delivery where flask_id = reservation.flask_id and returned_on is null)
         """,
     ),
   ]

@@ -8,7 +8,7 @@ import server/http { Created }
 import server/row
 import server/row_ids { Id }
 import server/verbs { Verbs }
-import ./access { Flasks, Technician }
+import ./access { Flasks, Technician, User }
 import ./calendar
 import ./evaporation { Reading }
 import ./inputs { Name, Paging }
@@ -24,11 +24,38 @@ pub fn add_routes(edit router: http.Router<Text>) {
   router.change("POST /flasks/:id/fills", record_fill)
 }
 
-pub data Flask { id: Id<Flasks>, label: Text, capacity: Amount, reading: Reading }
+pub data Flask {
+  id: Id<Flasks>,
+  label: Text,
+  capacity: Amount,
+  reading: Reading,
+  reserved_for: Int?,  // The order that it's set aside for.
+  delivery_id: Int?,   // Its open delivery, if it's with a group.
+}
+
 Flask is Row
 
+fn all_flasks(staff: Technician) -> sql.Rows<Flask> {
+  """
+    select flask.*, reservation.order_id as reserved_for, delivery.id as delivery_id
+    from {access.flasks(staff)}
+    left join {access.visible_reservations(User.of_staff(staff))} on reservation.flask_id = flask.id
+    left join {access.deliveries(staff)}
+      on delivery.flask_id = flask.id and delivery.returned_on is null
+    """
+}
+
 pub fn find(edit tx: Tx, staff: Technician, id: Int) -> Flask {
-  error.found(tx.find<Flask>(access.flasks(staff), id))
+  error.found(tx.find<Flask>(all_flasks(staff), id))
+}
+
+pub fn find_in_store(edit tx: Tx, staff: Technician, id: Int) -> Flask {
+  flask = find(edit tx, staff, id)
+  if flask.delivery_id is not none {
+    fail error.conflict("The flask is with a group. Record its return first.", code: "flask_out")
+  }
+
+  flask
 }
 
 pub fn check_fits(litres: Level, capacity: Amount) {
@@ -54,7 +81,9 @@ data FlaskView is Json {
   boil_off_per_day: Level,
   litres: Level,
   measured_on: Date,
-  expected_today: Level,
+  expected_today: Level?,  // Nobody knows while a group is drawing from it.
+  reserved_for: Int?,
+  delivery_id: Int?,
 }
 
 fn Flask.view(self, today: Date) -> FlaskView {
@@ -65,12 +94,14 @@ fn Flask.view(self, today: Date) -> FlaskView {
     boil_off_per_day: @reading.boil_off_per_day,
     litres: @reading.litres,
     measured_on: @reading.measured_on,
-    expected_today: @reading.litres_on(today),
+    expected_today: if @delivery_id is none { @reading.litres_on(today) } else { none },
+    reserved_for: @reserved_for,
+    delivery_id: @delivery_id,
   }
 }
 
 fn list_flasks(staff: Technician, edit tx: Tx, paging: Paging) -> Page<FlaskView> {
-  page = tx.page<Flask>(access.flasks(staff), "id", paging.page())
+  page = tx.page<Flask>(all_flasks(staff), "id", paging.page())
   today = calendar.today()
   Page { items: page.items.map(flask => flask.view(today)), next: page.next }
 }
@@ -122,7 +153,7 @@ fn list_fills(staff: Technician, edit tx: Tx, id: Int, paging: Paging) -> Page<F
 }
 
 fn record_fill(staff: Technician, edit tx: Tx, id: Int, new: NewFill) -> Created<Fill> {
-  flask = find(edit tx, staff, id)
+  flask = find_in_store(edit tx, staff, id)
   day = calendar.day_of_event(new.filled_on)
   record_level(edit tx, staff, flask, new.litres, day)
   fill = row.required(tx.execute_one<Fill>("""

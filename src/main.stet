@@ -12,6 +12,7 @@ import server/http
 import ./access { Role }
 import ./accounts
 import ./database
+import ./deliveries
 import ./flasks
 import ./groups
 import ./orders
@@ -23,6 +24,7 @@ fn add_routes(edit router: http.Router<Text>) {
   flasks.add_routes(edit router)
   orders.add_routes(edit router)
   router.background(reservations.replan_hourly)
+  deliveries.add_routes(edit router)
   router.health("/healthz", () => true)
 }
 

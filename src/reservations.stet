@@ -15,7 +15,7 @@ pub fn replan(edit tx: Tx) {
   stock = tx.all<Stock>("""
     select flask.id as flask_id, flask.litres, flask.measured_on, flask.boil_off_per_day,
       reservation.order_id as promised_to
-    from {access.flask_details()}
+    from {access.flasks_in_store()}
     left join {reservations} on reservation.flask_id = flask.id and reservation.is_promised
     where flask.litres > 0
     """)

@@ -70,3 +70,12 @@ pub fn labels(order_id: Int) -> List<Text> {
   reply = admin().get("/orders/{order_id}")
   List.filled_by(reply.int_at("flasks.size"), i => reply.text_at("flasks.{i}.label"))
 }
+
+pub fn hand_over(flask_id: Int, order_id: Int, litres: Volume) -> Reply {
+  body = json.object().put("order_id", order_id).put("litres", litres)
+  admin().post("/flasks/{flask_id}/handover", body.finish())
+}
+
+pub fn take_back(flask_id: Int, litres: Volume) -> Reply {
+  admin().post("/flasks/{flask_id}/return", json.object().put("litres", litres).finish())
+}

@@ -1,0 +1,127 @@
+// A delivery is one flask's stay with a group, from its handover to its return.
+import error
+import json { Json }
+import sql { Row }
+import time { Date }
+import server/db { Page, Tx }
+import server/http { Created }
+import server/row
+import server/verbs { Verbs }
+import ./access { Technician, User }
+import ./calendar
+import ./flasks
+import ./inputs { Paging }
+import ./orders { Order }
+import ./reservations
+import ./units { Amount, Level }
+
+pub fn add_routes(edit router: http.Router<Text>) {
+  router.query("GET /deliveries", list_deliveries)
+  router.change("POST /flasks/:id/handover", hand_over)
+  router.change("POST /flasks/:id/return", take_back)
+}
+
+const usual_loan_days = 14
+
+data Delivery is Json, Row {
+  id: Int,
+  flask_id: Int,
+  order_id: Int,
+  group_id: Int,
+  litres_out: Amount,
+  handed_on: Date,
+  due_on: Date,
+  litres_back: Level?,
+  returned_on: Date?,
+}
+
+// An overdue flask is also out.
+type Status = out | overdue | returned
+
+data Filter is http.Query { group_id: Int? = none, flask_id: Int? = none, status: Status? = none }
+
+fn list_deliveries(user: User, edit tx: Tx, filter: Filter, paging: Paging) -> Page<Delivery> {
+  var rows = access.visible_deliveries(user)
+  if filter.group_id is some(group_id) { rows = rows.where("group_id = {group_id}") }
+  if filter.flask_id is some(flask_id) { rows = rows.where("flask_id = {flask_id}") }
+  if filter.status is some(status) {
+    rows = rows.where(match status {
+      :out => "returned_on is null"
+      :overdue => "returned_on is null and due_on < {calendar.today()}"
+      :returned => "returned_on is not null"
+    })
+  }
+
+  tx.page<Delivery>(rows, "id", paging.page())
+}
+
+data Handover is Json {
+  order_id: Int,
+  // The level as it's measured now. It has no default, since the group pays from this level down,
+  // and an earlier reading or a forecast could include helium that has already boiled off.
+  litres: Amount,
+  handed_on: Date?,
+  due_on: Date?,
+  // Allows a flask that's set aside for another order.
+  reassign: Bool = false,
+}
+
+fn hand_over(staff: Technician, edit tx: Tx, id: Int, new: Handover) -> Created<Delivery> {
+  flask = flasks.find_in_store(edit tx, staff, id)
+  orders = access.orders(User.of_staff(staff))
+  order = error.found(tx.find<Order>(orders, new.order_id))
+  if order.status is not :open {
+    fail error.conflict("That order is {order.status}.", code: "order_not_open")
+  }
+
+  if flask.reserved_for is some(other) and other != order.id and not new.reassign {
+    fail error.conflict("The flask is set aside for order {other}.", code: "flask_reserved")
+  }
+
+  if new.litres > flask.reading.litres {
+    fail error.conflict(
+      "That's more than the flask last held. Record its fill first.",
+      code: "level_rose",
+    )
+  }
+
+  day = calendar.day_of_event(new.handed_on)
+  due_on = new.due_on else day.plus_days(usual_loan_days) else panic("it's before the year 9999")
+  error.check(due_on >= day, "A flask can't be due before its handover.", code: "due_too_soon")
+
+  flasks.record_level(edit tx, staff, flask, new.litres, day)
+  tx.must_change("update {orders} set delivered = delivered + {new.litres} where id = {order.id}")
+  delivery = row.required(tx.execute_one<Delivery>("""
+    insert into {access.deliveries(staff)}
+      (flask_id, order_id, group_id, litres_out, handed_on, due_on)
+    values ({id}, {order.id}, {order.group_id}, {new.litres}, {day}, {due_on}) returning *
+    """))
+
+  reservations.replan(edit tx)
+  Created(delivery)
+}
+
+data Return is Json { litres: Level, returned_on: Date? }
+
+// The technician only names the flask. It has at most one open delivery, and that gets the
+// leftover.
+fn take_back(staff: Technician, edit tx: Tx, id: Int, new: Return) -> Delivery {
+  flask = flasks.find(edit tx, staff, id)
+  delivery_id = flask.delivery_id
+    else fail error.conflict("The flask isn't with a group.", code: "flask_not_out")
+  delivery = row.required(tx.find<Delivery>(access.deliveries(staff), delivery_id))
+  check_leftover(delivery.litres_out, new.litres)
+
+  day = calendar.day_of_event(new.returned_on)
+  flasks.record_level(edit tx, staff, flask, new.litres, day)
+  returned = Delivery { ..delivery, litres_back: new.litres, returned_on: day }
+  tx.save(access.deliveries(staff), delivery, returned)
+  reservations.replan(edit tx)
+  returned
+}
+
+fn check_leftover(litres_out: Amount, litres_back: Level) {
+  if litres_back > litres_out {
+    fail error.conflict("A flask can't come back fuller than it left.", code: "level_rose")
+  }
+}

@@ -1,0 +1,105 @@
+import keys
+import tasks
+import server/scenarios
+import ./lab {
+  add_flask, add_group, add_member, admin, fill, hand_over, labels, order, skip_days, take_back,
+  with_server,
+}
+
+with scenarios, keys.Keys, keys.KeyChecks = lab.fake_keys()
+
+test "an order stays open until its flasks have delivered enough" {
+  with_server(() => {
+    ann = add_member("ann", add_group("Optics"))
+    (a, b) = (add_flask("A", 102), add_flask("B", 20))
+    _ = order(ann, 100, "2027-03-03")
+    skip_days(2)
+
+    // The flask has lost more than was expected.
+    expect hand_over(a, 1, 95).text_at("due_on") == "2027-03-17"
+    expect ann.get("/orders/1").json_at("delivered") == "95.00" and labels(1) == ["B"]
+    expect hand_over(b, 1, 18).status() == 201
+    expect ann.get("/orders/1").text_at("status") == "delivered"
+    expect ann.post("/orders/1/cancel", "").status() == 409
+    expect hand_over(add_flask("C", 9), 1, 9).text_at("code") == "order_not_open"
+  })
+}
+
+test "a return is matched to the flask's open delivery, and its leftover is offered again" {
+  with_server(() => {
+    (ann, bo) = (add_member("ann", add_group("Optics")), add_member("bo", add_group("Magnets")))
+    a = add_flask("A", 100)
+    _ = (order(ann, 100, "2027-03-01"), hand_over(a, 1, 100))
+    expect order(bo, 30, "2027-03-01").json_at("shortfall") == "30.00"
+    expect take_back(a, 100.01).text_at("code") == "level_rose"
+    expect take_back(a, 40).int_at("group_id") == 1 and labels(2) == ["A"]
+    expect take_back(a, 40).text_at("code") == "flask_not_out"
+
+    expect hand_over(a, 2, 40.01).text_at("code") == "level_rose"
+    _ = hand_over(a, 2, 39)
+    expect take_back(a, 5).int_at("group_id") == 2
+    expect ann.get("/deliveries").int_at("items.size") == 1
+    expect ann.get("/deliveries").json_at("items.0.litres_back") == "40.00"
+  })
+}
+
+test "a flask that's out can't be filled or handed over again" {
+  with_server(() => {
+    ann = add_member("ann", add_group("Optics"))
+    a = add_flask("A", 100)
+    _ = (order(ann, 200, "2027-03-01"), hand_over(a, 1, 100))
+    expect fill(a, 200).text_at("code") == "flask_out"
+    expect hand_over(a, 1, 100).text_at("code") == "flask_out"
+    expect admin().get("/flasks/{a}").int_at("delivery_id") == 1
+  })
+}
+
+test "a flask goes to another order only if the technician says so" {
+  with_server(() => {
+    ann = add_member("ann", add_group("Optics"))
+    a = add_flask("A", 100)
+    _ = (order(ann, 50, "2027-03-20"), order(ann, 50, "2027-03-01"))
+    expect hand_over(a, 2, 100).text_at("code") == "flask_reserved"
+    body = `{"order_id":2,"litres":100,"reassign":true}`
+    expect ann.post("/flasks/{a}/handover", body).status() == 403
+    expect admin().post("/flasks/{a}/handover", body).status() == 201
+    expect ann.get("/orders/1").json_at("shortfall") == "50.00"
+  })
+}
+
+test "a flask is overdue from the day after it's due" {
+  with_server(() => {
+    ann = add_member("ann", add_group("Optics"))
+    path = "/flasks/{add_flask("A", 100)}/handover"
+    _ = order(ann, 50, "2027-03-01")
+    expect admin().post(path, `{"order_id":1,"litres":99,"due_on":"2027-02-28"}`).status() == 400
+    expect admin().post(path, `{"order_id":1,"litres":99,"due_on":"2027-03-02"}`).status() == 201
+    skip_days(1)
+    expect ann.get("/deliveries?status=overdue").int_at("items.size") == 0
+    skip_days(1)
+    expect ann.get("/deliveries?status=overdue").int_at("items.size") == 1
+  })
+}
+
+test "of two handovers or two returns of a flask at once, one counts" {
+  with_server(() => {
+    ann = add_member("ann", add_group("Optics"))
+    a = add_flask("A", 100)
+    _ = order(ann, 500, "2027-03-01")
+    expect tasks.map_index(2, _ => hand_over(a, 1, 100).status()).sorted() == [201, 409]
+    expect tasks.map_index(2, _ => take_back(a, 10).status()).sorted() == [200, 409]
+    expect ann.get("/orders/1").json_at("delivered") == "100.00"
+  })
+}
+
+test "a handover that's retried after a lost reply is recorded once" {
+  with_server(() => {
+    ann = add_member("ann", add_group("Optics"))
+    path = "/flasks/{add_flask("A", 100)}/handover"
+    _ = order(ann, 500, "2027-03-01")
+    (client, body) = (admin().with_header("idempotency-key", "k"), `{"order_id":1,"litres":99}`)
+    _ = simulate(only: [:lost_reply], () => client.post(path, body))
+    expect client.post(path, body).status() == 201
+    expect ann.get("/orders/1").json_at("delivered") == "99.00"
+  })
+}
