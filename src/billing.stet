@@ -1,7 +1,7 @@
 // Works out a month's bills. It only looks at the values that it's given.
 import json { Json }
 import sql { Row }
-import ./units { Level, Litres, Money, Price }
+import ./units { Level, Litres, Money, Price, Volume }
 
 // What the manager decides when closing a month.
 pub data Terms { recovered_price: Price, lost_price: Price, plant_loss_litres: Level }
@@ -41,20 +41,95 @@ pub Bill is Row
 
 pub data Settlement { plant_loss_cost: Money, total: Money, bills: List<Bill> }
 
+// Whether `amount` is the cost of these litres, to the nearest cent.
+spec fn is_cost(amount: Money, litres: Volume, price: Money) -> Bool {
+  -50 < amount.units * 100 - litres.units * price.units <= 50
+}
+
+// The group is charged for what it took and didn't return, and for no other helium.
+spec fn charges_for_use(bill: Bill, usage: Usage, terms: Terms) -> Bool {
+  bill.group_id == usage.group_id
+    and bill.litres_credited + bill.litres_lost == usage.litres_taken - usage.litres_returned
+    and is_cost(bill.helium_charge, usage.litres_taken - usage.litres_returned, terms.lost_price)
+    and bill.total == bill.helium_charge - bill.recovery_credit + bill.plant_loss_share
+}
+
+// The credit is for all of the group's gas, up to what it took and didn't return.
+spec fn credits_recovery(bill: Bill, usage: Usage, terms: Terms) -> Bool {
+  gas = usage.gas_recovered + usage.gas_brought_forward
+  bill.litres_credited == min(gas, usage.litres_taken - usage.litres_returned)
+    and is_cost(
+      bill.recovery_credit,
+      bill.litres_credited,
+      terms.lost_price - terms.recovered_price,
+    )
+}
+
+// Gas is never made up or counted twice, and the lab never ends up paying a group.
+spec fn does_no_harm(bill: Bill, usage: Usage) -> Bool {
+  bill.litres_credited + bill.gas_carried_forward <= usage.gas_recovered + usage.gas_brought_forward
+    and bill.gas_carried_forward <= usage.litres_still_out
+    and 0 <= bill.recovery_credit <= bill.helium_charge
+}
+
+// Whether a share is less than a cent from the group's exact part of `amount`.
+spec fn is_fair_share(share: Money, amount: Money, usage: Usage, usages: [Usage]) -> Bool {
+  all_used = usages.sum(each => each.litres_taken.units - each.litres_returned.units)
+  used = usage.litres_taken.units - usage.litres_returned.units
+  if amount == 0 { return share == 0 }
+  -all_used < share.units * all_used - amount.units * used < all_used
+}
+
 // Returns none if there's a plant loss to pay for, and no group used any helium.
 pub fn settle(usages: [Usage], terms: Terms) -> Settlement? {
+  claim if usages.any(usage => usage.litres_taken > usage.litres_returned) { result is not none }
+  claim if terms.plant_loss_litres == 0 { result is not none }
+  claim if result is some(month) {
+    month.bills.size == usages.size and every i in 0..usages.size {
+      charges_for_use(month.bills[i], usages[i], terms)
+        and credits_recovery(month.bills[i], usages[i], terms)
+        and does_no_harm(month.bills[i], usages[i])
+        and is_fair_share(month.bills[i].plant_loss_share, month.plant_loss_cost, usages[i], usages)
+    }
+  }
+
+  claim if result is some(month) {
+    is_cost(month.plant_loss_cost, terms.plant_loss_litres, terms.lost_price)
+  }
+
+  claim if result is some(month) {
+    month.bills.sum(each => each.plant_loss_share.units) == month.plant_loss_cost.units
+      and month.bills.sum(each => each.total) == month.total
+  }
+
   plant_loss_cost = cost(terms.plant_loss_litres, terms.lost_price)
   shares = try share_by_use(plant_loss_cost, usages)
   bills = List.filled_by(usages.size, i => bill(usages[i], terms, shares[i]))
+  prove bills.map(each => each.plant_loss_share) == shares
   Settlement { plant_loss_cost, total: bills.sum(each => each.total), bills }
 }
 
 fn share_by_use(amount: Money, usages: [Usage]) -> List<Money>? {
+  claim if amount == 0 or usages.any(usage => usage.litres_taken > usage.litres_returned) {
+    result is not none
+  }
+
+  claim if result is some(shares) {
+    shares.size == usages.size and shares.sum(share => share.units) == amount.units
+  }
+
+  claim if amount >= 0 and result is some(shares) {
+    every i in 0..usages.size { is_fair_share(shares[i], amount, usages[i], usages) }
+  }
+
   if amount == 0 { return List.filled(usages.size, Money(0)) }
   amount.split_by_weights(usages.map(usage => usage.litres_used().units))
 }
 
 fn bill(usage: Usage, terms: Terms, plant_loss_share: Money) -> Bill {
+  claim charges_for_use(result, usage, terms), credits_recovery(result, usage, terms)
+  claim does_no_harm(result, usage), result.plant_loss_share == plant_loss_share
+
   used = usage.litres_used()
   gas = usage.gas_recovered + usage.gas_brought_forward
   credited = min(gas, used)
@@ -78,6 +153,28 @@ fn bill(usage: Usage, terms: Terms, plant_loss_share: Money) -> Bill {
   }
 }
 
+// Of two bills that differ only in the group's gas, the one with more gas is never higher. Each
+// whole litre more that's credited makes it lower.
+pub proof fn recovering_pays(usage: Usage, more_gas: Litres, terms: Terms, bills: (Bill, Bill)) {
+  spec better = Usage { ..usage, gas_recovered: more_gas }
+
+  require more_gas >= usage.gas_recovered, bills.0.plant_loss_share == bills.1.plant_loss_share
+  require charges_for_use(bills.0, usage, terms), credits_recovery(bills.0, usage, terms)
+  require charges_for_use(bills.1, better, terms), credits_recovery(bills.1, better, terms)
+
+  claim bills.1.total <= bills.0.total
+  claim if bills.1.litres_credited >= bills.0.litres_credited + 1 { bills.1.total < bills.0.total }
+
+  saving = terms.lost_price.units - terms.recovered_price.units
+  extra = bills.1.litres_credited.units - bills.0.litres_credited.units
+  prove extra >= 0 and saving >= 1
+  prove extra * saving >= extra
+  prove bills.1.litres_credited.units * saving
+    == bills.0.litres_credited.units * saving + extra * saving
+}
+
 fn cost(litres: Litres, price: Price) -> Money {
+  claim is_cost(result, litres, price)
+
   price.mul(litres, :half_up) else panic("a month's helium costs less than 10^16")
 }
