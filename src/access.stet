@@ -185,3 +185,19 @@ pub fn visible_deliveries(user: User) -> Rows<Deliveries> {
     :one_group(id) => Deliveries.rows().where("group_id = {id}").read_only()
   }
 }
+
+pub type Recoveries {}
+
+Recoveries is tables.Shared {
+  name = "recovery"
+  fixed = ["group_id", "litres", "recovered_on"]
+}
+
+pub fn recoveries(_: Technician) -> Writable<Recoveries, Everyone> { Recoveries.rows() }
+
+pub fn visible_recoveries(user: User) -> Rows<Recoveries> {
+  match user.reach {
+    :all_groups => Recoveries.rows().read_only()
+    :one_group(id) => Recoveries.rows().where("group_id = {id}").read_only()
+  }
+}

@@ -113,5 +113,17 @@ pub Migrations is db.Schema {
           select 1 from delivery where flask_id = reservation.flask_id and returned_on is null)
         """,
     ),
+    db.step(
+      "create_recovery",
+      """
+        create table recovery (
+          id bigserial primary key,
+          group_id bigint not null references research_group,
+          litres numeric(8, 2) not null check (litres > 0),
+          recovered_on date not null);
+        create index recovery_by_group on recovery (group_id, id);
+        create index recovery_by_day on recovery (recovered_on)
+        """,
+    ),
   ]
 }

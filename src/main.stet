@@ -16,6 +16,7 @@ import ./deliveries
 import ./flasks
 import ./groups
 import ./orders
+import ./recoveries
 import ./reservations
 
 fn add_routes(edit router: http.Router<Text>) {
@@ -25,6 +26,7 @@ fn add_routes(edit router: http.Router<Text>) {
   orders.add_routes(edit router)
   router.background(reservations.replan_hourly)
   deliveries.add_routes(edit router)
+  recoveries.add_routes(edit router)
   router.health("/healthz", () => true)
 }
 

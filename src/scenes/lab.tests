@@ -79,3 +79,8 @@ pub fn hand_over(flask_id: Int, order_id: Int, litres: Volume) -> Reply {
 pub fn take_back(flask_id: Int, litres: Volume) -> Reply {
   admin().post("/flasks/{flask_id}/return", json.object().put("litres", litres).finish())
 }
+
+pub fn recover(group_id: Int, litres: Volume) -> Reply {
+  admin()
+    .post("/recoveries", json.object().put("group_id", group_id).put("litres", litres).finish())
+}
