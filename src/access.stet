@@ -201,3 +201,25 @@ pub fn visible_recoveries(user: User) -> Rows<Recoveries> {
     :one_group(id) => Recoveries.rows().where("group_id = {id}").read_only()
   }
 }
+
+pub type ClosedMonths {}
+ClosedMonths is tables.Shared { name = "closed_month" }
+
+pub fn closed_months(_: Technician) -> Rows<ClosedMonths> { month_details() }
+
+// For showing the prices of a bill that the caller can see.
+pub fn month_details() -> Rows<ClosedMonths> { ClosedMonths.rows().read_only() }
+
+pub type Bills {}
+Bills is tables.Shared { name = "bill" }
+
+pub fn visible_bills(user: User) -> Rows<Bills> {
+  match user.reach {
+    :all_groups => Bills.rows().read_only()
+    :one_group(id) => Bills.rows().where("group_id = {id}").read_only()
+  }
+}
+
+pub fn for_closing(_: Manager) -> (Writable<ClosedMonths, Everyone>, Writable<Bills, Everyone>) {
+  (ClosedMonths.rows(), Bills.rows())
+}

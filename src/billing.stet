@@ -7,6 +7,9 @@ import ./units { Level, Litres, Money, Price, Volume }
 pub data Terms { recovered_price: Price, lost_price: Price, plant_loss_litres: Level }
   where recovered_price < lost_price, "needs a lost_price that's above its recovered_price"
 
+pub Terms is Json
+pub Terms is Row
+
 // One group's month. Its deliveries are those that came back in that month.
 pub data Usage {
   group_id: Int,

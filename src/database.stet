@@ -125,5 +125,49 @@ pub Migrations is db.Schema {
         create index recovery_by_day on recovery (recovered_on)
         """,
     ),
+    // A month is kept as text, such as 2027-03, which sorts in the order of time.
+    db.step(
+      "create_bill",
+      """
+        create table closed_month (
+          month text collate "C" primary key,
+          recovered_price numeric(7, 2) not null check (recovered_price >= 0),
+          lost_price numeric(7, 2) not null check (lost_price > recovered_price),
+          plant_loss_litres numeric(8, 2) not null check (plant_loss_litres >= 0),
+          plant_loss_cost numeric(18, 2) not null,
+          total numeric(18, 2) not null);
+        create table bill (
+          month text collate "C" not null references closed_month,
+          group_id bigint not null references research_group,
+          litres_taken numeric(18, 2) not null,
+          litres_returned numeric(18, 2) not null,
+          gas_recovered numeric(18, 2) not null,
+          gas_brought_forward numeric(18, 2) not null,
+          litres_credited numeric(18, 2) not null,
+          litres_lost numeric(18, 2) not null,
+          gas_carried_forward numeric(18, 2) not null,
+          helium_charge numeric(18, 2) not null,
+          recovery_credit numeric(18, 2) not null,
+          plant_loss_share numeric(18, 2) not null,
+          total numeric(18, 2) not null,
+          primary key (month, group_id),
+          constraint credit_within_use check (litres_credited <= litres_taken - litres_returned),
+          constraint lines_add_up check (total = helium_charge - recovery_credit + plant_loss_share));
+        create index bill_by_group on bill (group_id, month)
+        """,
+    ),
+    db_rules.always(
+      "bills_add_up",
+      "closed_month",
+      """
+        total = (select coalesce(sum(total), 0) from bill where month = closed_month.month)
+        and plant_loss_cost = (
+          select coalesce(sum(plant_loss_share), 0) from bill where month = closed_month.month)
+        """,
+    ),
+    db_rules.on_update("month_is_final", "closed_month", "false"),
+    db_rules.on_delete("month_is_kept", "closed_month", "false"),
+    db_rules.on_update("bill_is_final", "bill", "false"),
+    db_rules.on_delete("bill_is_kept", "bill", "false"),
   ]
 }

@@ -86,6 +86,7 @@ fn hand_over(staff: Technician, edit tx: Tx, id: Int, new: Handover) -> Created<
   }
 
   day = calendar.day_of_event(new.handed_on)
+  calendar.check_open(edit tx, staff, day)
   due_on = new.due_on else day.plus_days(usual_loan_days) else panic("it's before the year 9999")
   error.check(due_on >= day, "A flask can't be due before its handover.", code: "due_too_soon")
 
@@ -113,6 +114,7 @@ fn take_back(staff: Technician, edit tx: Tx, id: Int, new: Return) -> Delivery {
   check_leftover(delivery.litres_out, new.litres)
 
   day = calendar.day_of_event(new.returned_on)
+  calendar.check_open(edit tx, staff, day)
   flasks.record_level(edit tx, staff, flask, new.litres, day)
   returned = Delivery { ..delivery, litres_back: new.litres, returned_on: day }
   tx.save(access.deliveries(staff), delivery, returned)

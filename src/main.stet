@@ -15,6 +15,7 @@ import ./database
 import ./deliveries
 import ./flasks
 import ./groups
+import ./months
 import ./orders
 import ./recoveries
 import ./reservations
@@ -27,6 +28,7 @@ fn add_routes(edit router: http.Router<Text>) {
   router.background(reservations.replan_hourly)
   deliveries.add_routes(edit router)
   recoveries.add_routes(edit router)
+  months.add_routes(edit router)
   router.health("/healthz", () => true)
 }
 

@@ -2,6 +2,7 @@
 // and a clock that starts on 2027-03-01.
 import json
 import keys { FakeKeys }
+import time
 import server/db { Schema }
 import server/scenarios { Reply, TestClient, as_user, kill, start, wait }
 import server/test_db
@@ -83,4 +84,19 @@ pub fn take_back(flask_id: Int, litres: Volume) -> Reply {
 pub fn recover(group_id: Int, litres: Volume) -> Reply {
   admin()
     .post("/recoveries", json.object().put("group_id", group_id).put("litres", litres).finish())
+}
+
+// Orders a new flask for a group and hands it over today. Returns the flask's id.
+pub fn deliver(group_id: Int, label: Str, litres: Volume) -> Int {
+  flask_id = add_flask(label, litres)
+  body = json.object().put("group_id", group_id).put("litres", litres)
+  placed = admin().post("/orders", body.put("needed_on", time.date(Clock.now())).finish())
+  expect hand_over(flask_id, placed.int_at("id"), litres).status() == 201
+  flask_id
+}
+
+// Recovered helium costs 4 a litre, and lost helium 30.
+pub fn close(month: Str, plant_loss: Volume = 0) -> Reply {
+  terms = json.object().put("recovered_price", 4).put("lost_price", 30)
+  admin().post("/months/{month}/close", terms.put("plant_loss_litres", plant_loss).finish())
 }

@@ -1,0 +1,192 @@
+// Closing a month saves its bills, which never change afterward.
+import error
+import format
+import json { Json }
+import sql { Row }
+import time { Date, YearMonth }
+import server/db { Page, Tx }
+import server/http { Created }
+import server/row_ids { Id }
+import server/verbs { Verbs }
+import ./access { Flasks, Manager, Technician, User }
+import ./billing { Bill, Terms, Usage }
+import ./calendar
+import ./inputs { Paging }
+import ./units { Money }
+
+pub fn add_routes(edit router: http.Router<Text>) {
+  router.query("GET /months", list_months)
+  router.query("GET /months/:month", show_month)
+  router.change("POST /months/:month/close", close_month)
+  router.query("GET /bills", list_bills)
+}
+
+data ClosedMonth is Json, Row {
+  month: YearMonth,
+  terms: Terms,
+  plant_loss_cost: Money,
+  total: Money,
+}
+
+data Statement is Json {
+  summary: format.Flat<ClosedMonth>,
+  bills: List<Bill>,
+  overdue: List<Overdue>,
+}
+
+// A flask that was due by the month's last day, and wasn't back by the end of it.
+data Overdue is Json, Row {
+  flask_id: Id<Flasks>,
+  label: Text,
+  delivery_id: Int,
+  group_id: Int,
+  handed_on: Date,
+  due_on: Date,
+}
+
+fn list_months(staff: Technician, edit tx: Tx, paging: Paging) -> Page<ClosedMonth> {
+  tx.page<ClosedMonth>(access.closed_months(staff), "month", paging.page())
+}
+
+fn show_month(staff: Technician, edit tx: Tx, month: YearMonth) -> Statement {
+  summary = error.found(
+    tx.one<ClosedMonth>("select * from {access.closed_months(staff)} where month = {month}")
+  )
+
+  rows = access.visible_bills(User.of_staff(staff))
+  bills = tx.all<Bill>("select * from {rows} where month = {month} order by group_id")
+  Statement { summary: format.Flat(summary), bills, overdue: overdue(edit tx, staff, month) }
+}
+
+data MonthlyBill is Row { month: YearMonth, bill: Bill }
+
+fn close_month(
+  manager: Manager,
+  edit tx: Tx,
+  month: YearMonth,
+  terms: Terms,
+) -> Created<Statement> {
+  if month.last_day() >= calendar.today() {
+    fail error.conflict("That month isn't over yet.", code: "month_not_over")
+  }
+
+  statement = draw_up(edit tx, manager.staff, month, terms)
+  (months, bills) = access.for_closing(manager)
+  tx.insert(months, statement.summary.value)
+  _ = tx.insert_all(bills, statement.bills.map(bill => MonthlyBill { month, bill }))
+  Created(statement)
+}
+
+fn draw_up(edit tx: Tx, staff: Technician, month: YearMonth, terms: Terms) -> Statement {
+  last_closed = calendar.last_closed_month(edit tx, staff)
+  if last_closed is some(last) and month <= last {
+    fail error.conflict("That month or a later one has been closed.", code: "month_closed")
+  }
+
+  if first_unbilled_month(edit tx, staff, last_closed) is some(first) and first < month {
+    fail error.conflict(
+      "Close month {first.month} of {first.year} first.",
+      code: "earlier_month_open",
+    )
+  }
+
+  settled = billing.settle(usages(edit tx, staff, month, last_closed), terms)
+    else fail error.conflict(
+      "No group used any helium, so none can share the plant loss.",
+      code: "nobody_to_share_loss",
+    )
+
+  summary = ClosedMonth {
+    month,
+    terms,
+    plant_loss_cost: settled.plant_loss_cost,
+    total: settled.total,
+  }
+
+  Statement {
+    summary: format.Flat(summary),
+    bills: settled.bills,
+    overdue: overdue(edit tx, staff, month),
+  }
+}
+
+// Returns the first open month that has a return or some gas. Months with neither can be skipped.
+fn first_unbilled_month(edit tx: Tx, staff: Technician, last_closed: YearMonth?) -> YearMonth? {
+  closed_until = last_closed.map(month => month.last_day())
+  day = tx.one<Date>("""
+    select day from (
+      select returned_on as day from {access.deliveries(staff)}
+      union all select recovered_on from {access.recoveries(staff)}) event
+    where day > coalesce({closed_until}::date, '-infinity') order by day limit 1
+    """)
+
+  day.map(found => found.year_month())
+}
+
+// Returns the usage of each group that has anything to settle. No month since `last_closed` has had
+// any, so the gas that's brought forward comes from its bills.
+fn usages(
+  edit tx: Tx,
+  staff: Technician,
+  month: YearMonth,
+  last_closed: YearMonth?,
+) -> List<Usage> {
+  (first, last) = (month.first_day(), month.last_day())
+  tx.all<Usage>("""
+    select group_id, sum(taken) as litres_taken, sum(returned) as litres_returned,
+      sum(gas) as gas_recovered, sum(brought) as gas_brought_forward,
+      sum(still_out) as litres_still_out
+    from (
+      select group_id, litres_out as taken, coalesce(litres_back, 0) as returned,
+        0 as gas, 0 as brought, 0 as still_out
+      from {access.deliveries(staff)} where returned_on between {first} and {last}
+      union all
+      select group_id, 0, 0, litres, 0, 0
+      from {access.recoveries(staff)} where recovered_on between {first} and {last}
+      union all
+      select group_id, 0, 0, 0, gas_carried_forward, 0
+      from {access.visible_bills(User.of_staff(staff))} where month = {last_closed}
+      union all
+      select group_id, 0, 0, 0, 0, litres_out from {out_at_end_of(staff, last)}) entry
+    group by group_id having sum(taken + gas + brought) > 0 order by group_id
+    """)
+}
+
+fn out_at_end_of(staff: Technician, day: Date) -> sql.Rows<access.Deliveries> {
+  access.deliveries(staff)
+    .read_only()
+    .where("handed_on <= {day} and (returned_on is null or returned_on > {day})")
+}
+
+// Nothing can be dated in a closed month, so this list stays as it was at the closing.
+fn overdue(edit tx: Tx, staff: Technician, month: YearMonth) -> List<Overdue> {
+  tx.all<Overdue>("""
+    select flask.label, delivery.flask_id, delivery.id as delivery_id, delivery.group_id,
+      delivery.handed_on, delivery.due_on
+    from {out_at_end_of(staff, month.last_day())}
+    join {access.flasks(staff)} on flask.id = delivery.flask_id
+    where delivery.due_on <= {month.last_day()} order by delivery.due_on, delivery.id
+    """)
+}
+
+data Filter is http.Query { group_id: Int? = none, month: YearMonth? = none }
+data PricedBill is Row { month: YearMonth, terms: Terms, bill: Bill }
+data BillView is Json { month: YearMonth, terms: Terms, bill: format.Flat<Bill> }
+
+fn list_bills(user: User, edit tx: Tx, filter: Filter, paging: Paging) -> Page<BillView> {
+  var rows: sql.Rows<PricedBill> = """
+    select bill.*, closed_month.recovered_price, closed_month.lost_price,
+      closed_month.plant_loss_litres
+    from {access.visible_bills(user)}
+    join {access.month_details()} on closed_month.month = bill.month
+    """
+
+  if filter.group_id is some(group_id) { rows = rows.where("group_id = {group_id}") }
+  if filter.month is some(month) { rows = rows.where("month = {month}") }
+  page = tx.page<PricedBill>(rows, "month, group_id", paging.page())
+  items = page.items.map(each => {
+    BillView { month: each.month, terms: each.terms, bill: format.Flat(each.bill) }
+  })
+
+  Page { items, next: page.next }
+}

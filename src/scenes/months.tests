@@ -1,0 +1,110 @@
+import keys
+import tasks
+import server/scenarios
+import ./lab {
+  add_flask, add_group, add_member, add_technician, admin, close, deliver, hand_over, order,
+  recover, skip_days, take_back, with_server,
+}
+
+with scenarios, keys.Keys, keys.KeyChecks = lab.fake_keys()
+
+test "a group pays from the level at handover, less its leftover and its gas" {
+  with_server(() => {
+    (ann, bo) = (add_member("ann", add_group("Optics")), add_member("bo", add_group("Magnets")))
+    a = add_flask("A", 110)
+    _ = order(ann, 100, "2027-03-08")
+    skip_days(7)
+    _ = (hand_over(a, 1, 101), recover(1, 50), recover(1, 20), take_back(a, 21))
+    _ = (take_back(deliver(2, "B", 40), 0), recover(2, 55))
+    skip_days(24)
+
+    closed = close("2027-03", plant_loss: 0.01)
+    expect closed.status() == 201 and closed.json_at("total") == "740.30"
+    expect closed.json_at("bills.1.litres_credited") == "40.00"
+    expect admin().get("/months/2027-03").body == closed.body
+    expect bo.get("/bills").int_at("items.size") == 1 and bo.get("/months/2027-03").status() == 403
+    expect ann.get("/bills").json_at("items")
+      == `[{"month":"2027-03",`
+        + `"terms":{"recovered_price":4.00,"lost_price":30.00,"plant_loss_litres":0.01},`
+        + `"group_id":1,"litres_taken":101.00,"litres_returned":21.00,"gas_recovered":70.00,`
+        + `"gas_brought_forward":0.00,"litres_credited":70.00,"litres_lost":10.00,`
+        + `"gas_carried_forward":0.00,"helium_charge":2400.00,"recovery_credit":1820.00,`
+        + `"plant_loss_share":0.20,"total":580.20}]`
+  })
+}
+
+test "a flask that stays out is listed as overdue, and billed with its gas when it's back" {
+  with_server(() => {
+    _ = add_group("Optics")
+    skip_days(16)
+    (a, _) = (deliver(1, "due on the 31st", 100), recover(1, 60))
+    skip_days(1)
+    _ = deliver(1, "due on the 1st", 10)
+    skip_days(44)
+    _ = take_back(a, 20)
+
+    // It came back on the 1st of May, which is before March is closed.
+    march = close("2027-03")
+    expect march.json_at("total") == "0.00" and march.int_at("overdue.size") == 1
+    expect march.text_at("overdue.0.label") == "due on the 31st"
+    skip_days(31)
+
+    // April had nothing to settle.
+    may = close("2027-05")
+    expect may.json_at("bills.0.gas_brought_forward") == "60.00"
+      and may.json_at("total") == "840.00"
+    expect may.int_at("overdue.size") == 1 and may.text_at("overdue.0.label") == "due on the 1st"
+    expect admin().get("/months/2027-03").body == march.body
+  })
+}
+
+test "a manager closes months once each, in order, when they're over" {
+  with_server(() => {
+    (_, tess) = (add_group("Optics"), add_technician("tess"))
+    _ = recover(1, 5)
+    skip_days(30)
+    expect close("2027-03").text_at("code") == "month_not_over"
+    skip_days(31)
+    same_prices = `{"recovered_price":4,"lost_price":4,"plant_loss_litres":0}`
+    expect tess.post("/months/2027-03/close", same_prices).status() == 403
+    expect admin().post("/months/2027-03/close", same_prices).status() == 400
+    expect close("2027-04").text_at("code") == "earlier_month_open"
+    expect close("2027-03", plant_loss: 1).text_at("code") == "nobody_to_share_loss"
+    expect tasks.map_index(2, _ => close("2027-03").status()).sorted() == [201, 409]
+    expect close("2027-02").text_at("code") == "month_closed"
+    expect close("2027-04").status() == 201 and tess.get("/months").int_at("items.size") == 2
+  })
+}
+
+test "nothing can be dated in a closed month" {
+  with_server(() => {
+    ann = add_member("ann", add_group("Optics"))
+    (a, b) = (deliver(1, "A", 100), add_flask("B", 100))
+    _ = (order(ann, 5, "2027-03-01"), recover(1, 5))
+    skip_days(31)
+    _ = close("2027-03")
+    for refused in [
+      admin().post("/flasks/{a}/return", `{"litres":1,"returned_on":"2027-03-31"}`),
+      admin().post("/flasks/{b}/handover", `{"order_id":2,"litres":9,"handed_on":"2027-03-31"}`),
+      admin().post("/recoveries", `{"group_id":1,"litres":1,"recovered_on":"2027-03-31"}`),
+      admin().delete("/recoveries/1"),
+    ] {
+      expect refused.text_at("code") == "month_closed"
+    }
+
+    expect take_back(a, 1).status() == 200
+  })
+}
+
+test "a late return that races with the closing is either billed or refused" {
+  with_server(() => {
+    a = deliver(add_group("Optics"), "A", 100)
+    skip_days(31)
+    late = `{"litres":90,"returned_on":"2027-03-31"}`
+    (closed, returned) = simulate(only: [], () => {
+      tasks.all(() => close("2027-03"), () => admin().post("/flasks/{a}/return", late))
+    })
+
+    expect (returned.status(), closed.json_at("total")) is (200, "300.00") | (409, "0.00")
+  })
+}
