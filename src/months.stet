@@ -17,6 +17,7 @@ import ./units { Money }
 pub fn add_routes(edit router: http.Router<Text>) {
   router.query("GET /months", list_months)
   router.query("GET /months/:month", show_month)
+  router.query("GET /months/:month/preview", preview_month)
   router.change("POST /months/:month/close", close_month)
   router.query("GET /bills", list_bills)
 }
@@ -58,6 +59,12 @@ fn show_month(staff: Technician, edit tx: Tx, month: YearMonth) -> Statement {
   Statement { summary: format.Flat(summary), bills, overdue: overdue(edit tx, staff, month) }
 }
 
+// Shows what closing the month now would give, and saves nothing.
+fn preview_month(manager: Manager, edit tx: Tx, month: YearMonth, asked: Preview) -> Statement {
+  draw_up(edit tx, manager.staff, month, asked.terms.value)
+}
+
+data Preview is http.Query { terms: format.Flat<Terms> }
 data MonthlyBill is Row { month: YearMonth, bill: Bill }
 
 fn close_month(

@@ -108,3 +108,15 @@ test "a late return that races with the closing is either billed or refused" {
     expect (returned.status(), closed.json_at("total")) is (200, "300.00") | (409, "0.00")
   })
 }
+
+test "a preview shows what the closing will, and closes nothing" {
+  with_server(() => {
+    _ = (take_back(deliver(add_group("Optics"), "A", 100), 10), recover(1, 70))
+    path = "/months/2027-03/preview?plant_loss_litres=2&recovered_price=4"
+    expect admin().get("{path}&lost_price=4").status() == 400
+    preview = admin().get("{path}&lost_price=30")
+    expect preview.json_at("total") == "940.00" and admin().get("/months/2027-03").status() == 404
+    skip_days(31)
+    expect close("2027-03", plant_loss: 2).body == preview.body
+  })
+}
