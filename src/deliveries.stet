@@ -13,10 +13,11 @@ import ./flasks
 import ./inputs { Paging }
 import ./orders { Order }
 import ./reservations
-import ./units { Amount, Level }
+import ./units { Amount, Level, Volume }
 
 pub fn add_routes(edit router: http.Router<Text>) {
   router.query("GET /deliveries", list_deliveries)
+  router.change("PATCH /deliveries/:id", correct)
   router.change("POST /flasks/:id/handover", hand_over)
   router.change("POST /flasks/:id/return", take_back)
 }
@@ -68,8 +69,7 @@ data Handover is Json {
 
 fn hand_over(staff: Technician, edit tx: Tx, id: Int, new: Handover) -> Created<Delivery> {
   flask = flasks.find_in_store(edit tx, staff, id)
-  orders = access.orders(User.of_staff(staff))
-  order = error.found(tx.find<Order>(orders, new.order_id))
+  order = error.found(tx.find<Order>(access.orders(User.of_staff(staff)), new.order_id))
   if order.status is not :open {
     fail error.conflict("That order is {order.status}.", code: "order_not_open")
   }
@@ -91,7 +91,7 @@ fn hand_over(staff: Technician, edit tx: Tx, id: Int, new: Handover) -> Created<
   error.check(due_on >= day, "A flask can't be due before its handover.", code: "due_too_soon")
 
   flasks.record_level(edit tx, staff, flask, new.litres, day)
-  tx.must_change("update {orders} set delivered = delivered + {new.litres} where id = {order.id}")
+  count_toward_order(edit tx, staff, order.id, new.litres)
   delivery = row.required(tx.execute_one<Delivery>("""
     insert into {access.deliveries(staff)}
       (flask_id, order_id, group_id, litres_out, handed_on, due_on)
@@ -120,6 +120,50 @@ fn take_back(staff: Technician, edit tx: Tx, id: Int, new: Return) -> Delivery {
   tx.save(access.deliveries(staff), delivery, returned)
   reservations.replan(edit tx)
   returned
+}
+
+data Correction { litres_out: Amount?, litres_back: Level? }
+Correction is Json { null_is_none = false }
+
+// Mends a level that was entered wrongly, until the delivery has been billed.
+fn correct(staff: Technician, edit tx: Tx, id: Int, new: Correction) -> Delivery {
+  before = error.found(tx.find<Delivery>(access.deliveries(staff), id))
+  if before.returned_on is some(day) {
+    calendar.check_open(edit tx, staff, day)
+  } else if new.litres_back is not none {
+    fail error.conflict("The flask hasn't come back yet.", code: "flask_out")
+  }
+
+  after = Delivery {
+    ..before,
+    litres_out: new.litres_out else before.litres_out,
+    litres_back: new.litres_back else before.litres_back,
+  }
+
+  flask = flasks.find(edit tx, staff, before.flask_id)
+  flasks.check_fits(after.litres_out, flask.capacity)
+  if after.litres_back is some(litres_back) { check_leftover(after.litres_out, litres_back) }
+  tx.save(access.deliveries(staff), before, after)
+  count_toward_order(edit tx, staff, before.order_id, after.litres_out - before.litres_out)
+
+  // The flask's own level is wrong too, unless it has been measured since.
+  (old_level, day) = before.last_reading()
+  if flask.reading.litres == old_level and flask.reading.measured_on == day {
+    flasks.record_level(edit tx, staff, flask, after.last_reading().0, day)
+  }
+
+  reservations.replan(edit tx)
+  after
+}
+
+fn Delivery.last_reading(self) -> (Level, Date) {
+  if (@litres_back, @returned_on) is (some(litres), some(day)) { return (litres, day) }
+  (@litres_out, @handed_on)
+}
+
+fn count_toward_order(edit tx: Tx, staff: Technician, order_id: Int, litres: Volume) {
+  orders = access.orders(User.of_staff(staff))
+  tx.must_change("update {orders} set delivered = delivered + {litres} where id = {order_id}")
 }
 
 fn check_leftover(litres_out: Amount, litres_back: Level) {

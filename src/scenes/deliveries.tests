@@ -2,8 +2,8 @@ import keys
 import tasks
 import server/scenarios
 import ./lab {
-  add_flask, add_group, add_member, admin, fill, hand_over, labels, order, skip_days, take_back,
-  with_server,
+  add_flask, add_group, add_member, admin, close, deliver, fill, hand_over, labels, order,
+  skip_days, take_back, with_server,
 }
 
 with scenarios, keys.Keys, keys.KeyChecks = lab.fake_keys()
@@ -101,5 +101,28 @@ test "a handover that's retried after a lost reply is recorded once" {
     _ = simulate(only: [:lost_reply], () => client.post(path, body))
     expect client.post(path, body).status() == 201
     expect ann.get("/orders/1").json_at("delivered") == "99.00"
+  })
+}
+
+test "a corrected level reaches the order, the flask and the bill" {
+  with_server(() => {
+    a = deliver(add_group("Optics"), "A", 100)
+    expect admin().patch("/deliveries/1", `{"litres_back":5}`).text_at("code") == "flask_out"
+    expect admin().patch("/deliveries/1", `{"litres_out":251}`).text_at("code") == "over_capacity"
+    expect admin().patch("/deliveries/1", `{"litres_out":90}`).status() == 200
+    expect admin().get("/orders/1").json_at("shortfall") == "10.00"
+
+    _ = take_back(a, 3)
+    expect admin().patch("/deliveries/1", `{"litres_out":2}`).text_at("code") == "level_rose"
+    expect admin().patch("/deliveries/1", `{"litres_back":30}`).status() == 200
+    expect admin().get("/orders/1").json_at("flasks.0.expected_litres") == "30.00"
+
+    // A later fill isn't overwritten.
+    _ = (fill(a, 200), admin().patch("/deliveries/1", `{"litres_back":40}`))
+    expect admin().get("/flasks/{a}").json_at("litres") == "200.00"
+
+    skip_days(31)
+    expect close("2027-03").json_at("total") == "1500.00"
+    expect admin().patch("/deliveries/1", `{"litres_back":0}`).text_at("code") == "month_closed"
   })
 }
