@@ -90,3 +90,19 @@ test "an order is for the caller's own group, some helium and a day to come" {
     expect ann.get("/orders").int_at("items.size") == 0
   })
 }
+
+test "a group sees only its own orders, and only their flasks" {
+  with_server(() => {
+    (ann, bo) = (add_member("ann", add_group("Optics")), add_member("bo", add_group("Magnets")))
+    _ = (add_flask("for Optics", 50), add_flask("for Magnets", 100))
+    _ = (order(ann, 40, "2027-03-02"), order(bo, 90, "2027-03-02"))
+    for path in ["/orders", "/orders?status=open", "/orders?group_id=1"] {
+      listed = ann.get(path)
+      expect listed.int_at("items.size") == 1 and listed.int_at("items.0.id") == 1
+      expect not listed.contains("Magnets")
+    }
+
+    expect ann.get("/orders?group_id=2").int_at("items.size") == 0
+    expect ann.get("/orders/2").status() == 404
+  })
+}
