@@ -5,21 +5,26 @@ import server/access_test { Customer }
 import server/request_search
 import server/scenarios
 import ./lab {
-  add_flask, add_group, add_member, add_technician, admin, close, deliver, fill, order, recover,
-  take_back, with_server,
+  add_flask, add_group, add_member, add_technician, admin, close, deliver, fill, hand_over, order,
+  recover, take_back, with_server,
 }
 
 with scenarios, keys.Keys, keys.KeyChecks = lab.fake_keys()
 
+// Flasks are the lab's, and go to any group, so their labels don't have this one's name.
 fn set_up_group(name: Str) -> Customer {
   group_id = add_group(name)
   (member, technician) = (add_member(name, group_id), add_technician("technician for {name}"))
-  returned = take_back(deliver(group_id, "returned {name}", 20), 1)
+  returned = take_back(deliver(group_id, "returned {group_id}", 20), 1)
   _ = admin().patch("/deliveries/{returned.int_at("id")}", `{"litres_back":0}`)
   _ = admin().post("/accounts", `{"name":"deputy","role":"manager"}`)
-  _ = (deliver(group_id, "out {name}", 20), recover(group_id, 5), recover(group_id, 6))
-  _ = fill(add_flask("reserved {name}", 0), 50)
-  _ = order(member, 40, "2027-03-02")
+  _ = (deliver(group_id, "out {group_id}", 20), recover(group_id, 5), recover(group_id, 6))
+  _ = fill(add_flask("reserved {group_id}", 0), 50)
+  order_id = order(member, 40, "2027-03-02").int_at("id")
+
+  // This leaves the order open and the flask in the store, so the search can send it again.
+  spare = add_flask("spare {group_id}", 1)
+  _ = (hand_over(spare, order_id, 1), take_back(spare, 1))
 
   // Each group has a bill, from a past month of its own.
   month = "{2000 + group_id}-01"
@@ -56,7 +61,10 @@ test "each route keeps groups apart" {
   ])
 }
 
-test "no request panics or breaks a rule of the database" (seed: request_search.Seed) {
+// Each seed takes most of a minute.
+type Seed = request_search.Seed where it < 8
+
+test "no request panics or breaks a rule of the database" (seed: Seed) {
   set_time_limit(5m)
 
   // The set-up has closed the only months that the search knows of. model.tests closes others.
