@@ -18,3 +18,20 @@ SPEC.md leaves these open. Each has the answer that the service gives today.
 5. The flasks chosen for our order will hold enough on its day, or the order shows what's short. No flask is chosen for two orders, or out with two groups.
 6. Each delivery is billed once, to the group that took it, and a closed month never changes.
 7. No other group sees or changes our orders, deliveries, gas or bills.
+
+## Other rules
+- An order gets whole flasks: the emptiest one that's enough, or else the fullest and then the same again for the rest. So a group may get more than it ordered, and pays only for what it doesn't return.
+- An order stays open until the levels measured at its handovers reach its litres, however small the gap. The group can cancel the rest.
+- An order can't be for a past day. One that isn't collected stays open, and its flasks are chosen for today. That's looked at again each hour.
+- A flask that's set aside for one order goes to another only if the technician sends `reassign`. The first order then gets other flasks, or is short.
+- A handover above the flask's last measured level is refused until its fill is recorded. A correction is only held to the flask's capacity.
+- A fill records a level, so it also serves to correct one, or with 0 to take a flask out of use. A flask that's out can't be filled.
+- A flask that went to the wrong group is returned at the same level, which costs nothing, though it still counts toward the order. One that's lost is returned with 0.
+- An event's day is today unless it's given. It can't be in the future or before the flask's last measurement. A handover, a return or gas can't be dated in a closed month.
+- Gas counts in the month of its `recovered_on`, so a meter that's read late should be dated back. Gas beyond what was used and what's still out earns nothing.
+- A month can be closed once it's over, and can't be reopened. Months close in order, but one with no returns and no gas can be skipped, and then counts as closed.
+- Prices are given at each closing, and `lost_price` has to be above `recovered_price`.
+- A month in which no group used helium can't have a plant loss to pay for. Close it with 0, and add the loss to the next.
+- A group gets a bill if it returned a flask, recovered gas or brought gas forward. Half a cent rounds up. Spare cents of the plant loss go to the largest remainders, and then to the oldest group.
+- A month's overdue list has the flasks that were due by its last day and not back by the end of it. Being overdue costs nothing.
+- A flask, an order, a gas record and a plant loss have at most 100,000 litres, and a litre costs at most 10,000. A group has at most 200 open orders.
