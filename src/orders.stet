@@ -76,6 +76,11 @@ fn views(edit tx: Tx, user: User, orders: [Order]) -> List<OrderView> {
 }
 
 fn Order.view(self, reserved: [Reserved], today: Date) -> OrderView {
+  claim if @status is :open {
+    result.shortfall
+      == max(@litres - @delivered - result.flasks.sum(flask => flask.expected_litres), 0)
+  }
+
   // If an order isn't collected on its day, its flasks go on boiling off.
   day = max(@needed_on, today)
   flasks = reserved.map(flask => {

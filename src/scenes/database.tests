@@ -13,6 +13,7 @@ test "the database refuses a write that breaks a rule" {
   with_server(() => {
     _ = (add_group("Optics"), add_group("Magnets"))
     _ = (take_back(deliver(1, "A", 100), 0), deliver(1, "B", 100), recover(2, 5))
+    expect close("2027-02").status() == 201
     skip_days(31)
     expect close("2027-03").status() == 201
 
@@ -20,6 +21,7 @@ test "the database refuses a write that breaks a rule" {
       ("bill_is_final", "update bill set litres_lost = 0"),
       ("month_is_final", "update closed_month set lost_price = 31"),
       ("bill_is_kept", "delete from bill where total = 0"),
+      ("month_is_kept", "delete from closed_month where month = '2027-02'"),
       ("bills_add_up", "insert into closed_month values ('2027-04', 1, 2, 0, 0, 5)"),
       (
         "credit_within_use",
