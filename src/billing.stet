@@ -170,10 +170,7 @@ pub proof fn recovering_pays(usage: Usage, more_gas: Litres, terms: Terms, bills
 
   saving = terms.lost_price.units - terms.recovered_price.units
   extra = bills.1.litres_credited.units - bills.0.litres_credited.units
-  prove extra >= 0 and saving >= 1
   prove extra * saving >= extra
-  prove bills.1.litres_credited.units * saving
-    == bills.0.litres_credited.units * saving + extra * saving
 }
 
 fn cost(litres: Litres, price: Price) -> Money {

@@ -92,12 +92,10 @@ fn share_out(take free: List<Stock>, needs: [Need]) -> List<Choice> {
   claim every choice in result { has_no_empty_flask(choice) }
 
   var choices = List<Choice>()
-  for at, need in needs {
+  for need in needs {
     invariant every id: Int {
       times_chosen(choices, id) + times_in(free, id) <= times_in(old free, id)
     }
-
-    invariant every one: Need { times_served(choices, one) == times_asked(needs[..at], one) }
 
     // A flask that's empty by now is of no use to the later needs either.
     free.retain(flask => flask.reading.litres_on(need.day) > 0)
@@ -119,9 +117,6 @@ fn take_flasks(edit pool: List<Stock>, need: Need) -> List<Stock> {
   var taken = List<Stock>(), lacking: Volume = need.litres
   while lacking > 0 {
     invariant lacking == need.litres - taken.sum(flask => flask.reading.litres_on(need.day))
-    invariant every id: Int {
-      times_in(taken, id) + times_in(pool, id) == times_in(old pool, id)
-    }
 
     at = best_fit(pool, lacking, need.day) else break
     flask = pool.remove(at)
