@@ -68,6 +68,20 @@ spec fn credits_recovery(bill: Bill, usage: Usage, terms: Terms) -> Bool {
     )
 }
 
+// All of the gas that isn't credited is carried forward, up to the litres that are still out.
+spec fn carries_spare_gas(bill: Bill, usage: Usage) -> Bool {
+  spare = usage.gas_recovered + usage.gas_brought_forward - bill.litres_credited
+  bill.gas_carried_forward == min(spare, usage.litres_still_out)
+}
+
+// The bill shows the totals that it was worked out from, so that the group can check it.
+spec fn shows_usage(bill: Bill, usage: Usage) -> Bool {
+  bill.litres_taken == usage.litres_taken
+    and bill.litres_returned == usage.litres_returned
+    and bill.gas_recovered == usage.gas_recovered
+    and bill.gas_brought_forward == usage.gas_brought_forward
+}
+
 // Gas is never made up or counted twice, and the lab never ends up paying a group.
 spec fn does_no_harm(bill: Bill, usage: Usage) -> Bool {
   bill.litres_credited + bill.gas_carried_forward <= usage.gas_recovered + usage.gas_brought_forward
@@ -91,6 +105,8 @@ pub fn settle(usages: [Usage], terms: Terms) -> Settlement? {
     month.bills.size == usages.size and every i in 0..usages.size {
       charges_for_use(month.bills[i], usages[i], terms)
         and credits_recovery(month.bills[i], usages[i], terms)
+        and carries_spare_gas(month.bills[i], usages[i])
+        and shows_usage(month.bills[i], usages[i])
         and does_no_harm(month.bills[i], usages[i])
         and is_fair_share(month.bills[i].plant_loss_share, month.plant_loss_cost, usages[i], usages)
     }
@@ -131,6 +147,7 @@ fn share_by_use(amount: Money, usages: [Usage]) -> List<Money>? {
 
 fn bill(usage: Usage, terms: Terms, plant_loss_share: Money) -> Bill {
   claim charges_for_use(result, usage, terms), credits_recovery(result, usage, terms)
+  claim carries_spare_gas(result, usage), shows_usage(result, usage)
   claim does_no_harm(result, usage), result.plant_loss_share == plant_loss_share
 
   used = usage.litres_used()
@@ -171,6 +188,23 @@ pub proof fn recovering_pays(usage: Usage, more_gas: Litres, terms: Terms, bills
   saving = terms.lost_price.units - terms.recovered_price.units
   extra = bills.1.litres_credited.units - bills.0.litres_credited.units
   prove extra * saving >= extra
+}
+
+// A group loses no credit because a month ended while its flasks were out. If it then brings those
+// flasks back, the two bills credit as much as one bill for both months would have.
+pub proof fn waiting_loses_no_credit(
+  first: Usage,
+  next: Usage,
+  terms: (Terms, Terms),
+  bills: (Bill, Bill),
+) {
+  require credits_recovery(bills.0, first, terms.0), carries_spare_gas(bills.0, first)
+  require next.gas_brought_forward == bills.0.gas_carried_forward, next.gas_recovered == 0
+  require next.litres_taken <= first.litres_still_out, credits_recovery(bills.1, next, terms.1)
+
+  spec used = first.litres_taken - first.litres_returned + next.litres_taken - next.litres_returned
+  claim bills.0.litres_credited + bills.1.litres_credited
+    == min(first.gas_recovered + first.gas_brought_forward, used)
 }
 
 fn cost(litres: Litres, price: Price) -> Money {
