@@ -190,6 +190,22 @@ pub proof fn recovering_pays(usage: Usage, more_gas: Litres, terms: Terms, bills
   prove extra * saving >= extra
 }
 
+// The same for a whole month, with its shares of the plant loss. A group's bill is never higher for
+// having recovered more, whatever gas the other groups have.
+pub proof fn recovering_raises_no_bill(usages: [Usage], better: [Usage], terms: Terms, at: Size) {
+  require better.size == usages.size, at < usages.size
+  require every i in 0..usages.size {
+    better[i] == Usage { ..usages[i], gas_recovered: better[i].gas_recovered }
+  }
+
+  require better[at].gas_recovered >= usages[at].gas_recovered
+
+  claim if settle(usages, terms) returns some(before)
+      and settle(better, terms) returns some(after) {
+    after.bills[at].total <= before.bills[at].total
+  }
+}
+
 // A group loses no credit because a month ended while its flasks were out. If it then brings those
 // flasks back, the two bills credit as much as one bill for both months would have.
 pub proof fn waiting_loses_no_credit(
