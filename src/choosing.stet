@@ -15,10 +15,25 @@ pub Need is Row
 pub data Choice { need: Need, flasks: List<Stock> }
 
 pub fn litres_in(flasks: [Stock], day: Date) -> Volume {
+  claim result.units == will_hold(flasks, day)
+
   flasks.sum(flask => flask.reading.litres_on(day))
 }
 
-pub fn Choice.is_covered(self) -> Bool { litres_in(@flasks, @need.day) >= @need.litres }
+pub fn Choice.is_covered(self) -> Bool {
+  claim result == holds_enough(@flasks, @need)
+
+  litres_in(@flasks, @need.day) >= @need.litres
+}
+
+// In hundredths of a litre.
+spec fn will_hold(flasks: [Stock], day: Date) -> Int {
+  flasks.sum(flask => flask.reading.litres_on(day).units)
+}
+
+spec fn holds_enough(flasks: [Stock], need: Need) -> Bool {
+  will_hold(flasks, need.day) >= need.litres.units
+}
 
 spec fn times_in(flasks: [Stock], id: Int) -> Int { flasks.count(flask => flask.flask_id == id) }
 
@@ -36,6 +51,23 @@ spec fn has_no_empty_flask(choice: Choice) -> Bool {
   every flask in choice.flasks { flask.reading.litres_on(choice.need.day) > 0 }
 }
 
+spec fn is_chosen(choices: [Choice], flask: Stock) -> Bool {
+  any choice in choices { choice.flasks.has(flask) }
+}
+
+spec fn all_come_from(choices: [Choice], stock: [Stock]) -> Bool {
+  every choice in choices {
+    every flask in choice.flasks { stock.has(flask) }
+  }
+}
+
+// The flask will be empty on the day of each order that's short.
+spec fn helps_no_short_order(flask: Stock, choices: [Choice]) -> Bool {
+  every choice in choices {
+    holds_enough(choice.flasks, choice.need) or flask.reading.litres_on(choice.need.day) == 0
+  }
+}
+
 // Returns a choice for each need. An order keeps the flasks that it was promised, for as long as
 // they cover it. The rest go to the soonest need, and then to the oldest order.
 pub fn plan(stock: [Stock], needs: [Need]) -> List<Choice> {
@@ -43,6 +75,12 @@ pub fn plan(stock: [Stock], needs: [Need]) -> List<Choice> {
   claim every id: Int { times_chosen(result, id) <= times_in(stock, id) }
   claim every need: Need { times_served(result, need) == times_asked(needs, need) }
   claim every choice in result { has_no_empty_flask(choice) }
+  claim all_come_from(result, stock)
+
+  // An order is short only if no idle flask would help.
+  claim every flask in stock {
+    is_chosen(result, flask) or helps_no_short_order(flask, result)
+  }
 
   var free = copy stock
   (kept, waiting) = keep_promises(edit free, needs)
@@ -60,6 +98,9 @@ fn keep_promises(edit free: List<Stock>, needs: [Need]) -> (List<Choice>, List<N
   }
 
   claim every choice in result.0 { has_no_empty_flask(choice) }
+  claim every choice in result.0 { holds_enough(choice.flasks, choice.need) }
+  claim all_come_from(result.0, old free), every flask in free { (old free).has(flask) }
+  claim every flask in old free { free.has(flask) or is_chosen(result.0, flask) }
 
   var kept = List<Choice>(), waiting = List<Need>()
   for at, need in needs {
@@ -70,6 +111,10 @@ fn keep_promises(edit free: List<Stock>, needs: [Need]) -> (List<Choice>, List<N
     invariant every one: Need {
       times_served(kept, one) + times_asked(waiting, one) == times_asked(needs[..at], one)
     }
+
+    invariant every choice in kept { holds_enough(choice.flasks, choice.need) }
+    invariant all_come_from(kept, old free), every flask in free { (old free).has(flask) }
+    invariant every flask in old free { free.has(flask) or is_chosen(kept, flask) }
 
     var promised = free.filter(flask => flask.promised_to == need.order_id)
     if litres_in(promised, need.day) < need.litres {
@@ -85,16 +130,35 @@ fn keep_promises(edit free: List<Stock>, needs: [Need]) -> (List<Choice>, List<N
   (kept, waiting)
 }
 
-// Serves the needs in turn. They have to be in the order of their days.
+// Serves the needs in turn.
 fn share_out(take free: List<Stock>, needs: [Need]) -> List<Choice> {
+  proved require every later in 0..needs.size {
+    every sooner in 0..later { needs[sooner].day <= needs[later].day }
+  }
+
   claim every id: Int { times_chosen(result, id) <= times_in(old free, id) }
   claim every need: Need { times_served(result, need) == times_asked(needs, need) }
   claim every choice in result { has_no_empty_flask(choice) }
+  claim all_come_from(result, old free)
+  claim every flask in old free {
+    is_chosen(result, flask) or helps_no_short_order(flask, result)
+  }
 
   var choices = List<Choice>()
-  for need in needs {
+  for at, need in needs {
     invariant every id: Int {
       times_chosen(choices, id) + times_in(free, id) <= times_in(old free, id)
+    }
+
+    invariant all_come_from(choices, old free), every flask in free { (old free).has(flask) }
+    invariant every flask in old free {
+      is_chosen(choices, flask) or helps_no_short_order(flask, choices)
+    }
+
+    invariant every flask in old free {
+      free.has(flask)
+        or is_chosen(choices, flask)
+        or every later in at..needs.size { flask.reading.litres_on(needs[later].day) == 0 }
     }
 
     // A flask that's empty by now is of no use to the later needs either.
@@ -107,16 +171,23 @@ fn share_out(take free: List<Stock>, needs: [Need]) -> List<Choice> {
 
 // Moves flasks out of the pool until they cover the need, or no helium is left for its day.
 fn take_flasks(edit pool: List<Stock>, need: Need) -> List<Stock> {
-  claim litres_in(result, need.day) >= need.litres
-    or every flask in pool { flask.reading.litres_on(need.day) == 0 }
+  claim if holds_enough(old pool, need) { holds_enough(result, need) }
+  claim holds_enough(result, need) or every flask in pool { flask.reading.litres_on(need.day) == 0 }
   claim every flask in result { flask.reading.litres_on(need.day) > 0 }
   claim every id: Int {
     times_in(result, id) + times_in(pool, id) == times_in(old pool, id)
   }
 
+  claim every flask: Stock {
+    (old pool).has(flask) == (result.has(flask) or pool.has(flask))
+  }
+
   var taken = List<Stock>(), lacking: Volume = need.litres
   while lacking > 0 {
-    invariant lacking == need.litres - taken.sum(flask => flask.reading.litres_on(need.day))
+    invariant lacking.units == need.litres.units - will_hold(taken, need.day)
+    invariant will_hold(taken, need.day) + will_hold(pool, need.day)
+      == will_hold(old pool, need.day)
+    invariant every one: Stock { (old pool).has(one) == (taken.has(one) or pool.has(one)) }
 
     at = best_fit(pool, lacking, need.day) else break
     flask = pool.remove(at)
