@@ -37,6 +37,13 @@ spec fn holds_enough(flasks: [Stock], need: Need) -> Bool {
 
 spec fn times_in(flasks: [Stock], id: Int) -> Int { flasks.count(flask => flask.flask_id == id) }
 
+// Each flask of `whole` is either taken or left.
+spec fn are_parts_of(whole: [Stock], taken: [Stock], left: [Stock]) -> Bool {
+  (every id: Int {
+    times_in(taken, id) + times_in(left, id) == times_in(whole, id)
+  }) and every flask: Stock { whole.has(flask) == (taken.has(flask) or left.has(flask)) }
+}
+
 spec fn times_chosen(choices: [Choice], id: Int) -> Int {
   choices.sum(choice => times_in(choice.flasks, id))
 }
@@ -68,6 +75,26 @@ spec fn helps_no_short_order(flask: Stock, choices: [Choice]) -> Bool {
   }
 }
 
+spec fn promised_to(stock: [Stock], order_id: Int) -> [Stock] {
+  stock.filter(flask => flask.promised_to == order_id)
+}
+
+spec fn is_promised_enough(stock: [Stock], need: Need) -> Bool {
+  holds_enough(promised_to(stock, need.order_id), need)
+}
+
+// The order is covered by flasks that it was promised.
+spec fn is_kept(choice: Choice) -> Bool {
+  holds_enough(choice.flasks, choice.need)
+    and every flask in choice.flasks { flask.promised_to == choice.need.order_id }
+}
+
+spec fn names_orders_once(needs: [Need]) -> Bool {
+  every later in 0..needs.size {
+    every sooner in 0..later { needs[sooner].order_id != needs[later].order_id }
+  }
+}
+
 // Returns a choice for each need. An order keeps the flasks that it was promised, for as long as
 // they cover it. The rest go to the soonest need, and then to the oldest order.
 pub fn plan(stock: [Stock], needs: [Need]) -> List<Choice> {
@@ -80,6 +107,13 @@ pub fn plan(stock: [Stock], needs: [Need]) -> List<Choice> {
   // An order is short only if no idle flask would help.
   claim every flask in stock {
     is_chosen(result, flask) or helps_no_short_order(flask, result)
+  }
+
+  // An order keeps its flasks while they cover it, whatever other orders there are.
+  claim if names_orders_once(needs) {
+    every choice in result {
+      if is_promised_enough(stock, choice.need) { is_kept(choice) }
+    }
   }
 
   var free = copy stock
@@ -98,7 +132,11 @@ fn keep_promises(edit free: List<Stock>, needs: [Need]) -> (List<Choice>, List<N
   }
 
   claim every choice in result.0 { has_no_empty_flask(choice) }
-  claim every choice in result.0 { holds_enough(choice.flasks, choice.need) }
+  claim every choice in result.0 { is_kept(choice) }
+  claim if names_orders_once(needs) {
+    every need in result.1 { not is_promised_enough(old free, need) }
+  }
+
   claim all_come_from(result.0, old free), every flask in free { (old free).has(flask) }
   claim every flask in old free { free.has(flask) or is_chosen(result.0, flask) }
 
@@ -112,22 +150,67 @@ fn keep_promises(edit free: List<Stock>, needs: [Need]) -> (List<Choice>, List<N
       times_served(kept, one) + times_asked(waiting, one) == times_asked(needs[..at], one)
     }
 
-    invariant every choice in kept { holds_enough(choice.flasks, choice.need) }
+    invariant every choice in kept { is_kept(choice) }
+    invariant if names_orders_once(needs) {
+      every one in waiting { not is_promised_enough(old free, one) }
+        and every later in at..needs.size {
+          is_promised_enough(free, needs[later]) == is_promised_enough(old free, needs[later])
+        }
+    }
+
     invariant all_come_from(kept, old free), every flask in free { (old free).has(flask) }
     invariant every flask in old free { free.has(flask) or is_chosen(kept, flask) }
 
-    var promised = free.filter(flask => flask.promised_to == need.order_id)
-    if litres_in(promised, need.day) < need.litres {
-      waiting.push(need)
-      continue
+    match take_promised(edit free, need) {
+      some(flasks) => kept.push(Choice { need, flasks })
+      none => waiting.push(need)
     }
-
-    free.retain(flask => flask.promised_to != need.order_id)
-    kept.push(Choice { need, flasks: take_flasks(edit promised, need) })
-    free.append(promised)  // The order can do without these.
   }
 
   (kept, waiting)
+}
+
+// Moves the order's promised flasks out of the pool, if they still cover it.
+fn take_promised(edit pool: List<Stock>, need: Need) -> List<Stock>? {
+  claim (result is not none) == is_promised_enough(old pool, need)
+  claim if result is none { pool == old pool }
+  claim if result is some(taken) {
+    holds_enough(taken, need) and every flask in taken {
+      flask.promised_to == need.order_id and flask.reading.litres_on(need.day) > 0
+    }
+  }
+
+  claim if result is some(taken) { are_parts_of(old pool, taken, pool) }
+  claim every other: Int {
+    other == need.order_id or promised_to(pool, other) == promised_to(old pool, other)
+  }
+
+  var promised = pool.filter(flask => flask.promised_to == need.order_id)
+  if litres_in(promised, need.day) < need.litres { return none }
+
+  pool.retain(flask => flask.promised_to != need.order_id)
+  taken = take_flasks(edit promised, need)
+  prove every other: Int {
+    other == need.order_id or promised_to(pool + promised, other) == promised_to(old pool, other)
+  } by {
+    if other != need.order_id {
+      other_promises_stay(old pool, promised, need.order_id, other)
+    }
+  }
+
+  pool.append(promised)  // The order can do without these.
+  taken
+}
+
+proof fn other_promises_stay(pool: [Stock], spare: [Stock], order_id: Int, other: Int) {
+  require other != order_id, every flask in spare { flask.promised_to == order_id }
+
+  spec rest = pool.filter(flask => flask.promised_to != order_id)
+  claim promised_to(rest + spare, other) == promised_to(pool, other)
+
+  filter_join(rest, spare, flask => flask.promised_to == other)
+  filter_none(spare, flask => flask.promised_to == other)
+  prove promised_to(rest, other) == promised_to(pool, other)
 }
 
 // Serves the needs in turn.
@@ -174,20 +257,14 @@ fn take_flasks(edit pool: List<Stock>, need: Need) -> List<Stock> {
   claim if holds_enough(old pool, need) { holds_enough(result, need) }
   claim holds_enough(result, need) or every flask in pool { flask.reading.litres_on(need.day) == 0 }
   claim every flask in result { flask.reading.litres_on(need.day) > 0 }
-  claim every id: Int {
-    times_in(result, id) + times_in(pool, id) == times_in(old pool, id)
-  }
-
-  claim every flask: Stock {
-    (old pool).has(flask) == (result.has(flask) or pool.has(flask))
-  }
+  claim are_parts_of(old pool, result, pool)
 
   var taken = List<Stock>(), lacking: Volume = need.litres
   while lacking > 0 {
     invariant lacking.units == need.litres.units - will_hold(taken, need.day)
     invariant will_hold(taken, need.day) + will_hold(pool, need.day)
       == will_hold(old pool, need.day)
-    invariant every one: Stock { (old pool).has(one) == (taken.has(one) or pool.has(one)) }
+    invariant are_parts_of(old pool, taken, pool)
 
     at = best_fit(pool, lacking, need.day) else break
     flask = pool.remove(at)
