@@ -95,6 +95,24 @@ spec fn names_orders_once(needs: [Need]) -> Bool {
   }
 }
 
+spec fn goes_before(first: Need, second: Need) -> Bool {
+  first.day < second.day or (first.day == second.day and first.order_id < second.order_id)
+}
+
+// The other order has a flask that the short one could have used, though it comes later.
+spec fn is_passed_over(short: Choice, other: Choice) -> Bool {
+  not holds_enough(short.flasks, short.need)
+    and goes_before(short.need, other.need)
+    and any flask in other.flasks { flask.reading.litres_on(short.need.day) > 0 }
+}
+
+// Without any one of the flasks, the order would be short.
+spec fn has_none_to_spare(flasks: [Stock], need: Need) -> Bool {
+  every flask in flasks {
+    will_hold(flasks, need.day) - flask.reading.litres_on(need.day).units < need.litres.units
+  }
+}
+
 // Returns a choice for each need. An order keeps the flasks that it was promised, for as long as
 // they cover it. The rest go to the soonest need, and then to the oldest order.
 pub fn plan(stock: [Stock], needs: [Need]) -> List<Choice> {
@@ -116,6 +134,13 @@ pub fn plan(stock: [Stock], needs: [Need]) -> List<Choice> {
     }
   }
 
+  // Only a promise lets an order go ahead of one that's sooner or older.
+  claim every short in result {
+    every other in result { not is_passed_over(short, other) or is_kept(other) }
+  }
+
+  claim every choice in result { has_none_to_spare(choice.flasks, choice.need) }
+
   var free = copy stock
   (kept, waiting) = keep_promises(edit free, needs)
   kept + share_out(free, waiting.sorted_by(need => (need.day, need.order_id)))
@@ -132,7 +157,10 @@ fn keep_promises(edit free: List<Stock>, needs: [Need]) -> (List<Choice>, List<N
   }
 
   claim every choice in result.0 { has_no_empty_flask(choice) }
-  claim every choice in result.0 { is_kept(choice) }
+  claim every choice in result.0 {
+    is_kept(choice) and has_none_to_spare(choice.flasks, choice.need)
+  }
+
   claim if names_orders_once(needs) {
     every need in result.1 { not is_promised_enough(old free, need) }
   }
@@ -150,7 +178,10 @@ fn keep_promises(edit free: List<Stock>, needs: [Need]) -> (List<Choice>, List<N
       times_served(kept, one) + times_asked(waiting, one) == times_asked(needs[..at], one)
     }
 
-    invariant every choice in kept { is_kept(choice) }
+    invariant every choice in kept {
+      is_kept(choice) and has_none_to_spare(choice.flasks, choice.need)
+    }
+
     invariant if names_orders_once(needs) {
       every one in waiting { not is_promised_enough(old free, one) }
         and every later in at..needs.size {
@@ -180,7 +211,10 @@ fn take_promised(edit pool: List<Stock>, need: Need) -> List<Stock>? {
     }
   }
 
-  claim if result is some(taken) { are_parts_of(old pool, taken, pool) }
+  claim if result is some(taken) {
+    are_parts_of(old pool, taken, pool) and has_none_to_spare(taken, need)
+  }
+
   claim every other: Int {
     other == need.order_id or promised_to(pool, other) == promised_to(old pool, other)
   }
@@ -216,7 +250,7 @@ proof fn other_promises_stay(pool: [Stock], spare: [Stock], order_id: Int, other
 // Serves the needs in turn.
 fn share_out(take free: List<Stock>, needs: [Need]) -> List<Choice> {
   proved require every later in 0..needs.size {
-    every sooner in 0..later { needs[sooner].day <= needs[later].day }
+    every sooner in 0..later { not goes_before(needs[later], needs[sooner]) }
   }
 
   claim every id: Int { times_chosen(result, id) <= times_in(old free, id) }
@@ -227,8 +261,21 @@ fn share_out(take free: List<Stock>, needs: [Need]) -> List<Choice> {
     is_chosen(result, flask) or helps_no_short_order(flask, result)
   }
 
+  claim every short in result {
+    every other in result { not is_passed_over(short, other) }
+  }
+
+  claim every choice in result { has_none_to_spare(choice.flasks, choice.need) }
+
   var choices = List<Choice>()
   for at, need in needs {
+    invariant choices.size == at, every done in 0..at { choices[done].need == needs[done] }
+    invariant every flask in free { helps_no_short_order(flask, choices) }
+    invariant every short in choices {
+      every other in choices { not is_passed_over(short, other) }
+    }
+
+    invariant every choice in choices { has_none_to_spare(choice.flasks, choice.need) }
     invariant every id: Int {
       times_chosen(choices, id) + times_in(free, id) <= times_in(old free, id)
     }
@@ -257,14 +304,19 @@ fn take_flasks(edit pool: List<Stock>, need: Need) -> List<Stock> {
   claim if holds_enough(old pool, need) { holds_enough(result, need) }
   claim holds_enough(result, need) or every flask in pool { flask.reading.litres_on(need.day) == 0 }
   claim every flask in result { flask.reading.litres_on(need.day) > 0 }
-  claim are_parts_of(old pool, result, pool)
+  claim are_parts_of(old pool, result, pool), has_none_to_spare(result, need)
 
   var taken = List<Stock>(), lacking: Volume = need.litres
   while lacking > 0 {
     invariant lacking.units == need.litres.units - will_hold(taken, need.day)
     invariant will_hold(taken, need.day) + will_hold(pool, need.day)
       == will_hold(old pool, need.day)
-    invariant are_parts_of(old pool, taken, pool)
+    invariant are_parts_of(old pool, taken, pool), has_none_to_spare(taken, need)
+    invariant lacking <= 0 or every one in taken {
+      every left in pool {
+        left.reading.litres_on(need.day) <= one.reading.litres_on(need.day)
+      }
+    }
 
     at = best_fit(pool, lacking, need.day) else break
     flask = pool.remove(at)
@@ -281,6 +333,12 @@ fn best_fit(pool: [Stock], lacking: Volume, day: Date) -> Size? {
   claim if result is some(found) { found < pool.size and pool[found].reading.litres_on(day) > 0 }
   claim if result is none and lacking > 0 {
     every flask in pool { flask.reading.litres_on(day) == 0 }
+  }
+
+  claim if result is some(found) and pool[found].reading.litres_on(day) < lacking {
+    every flask in pool {
+      flask.reading.litres_on(day) <= pool[found].reading.litres_on(day)
+    }
   }
 
   at = try pool.find_min_by(flask => {
