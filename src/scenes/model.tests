@@ -1,118 +1,94 @@
-// Runs generated histories through the server and through a plain ledger in whole litres, and
-// compares the bills.
+// Generated histories of the whole lab. history.tests plays them, and says what's compared.
 import keys
-import time { YearMonth }
-import server/scenarios { Reply }
-import ../units { Money, Volume }
-import ./lab { add_group, close, deliver, recover, skip_days, take_back, with_server }
+import random { Rng }
+import server/scenarios
+import ../units { Volume }
+import ./history { Action, Case, play }
+import ./lab
 
 with scenarios, keys.Keys, keys.KeyChecks = lab.fake_keys()
 
-type Group = Int where 1 <= it <= 2
-type Litres = Int where 1 <= it <= 100
-type Percent = Int where 0 <= it <= 100
-
-type Action = deliver(Group, Litres) | return_oldest(Percent) | recover(Group, Litres) | wait
-
-data Loan { flask_id: Int, group: Group, litres: Int, due: Moment }
-
-// A group's open month.
-data Tab { used: Int = 0, gas: Int = 0 }
-
-type Ledger { loans: List<Loan> = [], tabs: [Tab; 2] = [Tab {}; 2], flasks: Int = 0 }
-
-fn this_month() -> YearMonth { time.date(Clock.now()).year_month() }
-
-fn Ledger.act(edit self, action: Action) {
-  match action {
-    :deliver(group, litres) => {
-      @flasks += 1
-      flask_id = deliver(group, "{@flasks}", Volume(litres))
-      @loans.push(Loan { flask_id, group, litres, due: Clock.now() + 24h * 14 })
-    }
-    :return_oldest(percent) => if not @loans.is_empty() {
-      loan = @loans.remove(0)
-      left = loan.litres * percent / 100
-      expect take_back(loan.flask_id, Volume(left)).status() == 200
-      @tabs[loan.group - 1].used += loan.litres - left
-    }
-    :recover(group, litres) => {
-      expect recover(group, Volume(litres)).status() == 201
-      @tabs[group - 1].gas += litres
-    }
-    :wait => {
-      month = this_month()
-      skip_days(17)
-      if this_month() != month { @close_month(month) }
-    }
-  }
-}
-
-fn cents(reply: Reply, path: Str) -> Int {
-  (Money.read(reply.json_at(path)) else panic("it's an amount")).units
-}
-
-fn Ledger.close_month(edit self, month: YearMonth) {
-  all_used = @tabs.sum(tab => tab.used)
-  loss_cents = if all_used > 0 { 21_210 } else { 0 }
-  closed = close("{month}", plant_loss: if all_used > 0 { 7.07 } else { 0 })
-  expect closed.int_at("overdue.size")
-    == @loans.count(loan => time.date(loan.due) <= month.last_day())
-
-  var billed = [0, 0]
-  for i in 0..closed.int_at("bills.size") {
-    billed[closed.int_at("bills.{i}.group_id") - 1] += cents(closed, "bills.{i}.total")
-  }
-
-  var shared = 0
-  for i, tab in copy @tabs {
-    recovered = min(tab.gas, tab.used)
-    share = billed[i] - recovered * 400 - (tab.used - recovered) * 3000
-    expect (share * all_used - loss_cents * tab.used).abs() < max(all_used, 1) and share >= 0
-    shared += share
-
-    still_out = @loans.filter(loan => loan.group == i + 1).sum(loan => loan.litres)
-    @tabs[i] = Tab { gas: min(tab.gas - recovered, still_out) }
-  }
-
-  expect shared == loss_cents and cents(closed, "total") == billed.sum()
-}
-
-fn play(actions: [Action]) {
-  with_server(() => {
-    _ = (add_group("Optics"), add_group("Magnets"))
-    var ledger = Ledger {}
-    for action in actions { ledger.act(action) }
-    for _ in 0..2 { ledger.act(:wait) }
-  })
-}
-
 type Actions = List<Action> where it.size <= 20
 
+// These are short, so a failure is shrunk to a few actions.
 test "the bills agree with a plain ledger" (actions: Actions) {
   set_time_limit(5m)
-  play(actions)
+  opening: List<Action> = [:add_flask(80.5, 1.25), :order(1, 50, 3), :order(2, 70.25, 1), :wait(2)]
+  _ = play(opening + actions)
+}
+
+// Half are a multiple of 25, which makes for ties and for exact fits.
+fn draw_litres(edit rng: Rng) -> history.Litres {
+  Volume.units(if rng.chance(0.5) { 2500 * rng.between(1, 4) } else { rng.between(1, 10_000) })
+}
+
+fn draw_action(edit rng: Rng) -> Action {
+  (one, other, group) = (rng.below(60), rng.below(60), rng.between(1, 3))
+  litres = draw_litres(edit rng)
+  little = Volume.units(if rng.chance(0.3) { 0 } else { rng.between(1, 200) })
+  left = if rng.chance(0.3) { 100 * rng.below(2) } else { rng.between(0, 100) }
+  days = rng.between(0, 12)
+
+  match rng.below(100) {
+    0..=14 => :fill(one, litres)
+    15..=31 => :order(group, litres, days)
+    32..=52 => :hand_over(one, other, little)
+    53..=68 => :take_back(one, left)
+    69..=80 => :recover(group, litres)
+    81..=92 => :wait(days)
+    else => :close_oldest(little)
+  }
+}
+
+// Several months of a lab with five flasks, so that each goes out again and again.
+fn long_history(seed: u64) -> List<Action> {
+  var rng = random.new(seed)
+  var actions: List<Action> = []
+  for boil_off in [0, 25, 50, 100, 125] {
+    actions.push(:add_flask(draw_litres(edit rng), Volume.units(boil_off)))
+  }
+
+  for _ in 0..200 { actions.push(draw_action(edit rng)) }
+  actions
+}
+
+// Each seed takes a few seconds.
+type Seed = u64 where it < 48
+
+test "a long history agrees with the ledger" (seed: Seed) {
+  set_time_limit(5m)
+  _ = play(long_history(seed))
+}
+
+test "a long history reaches each of the hard cases" {
+  set_time_limit(5m)
+  reached = play(long_history(1))
+  expect Case.all.filter(case => not reached.has(case)) == []
+}
+
+// Hands a new, full flask to a group. Of up to six records, a Pick of 59 is the newest.
+fn delivery(group: history.Group, litres: history.Litres) -> List<Action> {
+  [:add_flask(litres, 1), :order(group, litres, 0), :hand_over(59, 0, 0)]
 }
 
 test "gas is carried over several months, and credited once" {
-  play([
-    :deliver(1, 100),
-    :deliver(2, 30),
-    :deliver(1, 50),
-    :recover(1, 90),
-    :recover(1, 90),
-    :wait,
-    :wait,
-    :wait,
-    :wait,
-    :return_oldest(20),
-    :return_oldest(0),
-    :wait,
-    :wait,
-    :return_oldest(50),
-    :wait,
-    :wait,
-    :deliver(1, 10),
-    :return_oldest(0),
-  ])
+  month: List<Action> = [:wait(17), :wait(17), :close_oldest(2)]
+  reached = play(
+    [
+      delivery(1, 100),
+      delivery(2, 30),
+      delivery(1, 50),
+      [:recover(1, 90), :recover(1, 90)],
+      month,
+      month,
+      [:take_back(0, 20), :take_back(0, 0)],
+      month,
+      [:take_back(0, 50)],
+      month,
+      delivery(1, 10),
+      [:take_back(0, 0)],
+    ].flat_map(actions => actions)
+  )
+
+  expect reached.has(:gas_brought_forward)
 }

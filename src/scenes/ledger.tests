@@ -1,0 +1,149 @@
+// A plain ledger of the lab, written from SPEC.md and NOTES.md. It shares no code with the service.
+import json { Json }
+import time { Date, YearMonth }
+import ../units { Money, Volume }
+
+pub const group_ids = [1, 2, 3]
+
+pub data Flask { id: Int, litres: Volume, measured_on: Date, boil_off_per_day: Volume }
+
+pub fn Flask.holds_on(self, day: Date) -> Volume {
+  max(@litres - @boil_off_per_day * max(time.days_between(@measured_on, day), 0), 0)
+}
+
+pub data Order { id: Int, group_id: Int, litres: Volume, needed_on: Date }
+
+pub data Loan {
+  id: Int,
+  flask_id: Int,
+  order_id: Int,
+  group_id: Int,
+  litres_out: Volume,
+  handed_on: Date,
+  due_on: Date,
+  litres_back: Volume? = none,
+  returned_on: Date? = none,
+}
+
+pub Loan is Json
+
+pub fn Loan.is_back_by(self, day: Date) -> Bool { @returned_on is some(back) and back <= day }
+
+pub data Gas { id: Int, group_id: Int, litres: Volume, recovered_on: Date }
+
+// A bill, without its share of the plant loss.
+pub data Bill {
+  group_id: Int,
+  litres_taken: Volume,
+  litres_returned: Volume,
+  gas_recovered: Volume,
+  gas_brought_forward: Volume,
+  litres_credited: Volume,
+  litres_lost: Volume,
+  gas_carried_forward: Volume,
+  helium_charge: Money,
+  recovery_credit: Money,
+}
+
+pub Bill is Json
+
+pub data Ledger {
+  flasks: List<Flask> = [],
+  orders: List<Order> = [],
+  loans: List<Loan> = [],
+  gas: List<Gas> = [],
+  // Records are ticked off as they're billed, where the service goes by their dates.
+  billed_loans: Set<Int> = Set(),
+  billed_gas: Set<Int> = Set(),
+  spare_gas: Map<Int, Volume> = Map(),
+  last_closed: YearMonth? = none,
+}
+
+pub fn Ledger.open_loans(self) -> List<Loan> { @loans.filter(loan => loan.returned_on is none) }
+
+pub fn Ledger.in_store(self) -> List<Flask> {
+  @flasks.filter(flask => not @open_loans().any(loan => loan.flask_id == flask.id))
+}
+
+pub fn Ledger.delivered(self, order: Order) -> Volume {
+  @loans.filter(loan => loan.order_id == order.id).sum(loan => loan.litres_out)
+}
+
+pub fn Ledger.open_orders(self) -> List<Order> {
+  @orders.filter(order => @delivered(order) < order.litres)
+}
+
+pub fn Ledger.measure(edit self, flask_id: Int, litres: Volume, day: Date) {
+  for edit flask in @flasks {
+    if flask.id == flask_id { flask = Flask { ..flask, litres, measured_on: day } }
+  }
+}
+
+pub fn Ledger.replace_loan(edit self, new: Loan) {
+  for edit loan in @loans {
+    if loan.id == new.id { loan = new }
+  }
+}
+
+pub fn Ledger.unbilled_loans(self, until: Date) -> List<Loan> {
+  @loans.filter(loan => loan.is_back_by(until) and not @billed_loans.has(loan.id))
+}
+
+pub fn Ledger.unbilled_gas(self, until: Date) -> List<Gas> {
+  @gas.filter(gas => gas.recovered_on <= until and not @billed_gas.has(gas.id))
+}
+
+fn Ledger.out_after(self, day: Date) -> List<Loan> {
+  @loans.filter(loan => loan.handed_on <= day and not loan.is_back_by(day))
+}
+
+pub fn Ledger.overdue(self, month: YearMonth) -> List<Loan> {
+  @out_after(month.last_day()).filter(loan => loan.due_on <= month.last_day())
+}
+
+pub fn cost(litres: Volume, price: Money) -> Money {
+  Money.units((litres.units * price.units + 50) / 100)
+}
+
+pub fn Ledger.close(
+  edit self,
+  month: YearMonth,
+  recovered_price: Money,
+  lost_price: Money,
+) -> List<Bill> {
+  end = month.last_day()
+  var bills = List<Bill>()
+  for group_id in group_ids {
+    loans = @unbilled_loans(end).filter(loan => loan.group_id == group_id)
+    gas = @unbilled_gas(end).filter(each => each.group_id == group_id)
+    gas_brought_forward = @spare_gas.get(group_id) else 0
+    if loans.is_empty() and gas.is_empty() and gas_brought_forward == 0 { continue }
+
+    litres_taken = loans.sum(loan => loan.litres_out)
+    litres_returned = loans.sum(loan => loan.litres_back else panic("it's back"))
+    gas_recovered = gas.sum(each => each.litres)
+    (used, all_gas) = (litres_taken - litres_returned, gas_recovered + gas_brought_forward)
+    litres_credited = min(all_gas, used)
+    still_out = @out_after(end).filter(loan => loan.group_id == group_id)
+    gas_carried_forward = min(all_gas - litres_credited, still_out.sum(loan => loan.litres_out))
+
+    @billed_loans.extend(loans.map(loan => loan.id))
+    @billed_gas.extend(gas.map(each => each.id))
+    @spare_gas[group_id] = gas_carried_forward
+    bills.push(Bill {
+      group_id,
+      litres_taken,
+      litres_returned,
+      gas_recovered,
+      gas_brought_forward,
+      litres_credited,
+      litres_lost: used - litres_credited,
+      gas_carried_forward,
+      helium_charge: cost(used, lost_price),
+      recovery_credit: cost(litres_credited, lost_price - recovered_price),
+    })
+  }
+
+  @last_closed = month
+  bills
+}
