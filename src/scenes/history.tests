@@ -2,7 +2,7 @@
 import format
 import json { Json }
 import time { Date, YearMonth }
-import server/scenarios { move_clock, wait }
+import server/scenarios { Reply, move_clock }
 import ../units { Money, Volume }
 import ./lab { add_group, admin, with_server }
 import ./ledger { Bill, Flask, Gas, Ledger, Loan, Order, group_ids }
@@ -18,13 +18,15 @@ pub type Pick = Int where 0 <= it < 60
 
 pub type Action =
   | add_flask(litres: Litres, boil_off: Little)
-  | fill(flask: Pick, litres: Litres)
+  | fill(flask: Pick, litres: Litres, ago: Days)
   | order(group: Group, litres: Litres, ahead: Days)
-  | hand_over(flask: Pick, order: Pick, below_forecast: Little)
-  | take_back(loan: Pick, left: Percent)
-  | recover(group: Group, litres: Litres)
+  | hand_over(flask: Pick, order: Pick, below_forecast: Little, ago: Days)
+  | take_back(loan: Pick, left: Percent, ago: Days)
+  | recover(group: Group, litres: Litres, ago: Days)
+  | delete_gas(Pick)
   | wait(Days)
   | close_oldest(plant_loss: Little)
+  | close_last_month(plant_loss: Little)
 
 // What a history has to reach in order to be a fair test.
 pub type Case =
@@ -35,8 +37,17 @@ pub type Case =
   | gas_beyond_use
   | plant_loss_shared
   | flask_overdue
+  | dated_into_open_month
+  | refused_in_closed_month
+  | gas_deleted
+  | closing_out_of_turn
+  | gas_carried_over_skipped_month
 
-type Run { ledger: Ledger = Ledger {}, reached: Set<Case> = Set() }
+type Run {
+  ledger: Ledger = Ledger {},
+  statements: List<(YearMonth, Text)> = [],  // What each closing replied.
+  reached: Set<Case> = Set(),
+}
 
 // Ends by bringing each flask back and closing each month, so that all that happened is billed.
 pub fn play(actions: [Action]) -> Set<Case> {
@@ -44,10 +55,11 @@ pub fn play(actions: [Action]) -> Set<Case> {
   with_server(() => {
     for id in group_ids { expect add_group("group {id}") == id }
     for action in actions { run.act(action) }
-    for _ in run.ledger.open_loans() { run.act(:take_back(0, 10)) }
+    for _ in run.ledger.open_loans() { run.act(:take_back(0, 10, 0)) }
     pass_days(31)
     while run.oldest_open_month() < today().year_month() { run.act(:close_oldest(1.01)) }
     run.check_billed_once()
+    for (month, body) in run.statements { expect admin().get("/months/{month}").body == body }
   })
 
   run.reached
@@ -56,17 +68,24 @@ pub fn play(actions: [Action]) -> Set<Case> {
 fn Run.act(edit self, action: Action) {
   match action {
     :add_flask(litres, boil_off) => @add_flask(litres, boil_off)
-    :fill(flask, litres) => @fill(pick(@ledger.in_store(), flask) else return, litres)
+    :fill(flask, litres, ago) => {
+      @fill(pick(@ledger.in_store(), flask) else return, litres, days_ago(ago))
+    }
     :order(group, litres, ahead) => @order(group, litres, ahead)
-    :hand_over(flask, order, below_forecast) => @hand_over(
+    :hand_over(flask, order, below_forecast, ago) => @hand_over(
       pick(@ledger.in_store().filter(each => each.litres > 0), flask) else return,
       pick(@ledger.open_orders(), order) else return,
       below_forecast,
+      days_ago(ago),
     )
-    :take_back(loan, left) => @take_back(pick(@ledger.open_loans(), loan) else return, left)
-    :recover(group, litres) => @recover(group, litres)
+    :take_back(loan, left, ago) => {
+      @take_back(pick(@ledger.open_loans(), loan) else return, left, days_ago(ago))
+    }
+    :recover(group, litres, ago) => @recover(group, litres, days_ago(ago))
+    :delete_gas(gas) => @delete_gas(pick(@ledger.gas, gas) else return)
     :wait(days) => pass_days(days)
     :close_oldest(plant_loss) => @close(@oldest_open_month(), plant_loss)
+    :close_last_month(plant_loss) => @close(days_ago(today().day).year_month(), plant_loss)
   }
 }
 
@@ -76,8 +95,32 @@ fn pick<T: Copy>(items: [T], at: Pick) -> T? {
 
 fn today() -> Date { time.date(Clock.now()) }
 fn plus(day: Date, days: Int) -> Date { day.plus_days(days) else panic("it's near today") }
+fn days_ago(days: Int) -> Date { plus(today(), -days) }
 
 fn pass_days(days: Int) { move_clock(24h * days) }
+
+// A refusal's code, and whether the ledger has that reason to refuse.
+type Objection = (Text, Bool)
+
+// The server has to accept a request unless there's an objection, and then has to name one.
+fn Run.is_accepted(edit self, reply: Reply, objections: [Objection]) -> Bool {
+  codes = objections.filter(((_, applies)) => applies).map(((code, _)) => code)
+  if codes.is_empty() {
+    expect 200 <= reply.status() < 300
+    return true
+  }
+
+  expect reply.status() == 409 and codes.has(reply.text_at("code"))
+  if codes == ["month_closed"] { @reached.add(:refused_in_closed_month) }
+  if codes == ["earlier_month_open"] { @reached.add(:closing_out_of_turn) }
+  false
+}
+
+fn Run.closed(self, day: Date) -> Objection { ("month_closed", @ledger.is_closed(day)) }
+
+fn measured_since(flask: Flask, day: Date) -> Objection {
+  ("out_of_order", day < flask.measured_on)
+}
 
 // ## Flasks, orders and gas
 
@@ -89,9 +132,12 @@ fn Run.add_flask(edit self, litres: Volume, boil_off_per_day: Volume) {
   @ledger.flasks.push(Flask { id, litres, measured_on: today(), boil_off_per_day })
 }
 
-fn Run.fill(edit self, flask: Flask, litres: Volume) {
-  expect lab.fill(flask.id, litres).status() == 201
-  @ledger.measure(flask.id, litres, today())
+fn Run.fill(edit self, flask: Flask, litres: Volume, day: Date) {
+  body = json.object().put("litres", litres).put("filled_on", day)
+  reply = admin().post("/flasks/{flask.id}/fills", body.finish())
+  if not @is_accepted(reply, [measured_since(flask, day)]) { return }
+
+  @ledger.measure(flask.id, litres, day)
   if @ledger.loans.any(loan => loan.flask_id == flask.id) { @reached.add(:flask_refilled) }
 }
 
@@ -102,11 +148,11 @@ fn Run.order(edit self, group_id: Int, litres: Volume, ahead: Days) {
   @ledger.orders.push(Order { id, group_id, litres, needed_on })
 }
 
-fn Run.hand_over(edit self, flask: Flask, order: Order, below_forecast: Volume) {
-  day = today()
+fn Run.hand_over(edit self, flask: Flask, order: Order, below_forecast: Volume, day: Date) {
   litres = max(flask.holds_on(day) - below_forecast, 0.01)
   body = json.object().put("order_id", order.id).put("litres", litres).put("reassign", true)
-  reply = admin().post("/flasks/{flask.id}/handover", body.finish())
+  reply = admin().post("/flasks/{flask.id}/handover", body.put("handed_on", day).finish())
+  if not @is_accepted(reply, [@closed(day), measured_since(flask, day)]) { return }
 
   @ledger.measure(flask.id, litres, day)
   @ledger.loans.push(Loan {
@@ -122,19 +168,34 @@ fn Run.hand_over(edit self, flask: Flask, order: Order, below_forecast: Volume) 
   if litres < flask.holds_on(day) < flask.litres { @reached.add(:evaporated_before_handover) }
 }
 
-fn Run.take_back(edit self, loan: Loan, left: Percent) {
-  (day, litres) = (today(), Volume.units(loan.litres_out.units * left / 100))
-  reply = lab.take_back(loan.flask_id, litres)
+fn Run.take_back(edit self, loan: Loan, left: Percent, day: Date) {
+  litres = Volume.units(loan.litres_out.units * left / 100)
+  body = json.object().put("litres", litres).put("returned_on", day)
+  reply = admin().post("/flasks/{loan.flask_id}/return", body.finish())
+  flask = @ledger.flask(loan.flask_id)
+  if not @is_accepted(reply, [@closed(day), measured_since(flask, day)]) { return }
 
   returned = Loan { ..loan, litres_back: litres, returned_on: day }
   expect json.decode<Loan>(reply.body) == returned
   @ledger.replace_loan(returned)
   @ledger.measure(loan.flask_id, litres, day)
+  if day.year_month() < today().year_month() { @reached.add(:dated_into_open_month) }
 }
 
-fn Run.recover(edit self, group_id: Int, litres: Volume) {
-  id = lab.recover(group_id, litres).int_at("id")
-  @ledger.gas.push(Gas { id, group_id, litres, recovered_on: today() })
+fn Run.recover(edit self, group_id: Int, litres: Volume, recovered_on: Date) {
+  body = json.object().put("group_id", group_id).put("litres", litres)
+  reply = admin().post("/recoveries", body.put("recovered_on", recovered_on).finish())
+  if not @is_accepted(reply, [@closed(recovered_on)]) { return }
+
+  @ledger.gas.push(Gas { id: reply.int_at("id"), group_id, litres, recovered_on })
+}
+
+fn Run.delete_gas(edit self, gas: Gas) {
+  reply = admin().delete("/recoveries/{gas.id}")
+  if not @is_accepted(reply, [@closed(gas.recovered_on)]) { return }
+
+  @ledger.gas.retain(each => each.id != gas.id)
+  @reached.add(:gas_deleted)
 }
 
 // ## Months
@@ -147,12 +208,12 @@ data Page<T> { items: List<T> }
 Page<T: Json> is Json
 
 fn Run.oldest_open_month(self) -> YearMonth {
-  last = @ledger.last_closed else return YearMonth { year: 2027, month: 3 }
+  // A history begins on the 1st of March, and can date an event back from there.
+  last = @ledger.last_closed else return YearMonth { year: 2027, month: 2 }
   last.plus_months(1) else panic("it's near today")
 }
 
 fn Run.close(edit self, month: YearMonth, plant_loss: Volume) {
-  if month.last_day() >= today() { return }
   loans = @ledger.unbilled_loans(month.last_day())
   loss: Volume = if loans.any(loan => loan.litres_back != loan.litres_out) { plant_loss } else { 0 }
 
@@ -161,8 +222,18 @@ fn Run.close(edit self, month: YearMonth, plant_loss: Volume) {
   lost_price = Money.units(2903 + 7 * month.month)
   terms = json.object().put("recovered_price", recovered_price).put("lost_price", lost_price)
   reply = admin().post("/months/{month}/close", terms.put("plant_loss_litres", loss).finish())
-  expect reply.status() == 201
+  objections = [
+    @closed(month.last_day()),
+    ("month_not_over", month.last_day() >= today()),
+    ("earlier_month_open", @ledger.has_unbilled(plus(month.first_day(), -1))),
+  ]
 
+  if not @is_accepted(reply, objections) { return }
+  if month > @oldest_open_month() and @ledger.spare_gas.any((_, litres) => litres > 0) {
+    @reached.add(:gas_carried_over_skipped_month)
+  }
+
+  @statements.push((month, reply.body))
   statement = json.decode<Statement>(reply.body)
   bills = @ledger.close(month, recovered_price, lost_price)
   expect statement.bills.map(bill => bill.lines.value) == bills

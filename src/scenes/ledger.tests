@@ -73,6 +73,14 @@ pub fn Ledger.open_orders(self) -> List<Order> {
   @orders.filter(order => @delivered(order) < order.litres)
 }
 
+pub fn Ledger.is_closed(self, day: Date) -> Bool {
+  @last_closed is some(month) and day.year_month() <= month
+}
+
+pub fn Ledger.flask(self, id: Int) -> Flask {
+  @flasks.first_where(flask => flask.id == id) else panic("no flask is ever removed")
+}
+
 pub fn Ledger.measure(edit self, flask_id: Int, litres: Volume, day: Date) {
   for edit flask in @flasks {
     if flask.id == flask_id { flask = Flask { ..flask, litres, measured_on: day } }
@@ -91,6 +99,10 @@ pub fn Ledger.unbilled_loans(self, until: Date) -> List<Loan> {
 
 pub fn Ledger.unbilled_gas(self, until: Date) -> List<Gas> {
   @gas.filter(gas => gas.recovered_on <= until and not @billed_gas.has(gas.id))
+}
+
+pub fn Ledger.has_unbilled(self, until: Date) -> Bool {
+  not @unbilled_loans(until).is_empty() or not @unbilled_gas(until).is_empty()
 }
 
 fn Ledger.out_after(self, day: Date) -> List<Loan> {

@@ -28,15 +28,18 @@ fn draw_action(edit rng: Rng) -> Action {
   little = Volume.units(if rng.chance(0.3) { 0 } else { rng.between(1, 200) })
   left = if rng.chance(0.3) { 100 * rng.below(2) } else { rng.between(0, 100) }
   days = rng.between(0, 12)
+  ago = if rng.chance(0.7) { 0 } else { rng.between(1, 20) }
 
   match rng.below(100) {
-    0..=14 => :fill(one, litres)
-    15..=31 => :order(group, litres, days)
-    32..=52 => :hand_over(one, other, little)
-    53..=68 => :take_back(one, left)
-    69..=80 => :recover(group, litres)
-    81..=92 => :wait(days)
-    else => :close_oldest(little)
+    0..=12 => :fill(one, litres, ago)
+    13..=27 => :order(group, litres, days)
+    28..=48 => :hand_over(one, other, little, ago)
+    49..=65 => :take_back(one, left, ago)
+    66..=76 => :recover(group, litres, ago)
+    77..=79 => :delete_gas(one)
+    80..=91 => :wait(days)
+    92..=95 => :close_oldest(little)
+    else => :close_last_month(little)
   }
 }
 
@@ -48,7 +51,16 @@ fn long_history(seed: u64) -> List<Action> {
     actions.push(:add_flask(draw_litres(edit rng), Volume.units(boil_off)))
   }
 
-  for _ in 0..200 { actions.push(draw_action(edit rng)) }
+  for step in 0..200 {
+    actions.push(draw_action(edit rng))
+
+    // The lab shuts for the summer, which leaves a month that can be skipped.
+    if step == 120 {
+      for _ in 0..4 { actions.append([:wait(20), :close_oldest(1)]) }
+      actions.append([:wait(20), :wait(20), :wait(20), :wait(20), :close_last_month(1)])
+    }
+  }
+
   actions
 }
 
@@ -60,33 +72,34 @@ test "a long history agrees with the ledger" (seed: Seed) {
   _ = play(long_history(seed))
 }
 
-test "a long history reaches each of the hard cases" {
+test "a few long histories reach each of the hard cases" {
   set_time_limit(5m)
-  reached = play(long_history(1))
+  var reached = Set<Case>()
+  for seed in 0..4 { reached.add_all(play(long_history(u64(seed)))) }
   expect Case.all.filter(case => not reached.has(case)) == []
 }
 
 // Hands a new, full flask to a group. Of up to six records, a Pick of 59 is the newest.
 fn delivery(group: history.Group, litres: history.Litres) -> List<Action> {
-  [:add_flask(litres, 1), :order(group, litres, 0), :hand_over(59, 0, 0)]
+  [:add_flask(litres, 1), :order(group, litres, 0), :hand_over(59, 0, 0, 0)]
 }
 
 test "gas is carried over several months, and credited once" {
-  month: List<Action> = [:wait(17), :wait(17), :close_oldest(2)]
+  month: List<Action> = [:wait(17), :wait(17), :close_last_month(2)]
   reached = play(
     [
       delivery(1, 100),
       delivery(2, 30),
       delivery(1, 50),
-      [:recover(1, 90), :recover(1, 90)],
+      [:recover(1, 90, 0), :recover(1, 90, 0)],
       month,
       month,
-      [:take_back(0, 20), :take_back(0, 0)],
+      [:take_back(0, 20, 0), :take_back(0, 0, 0)],
       month,
-      [:take_back(0, 50)],
+      [:take_back(0, 50, 0)],
       month,
       delivery(1, 10),
-      [:take_back(0, 0)],
+      [:take_back(0, 0, 0)],
     ].flat_map(actions => actions)
   )
 
