@@ -25,6 +25,7 @@ SPEC.md leaves these open. Each has the answer that the service gives today.
 - An order can't be for a past day. One that isn't collected stays open, and its flasks are chosen for today. That's looked at again each hour.
 - A flask that's set aside for one order goes to another only if the technician sends `reassign`. The first order then gets other flasks, or is short.
 - A handover above the flask's last measured level is refused until its fill is recorded. A correction is only held to the flask's capacity.
+- Correcting a delivery also corrects the flask's level, unless the flask has been filled or handed over since.
 - A fill records a level, so it also serves to correct one, or with 0 to take a flask out of use. A flask that's out can't be filled.
 - A flask that went to the wrong group is returned at the same level, which costs nothing, though it still counts toward the order. One that's lost is returned with 0.
 - An event's day is today unless it's given. It can't be in the future or before the flask's last measurement. A handover, a return or gas can't be dated in a closed month.

@@ -169,5 +169,16 @@ pub Migrations is db.Schema {
     db_rules.on_delete("month_is_kept", "closed_month", "false"),
     db_rules.on_update("bill_is_final", "bill", "false"),
     db_rules.on_delete("bill_is_kept", "bill", "false"),
+    db.step(
+      "add_flask_measured_by",
+      """
+        alter table flask add column measured_by bigint references delivery;
+        update flask set measured_by = (
+          select id from delivery
+          where id = (select max(id) from delivery where flask_id = flask.id)
+            and coalesce(litres_back, litres_out) = flask.litres
+            and coalesce(returned_on, handed_on) = flask.measured_on)
+        """,
+    ),
   ]
 }

@@ -89,8 +89,8 @@ fn hand_over(staff: Technician, edit tx: Tx, id: Int, new: Handover) -> Created<
   calendar.check_open(edit tx, staff, day)
   due_on = new.due_on else day.plus_days(usual_loan_days) else panic("it's before the year 9999")
   error.check(due_on >= day, "A flask can't be due before its handover.", code: "due_too_soon")
+  flasks.check_in_order(flask, day)
 
-  flasks.record_level(edit tx, staff, flask, new.litres, day)
   count_toward_order(edit tx, staff, order.id, new.litres)
   delivery = row.required(tx.execute_one<Delivery>("""
     insert into {access.deliveries(staff)}
@@ -98,6 +98,7 @@ fn hand_over(staff: Technician, edit tx: Tx, id: Int, new: Handover) -> Created<
     values ({id}, {order.id}, {order.group_id}, {new.litres}, {day}, {due_on}) returning *
     """))
 
+  flasks.record_level(edit tx, staff, flask, new.litres, day, delivery.id)
   reservations.replan(edit tx)
   Created(delivery)
 }
@@ -115,7 +116,7 @@ fn take_back(staff: Technician, edit tx: Tx, id: Int, new: Return) -> Delivery {
 
   day = calendar.day_of_event(new.returned_on)
   calendar.check_open(edit tx, staff, day)
-  flasks.record_level(edit tx, staff, flask, new.litres, day)
+  flasks.record_level(edit tx, staff, flask, new.litres, day, delivery.id)
   returned = Delivery { ..delivery, litres_back: new.litres, returned_on: day }
   tx.save(access.deliveries(staff), delivery, returned)
   reservations.replan(edit tx)
@@ -147,18 +148,13 @@ fn correct(staff: Technician, edit tx: Tx, id: Int, new: Correction) -> Delivery
   count_toward_order(edit tx, staff, before.order_id, after.litres_out - before.litres_out)
 
   // The flask's own level is wrong too, unless it has been measured since.
-  (old_level, day) = before.last_reading()
-  if flask.reading.litres == old_level and flask.reading.measured_on == day {
-    flasks.record_level(edit tx, staff, flask, after.last_reading().0, day)
+  if flask.measured_by == id {
+    level = after.litres_back else after.litres_out
+    flasks.record_level(edit tx, staff, flask, level, flask.reading.measured_on, id)
   }
 
   reservations.replan(edit tx)
   after
-}
-
-fn Delivery.last_reading(self) -> (Level, Date) {
-  if (@litres_back, @returned_on) is (some(litres), some(day)) { return (litres, day) }
-  (@litres_out, @handed_on)
 }
 
 fn count_toward_order(edit tx: Tx, staff: Technician, order_id: Int, litres: Volume) {

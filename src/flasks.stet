@@ -29,6 +29,7 @@ pub data Flask {
   label: Text,
   capacity: Amount,
   reading: Reading,
+  measured_by: Int?,   // The delivery that gave that reading. It's none after a fill.
   reserved_for: Int?,  // The order that it's set aside for.
   delivery_id: Int?,   // Its open delivery, if it's with a group.
 }
@@ -62,15 +63,27 @@ pub fn check_fits(litres: Level, capacity: Amount) {
   error.check(litres <= capacity, "The flask doesn't hold that much.", code: "over_capacity")
 }
 
-// Saves a new measurement. A flask's events have to be recorded in the order of their days.
-pub fn record_level(edit tx: Tx, staff: Technician, flask: Flask, litres: Level, day: Date) {
-  check_fits(litres, flask.capacity)
+// A flask's events have to be recorded in the order of their days.
+pub fn check_in_order(flask: Flask, day: Date) {
   if day < flask.reading.measured_on {
     fail error.conflict("The flask has been measured since that day.", code: "out_of_order")
   }
+}
 
+// Saves a new measurement, and which delivery's handover or return it was.
+pub fn record_level(
+  edit tx: Tx,
+  staff: Technician,
+  flask: Flask,
+  litres: Level,
+  day: Date,
+  delivery_id: Int?,
+) {
+  check_fits(litres, flask.capacity)
+  check_in_order(flask, day)
   tx.must_change("""
-    update {access.flasks(staff)} set litres = {litres}, measured_on = {day} where id = {flask.id}
+    update {access.flasks(staff)}
+    set litres = {litres}, measured_on = {day}, measured_by = {delivery_id} where id = {flask.id}
     """)
 }
 
@@ -155,7 +168,7 @@ fn list_fills(staff: Technician, edit tx: Tx, id: Int, paging: Paging) -> Page<F
 fn record_fill(staff: Technician, edit tx: Tx, id: Int, new: NewFill) -> Created<Fill> {
   flask = find_in_store(edit tx, staff, id)
   day = calendar.day_of_event(new.filled_on)
-  record_level(edit tx, staff, flask, new.litres, day)
+  record_level(edit tx, staff, flask, new.litres, day, delivery_id: none)
   fill = row.required(tx.execute_one<Fill>("""
     insert into {access.fills(staff)} (flask_id, litres, filled_on)
     values ({id}, {new.litres}, {day}) returning *

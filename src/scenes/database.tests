@@ -5,6 +5,8 @@ import sql
 import server/db
 import server/scenarios
 import server/test_db
+import ../database { Migrations }
+import ../main
 import ./lab { add_group, close, deliver, recover, skip_days, take_back, with_server }
 
 with scenarios, keys.Keys, keys.KeyChecks = lab.fake_keys()
@@ -47,5 +49,30 @@ test "the database refuses a write that breaks a rule" {
         expect refusal.contains(rule)
       }
     }
+  })
+}
+
+test "the migration finds the delivery that gave each flask its level" {
+  // The first flask came back twice, the second is out, and the third has been filled since.
+  rows: Sql = """
+    insert into research_group (name) values ('Optics');
+    insert into flask (label, capacity, boil_off_per_day, litres, measured_on)
+    values ('A', 99, 1, 5, '2027-02-01'), ('B', 99, 1, 9, '2027-02-01'),
+      ('C', 99, 1, 50, '2027-02-01');
+    with placed as (
+      insert into helium_order (group_id, litres, needed_on, delivered)
+      values (1, 9, '2027-02-01', 32))
+    insert into delivery
+      (flask_id, order_id, group_id, litres_out, handed_on, due_on, litres_back, returned_on)
+    values (1, 1, 1, 9, '2027-02-01', '2027-02-15', 5, '2027-02-01'),
+      (1, 1, 1, 5, '2027-02-01', '2027-02-15', 5, '2027-02-01'),
+      (2, 1, 1, 9, '2027-02-01', '2027-02-15', null, null),
+      (3, 1, 1, 9, '2027-02-01', '2027-02-15', 5, '2027-02-01')
+    """
+
+  // These steps are the first release's.
+  test_db.run(main.main, Migrations.steps[..17], inserts: [rows], () => {
+    found = test_db.rows("select measured_by from flask order by id")
+    expect found.map(row => row[0] else "none") == ["2", "3", "none"]
   })
 }

@@ -126,3 +126,21 @@ test "a corrected level reaches the order, the flask and the bill" {
     expect admin().patch("/deliveries/1", `{"litres_back":0}`).text_at("code") == "month_closed"
   })
 }
+
+test "a correction leaves a later measurement alone, even of the same level on the same day" {
+  with_server(() => {
+    ann = add_member("ann", add_group("Optics"))
+    (a, b) = (deliver(1, "A", 100), deliver(1, "B", 100))
+    _ = (take_back(a, 40), take_back(b, 0), order(ann, 500, "2027-03-01"))
+
+    // A goes out again and comes back just as full, and B is taken out of use.
+    _ = (fill(a, 200), hand_over(a, 3, 200), take_back(a, 40), fill(b, 0))
+    expect admin().patch("/deliveries/1", `{"litres_back":90}`).status() == 200
+    expect admin().patch("/deliveries/2", `{"litres_back":30}`).status() == 200
+    expect ann.get("/orders/3").json_at("flasks")
+      == `[{"id":1,"label":"A","expected_litres":40.00}]`
+
+    expect admin().patch("/deliveries/3", `{"litres_back":45}`).status() == 200
+    expect admin().get("/flasks/{a}").json_at("litres") == "45.00"
+  })
+}
