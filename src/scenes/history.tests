@@ -22,6 +22,8 @@ pub type Action =
   | order(group: Group, litres: Litres, ahead: Days)
   | hand_over(flask: Pick, order: Pick, below_forecast: Little, ago: Days)
   | take_back(loan: Pick, left: Percent, ago: Days)
+  | correct_out(loan: Pick, litres: Litres)
+  | correct_back(loan: Pick, left: Percent)
   | recover(group: Group, litres: Litres, ago: Days)
   | delete_gas(Pick)
   | wait(Days)
@@ -40,6 +42,10 @@ pub type Case =
   | dated_into_open_month
   | refused_in_closed_month
   | gas_deleted
+  | corrected_while_out
+  | corrected_after_return
+  | corrected_after_next_measurement
+  | correction_refused_once_billed
   | closing_out_of_turn
   | gas_carried_over_skipped_month
 
@@ -54,7 +60,11 @@ pub fn play(actions: [Action]) -> Set<Case> {
   var run = Run {}
   with_server(() => {
     for id in group_ids { expect add_group("group {id}") == id }
-    for action in actions { run.act(action) }
+    for action in actions {
+      run.act(action)
+      run.check_levels()
+    }
+
     for _ in run.ledger.open_loans() { run.act(:take_back(0, 10, 0)) }
     pass_days(31)
     while run.oldest_open_month() < today().year_month() { run.act(:close_oldest(1.01)) }
@@ -81,6 +91,12 @@ fn Run.act(edit self, action: Action) {
     :take_back(loan, left, ago) => {
       @take_back(pick(@ledger.open_loans(), loan) else return, left, days_ago(ago))
     }
+    :correct_out(loan, litres) =>
+      @correct(pick_recent(@ledger.loans, loan) else return, litres, none)
+    :correct_back(at, left) => {
+      loan = pick_recent(@ledger.loans, at) else return
+      @correct(loan, none, part_of(loan.litres_out, left))
+    }
     :recover(group, litres, ago) => @recover(group, litres, days_ago(ago))
     :delete_gas(gas) => @delete_gas(pick(@ledger.gas, gas) else return)
     :wait(days) => pass_days(days)
@@ -92,6 +108,9 @@ fn Run.act(edit self, action: Action) {
 fn pick<T: Copy>(items: [T], at: Pick) -> T? {
   if items.is_empty() { none } else { items[at % items.size] }
 }
+
+fn pick_recent<T: Copy>(items: [T], at: Pick) -> T? { pick(items.last_items(6), at) }
+fn part_of(litres: Volume, part: Percent) -> Volume { Volume.units(litres.units * part / 100) }
 
 fn today() -> Date { time.date(Clock.now()) }
 fn plus(day: Date, days: Int) -> Date { day.plus_days(days) else panic("it's near today") }
@@ -137,7 +156,7 @@ fn Run.fill(edit self, flask: Flask, litres: Volume, day: Date) {
   reply = admin().post("/flasks/{flask.id}/fills", body.finish())
   if not @is_accepted(reply, [measured_since(flask, day)]) { return }
 
-  @ledger.measure(flask.id, litres, day)
+  @ledger.measure(flask.id, litres, day, loan_id: none)
   if @ledger.loans.any(loan => loan.flask_id == flask.id) { @reached.add(:flask_refilled) }
 }
 
@@ -154,9 +173,10 @@ fn Run.hand_over(edit self, flask: Flask, order: Order, below_forecast: Volume, 
   reply = admin().post("/flasks/{flask.id}/handover", body.put("handed_on", day).finish())
   if not @is_accepted(reply, [@closed(day), measured_since(flask, day)]) { return }
 
-  @ledger.measure(flask.id, litres, day)
+  id = reply.int_at("id")
+  @ledger.measure(flask.id, litres, day, id)
   @ledger.loans.push(Loan {
-    id: reply.int_at("id"),
+    id,
     flask_id: flask.id,
     order_id: order.id,
     group_id: order.group_id,
@@ -169,7 +189,7 @@ fn Run.hand_over(edit self, flask: Flask, order: Order, below_forecast: Volume, 
 }
 
 fn Run.take_back(edit self, loan: Loan, left: Percent, day: Date) {
-  litres = Volume.units(loan.litres_out.units * left / 100)
+  litres = part_of(loan.litres_out, left)
   body = json.object().put("litres", litres).put("returned_on", day)
   reply = admin().post("/flasks/{loan.flask_id}/return", body.finish())
   flask = @ledger.flask(loan.flask_id)
@@ -178,8 +198,46 @@ fn Run.take_back(edit self, loan: Loan, left: Percent, day: Date) {
   returned = Loan { ..loan, litres_back: litres, returned_on: day }
   expect json.decode<Loan>(reply.body) == returned
   @ledger.replace_loan(returned)
-  @ledger.measure(loan.flask_id, litres, day)
+  @ledger.measure(loan.flask_id, litres, day, loan.id)
   if day.year_month() < today().year_month() { @reached.add(:dated_into_open_month) }
+}
+
+fn Run.correct(edit self, loan: Loan, litres_out: Volume?, litres_back: Volume?) {
+  body = json.encode(Correction { litres_out, litres_back })
+  reply = admin().patch("/deliveries/{loan.id}", body)
+  corrected = Loan {
+    ..loan,
+    litres_out: litres_out else loan.litres_out,
+    litres_back: litres_back else loan.litres_back,
+  }
+
+  is_billed = @ledger.billed_loans.has(loan.id)
+  level = corrected.litres_back else corrected.litres_out
+  objections: List<Objection> = [
+    ("month_closed", is_billed),
+    ("flask_out", litres_back is not none and loan.returned_on is none),
+    ("level_rose", level > corrected.litres_out),
+  ]
+
+  if is_billed { @reached.add(:correction_refused_once_billed) }
+  if not @is_accepted(reply, objections) { return }
+
+  @ledger.replace_loan(corrected)
+  if @ledger.is_measured_since(loan) {
+    @reached.add(:corrected_after_next_measurement)
+    return
+  }
+
+  @ledger.measure(loan.flask_id, level, loan.returned_on else loan.handed_on, loan.id)
+  @reached.add(
+    if loan.returned_on is none { :corrected_while_out } else { :corrected_after_return }
+  )
+}
+
+data Correction is Json { litres_out: Volume?, litres_back: Volume? }
+
+fn Run.check_levels(self) {
+  expect json.decode<Page<Flask>>(admin().get("/flasks").body).items == @ledger.flasks
 }
 
 fn Run.recover(edit self, group_id: Int, litres: Volume, recovered_on: Date) {
@@ -275,6 +333,7 @@ fn check_totals(statement: Statement, plant_loss_cost: Money) {
 
 // Over all the months, each group is billed for just what it was handed and what it brought back.
 fn Run.check_billed_once(self) {
+  expect json.decode<Page<Loan>>(admin().get("/deliveries").body).items == @ledger.loans
   for group_id in group_ids {
     bills = json.decode<Page<Bill>>(admin().get("/bills?group_id={group_id}").body).items
     loans = @ledger.loans.filter(loan => loan.group_id == group_id)

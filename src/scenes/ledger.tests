@@ -6,6 +6,7 @@ import ../units { Money, Volume }
 pub const group_ids = [1, 2, 3]
 
 pub data Flask { id: Int, litres: Volume, measured_on: Date, boil_off_per_day: Volume }
+pub Flask is Json
 
 pub fn Flask.holds_on(self, day: Date) -> Volume {
   max(@litres - @boil_off_per_day * max(time.days_between(@measured_on, day), 0), 0)
@@ -28,6 +29,9 @@ pub data Loan {
 pub Loan is Json
 
 pub fn Loan.is_back_by(self, day: Date) -> Bool { @returned_on is some(back) and back <= day }
+
+// A fill has no loan.
+pub data Measurement { flask_id: Int, loan_id: Int? }
 
 pub data Gas { id: Int, group_id: Int, litres: Volume, recovered_on: Date }
 
@@ -52,6 +56,7 @@ pub data Ledger {
   orders: List<Order> = [],
   loans: List<Loan> = [],
   gas: List<Gas> = [],
+  measurements: List<Measurement> = [],
   // Records are ticked off as they're billed, where the service goes by their dates.
   billed_loans: Set<Int> = Set(),
   billed_gas: Set<Int> = Set(),
@@ -81,10 +86,15 @@ pub fn Ledger.flask(self, id: Int) -> Flask {
   @flasks.first_where(flask => flask.id == id) else panic("no flask is ever removed")
 }
 
-pub fn Ledger.measure(edit self, flask_id: Int, litres: Volume, day: Date) {
+pub fn Ledger.measure(edit self, flask_id: Int, litres: Volume, day: Date, loan_id: Int?) {
+  @measurements.push(Measurement { flask_id, loan_id })
   for edit flask in @flasks {
     if flask.id == flask_id { flask = Flask { ..flask, litres, measured_on: day } }
   }
+}
+
+pub fn Ledger.is_measured_since(self, loan: Loan) -> Bool {
+  @measurements.last_where(each => each.flask_id == loan.flask_id)?.loan_id != loan.id
 }
 
 pub fn Ledger.replace_loan(edit self, new: Loan) {

@@ -31,11 +31,13 @@ fn draw_action(edit rng: Rng) -> Action {
   ago = if rng.chance(0.7) { 0 } else { rng.between(1, 20) }
 
   match rng.below(100) {
-    0..=12 => :fill(one, litres, ago)
-    13..=27 => :order(group, litres, days)
-    28..=48 => :hand_over(one, other, little, ago)
-    49..=65 => :take_back(one, left, ago)
-    66..=76 => :recover(group, litres, ago)
+    0..=10 => :fill(one, litres, ago)
+    11..=23 => :order(group, litres, days)
+    24..=43 => :hand_over(one, other, little, ago)
+    44..=59 => :take_back(one, left, ago)
+    60..=63 => :correct_out(one, litres)
+    64..=67 => :correct_back(one, left)
+    68..=76 => :recover(group, litres, ago)
     77..=79 => :delete_gas(one)
     80..=91 => :wait(days)
     92..=95 => :close_oldest(little)
