@@ -2,10 +2,11 @@
 import format
 import json { Json }
 import time { Date, YearMonth }
-import server/scenarios { Reply, move_clock }
+import server/scenarios { Reply, move_clock, wait }
 import ../units { Money, Volume }
 import ./lab { add_group, admin, with_server }
 import ./ledger { Bill, Flask, Gas, Ledger, Loan, Order, group_ids }
+import ./set_aside { Holding, ShownOrder }
 
 pub type Group = Int where 1 <= it <= 3
 pub type Litres = Volume where 0 < it <= 100
@@ -19,7 +20,11 @@ pub type Pick = Int where 0 <= it < 60
 pub type Action =
   | add_flask(litres: Litres, boil_off: Little)
   | fill(flask: Pick, litres: Litres, ago: Days)
+  | set_boil_off(flask: Pick, litres: Little)
   | order(group: Group, litres: Litres, ahead: Days)
+  | cancel(Pick)
+  // This hands over a flask that's set aside for the order, and the next hands over any.
+  | collect(order: Pick, below_forecast: Little)
   | hand_over(flask: Pick, order: Pick, below_forecast: Little, ago: Days)
   | take_back(loan: Pick, left: Percent, ago: Days)
   | correct_out(loan: Pick, litres: Litres)
@@ -48,10 +53,17 @@ pub type Case =
   | correction_refused_once_billed
   | closing_out_of_turn
   | gas_carried_over_skipped_month
+  | order_of_several_flasks
+  | promise_kept_from_sooner_order
+  | covered_order_fell_short
+  | flasks_changed_by_waiting
+  | flask_reassigned
+  | order_reopened
 
 type Run {
   ledger: Ledger = Ledger {},
   statements: List<(YearMonth, Text)> = [],  // What each closing replied.
+  holdings: List<Holding> = [],              // The open orders, as they were after the last action.
   reached: Set<Case> = Set(),
 }
 
@@ -63,6 +75,7 @@ pub fn play(actions: [Action]) -> Set<Case> {
     for action in actions {
       run.act(action)
       run.check_levels()
+      run.check_orders(action)
     }
 
     for _ in run.ledger.open_loans() { run.act(:take_back(0, 10, 0)) }
@@ -81,7 +94,13 @@ fn Run.act(edit self, action: Action) {
     :fill(flask, litres, ago) => {
       @fill(pick(@ledger.in_store(), flask) else return, litres, days_ago(ago))
     }
+    :set_boil_off(flask, litres) => @set_boil_off(pick(@ledger.flasks, flask) else return, litres)
     :order(group, litres, ahead) => @order(group, litres, ahead)
+    :cancel(order) => @cancel(pick(@ledger.open_orders(), order) else return)
+    :collect(order, below_forecast) => {
+      held = pick(@holdings.filter(each => not each.flasks.is_empty()), order) else return
+      @hand_over(held.flasks[0], @ledger.order(held.order_id), below_forecast, today())
+    }
     :hand_over(flask, order, below_forecast, ago) => @hand_over(
       pick(@ledger.in_store().filter(each => each.litres > 0), flask) else return,
       pick(@ledger.open_orders(), order) else return,
@@ -116,7 +135,10 @@ fn today() -> Date { time.date(Clock.now()) }
 fn plus(day: Date, days: Int) -> Date { day.plus_days(days) else panic("it's near today") }
 fn days_ago(days: Int) -> Date { plus(today(), -days) }
 
-fn pass_days(days: Int) { move_clock(24h * days) }
+fn pass_days(days: Int) {
+  move_clock(24h * days)
+  wait(15s)  // The hourly plan is now due, and runs within this time.
+}
 
 // A refusal's code, and whether the ledger has that reason to refuse.
 type Objection = (Text, Bool)
@@ -160,6 +182,14 @@ fn Run.fill(edit self, flask: Flask, litres: Volume, day: Date) {
   if @ledger.loans.any(loan => loan.flask_id == flask.id) { @reached.add(:flask_refilled) }
 }
 
+fn Run.set_boil_off(edit self, flask: Flask, litres: Volume) {
+  body = json.object().put("boil_off_per_day", litres).finish()
+  expect admin().patch("/flasks/{flask.id}", body).status() == 200
+  for edit each in @ledger.flasks {
+    if each.id == flask.id { each.boil_off_per_day = litres }
+  }
+}
+
 fn Run.order(edit self, group_id: Int, litres: Volume, ahead: Days) {
   needed_on = plus(today(), ahead)
   body = json.object().put("group_id", group_id).put("litres", litres).put("needed_on", needed_on)
@@ -167,9 +197,17 @@ fn Run.order(edit self, group_id: Int, litres: Volume, ahead: Days) {
   @ledger.orders.push(Order { id, group_id, litres, needed_on })
 }
 
+fn Run.cancel(edit self, order: Order) {
+  expect admin().post("/orders/{order.id}/cancel", "").status() == 200
+  for edit each in @ledger.orders {
+    if each.id == order.id { each.is_cancelled = true }
+  }
+}
+
 fn Run.hand_over(edit self, flask: Flask, order: Order, below_forecast: Volume, day: Date) {
   litres = max(flask.holds_on(day) - below_forecast, 0.01)
-  body = json.object().put("order_id", order.id).put("litres", litres).put("reassign", true)
+  reassign = @holdings.any(held => held.has(flask.id) and held.order_id != order.id)
+  body = json.object().put("order_id", order.id).put("litres", litres).put("reassign", reassign)
   reply = admin().post("/flasks/{flask.id}/handover", body.put("handed_on", day).finish())
   if not @is_accepted(reply, [@closed(day), measured_since(flask, day)]) { return }
 
@@ -185,6 +223,7 @@ fn Run.hand_over(edit self, flask: Flask, order: Order, below_forecast: Volume, 
     due_on: plus(day, 14),
   })
 
+  if reassign { @reached.add(:flask_reassigned) }
   if litres < flask.holds_on(day) < flask.litres { @reached.add(:evaporated_before_handover) }
 }
 
@@ -238,6 +277,29 @@ data Correction is Json { litres_out: Volume?, litres_back: Volume? }
 
 fn Run.check_levels(self) {
   expect json.decode<Page<Flask>>(admin().get("/flasks").body).items == @ledger.flasks
+}
+
+fn Run.check_orders(edit self, action: Action) {
+  shown = json.decode<Page<ShownOrder>>(admin().get("/orders").body).items
+  now = set_aside.check_orders(shown, @ledger, today(), @holdings)
+  for held in now {
+    if held.flasks.size > 1 { @reached.add(:order_of_several_flasks) }
+    if not held.is_covered() and now.any(other => held.goes_before(other) and other.is_covered()) {
+      @reached.add(:promise_kept_from_sooner_order)
+    }
+
+    last = @holdings.first_where(each => each.order_id == held.order_id) else {
+      if action is :correct_out(_, _) { @reached.add(:order_reopened) }
+      continue
+    }
+
+    if last.is_covered() and not held.is_covered() { @reached.add(:covered_order_fell_short) }
+    if action is :wait(_) and held.flasks.any(flask => not last.has(flask.id)) {
+      @reached.add(:flasks_changed_by_waiting)
+    }
+  }
+
+  @holdings = now
 }
 
 fn Run.recover(edit self, group_id: Int, litres: Volume, recovered_on: Date) {

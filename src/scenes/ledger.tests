@@ -12,7 +12,13 @@ pub fn Flask.holds_on(self, day: Date) -> Volume {
   max(@litres - @boil_off_per_day * max(time.days_between(@measured_on, day), 0), 0)
 }
 
-pub data Order { id: Int, group_id: Int, litres: Volume, needed_on: Date }
+pub data Order {
+  id: Int,
+  group_id: Int,
+  litres: Volume,
+  needed_on: Date,
+  is_cancelled: Bool = false,
+}
 
 pub data Loan {
   id: Int,
@@ -74,9 +80,12 @@ pub fn Ledger.delivered(self, order: Order) -> Volume {
   @loans.filter(loan => loan.order_id == order.id).sum(loan => loan.litres_out)
 }
 
-pub fn Ledger.open_orders(self) -> List<Order> {
-  @orders.filter(order => @delivered(order) < order.litres)
+pub fn Ledger.status(self, order: Order) -> Text {
+  if order.is_cancelled { return "cancelled" }
+  if @delivered(order) < order.litres { "open" } else { "delivered" }
 }
+
+pub fn Ledger.open_orders(self) -> List<Order> { @orders.filter(order => @status(order) == "open") }
 
 pub fn Ledger.is_closed(self, day: Date) -> Bool {
   @last_closed is some(month) and day.year_month() <= month
@@ -84,6 +93,10 @@ pub fn Ledger.is_closed(self, day: Date) -> Bool {
 
 pub fn Ledger.flask(self, id: Int) -> Flask {
   @flasks.first_where(flask => flask.id == id) else panic("no flask is ever removed")
+}
+
+pub fn Ledger.order(self, id: Int) -> Order {
+  @orders.first_where(order => order.id == id) else panic("no order is ever removed")
 }
 
 pub fn Ledger.measure(edit self, flask_id: Int, litres: Volume, day: Date, loan_id: Int?) {

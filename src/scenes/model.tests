@@ -11,7 +11,7 @@ with scenarios, keys.Keys, keys.KeyChecks = lab.fake_keys()
 type Actions = List<Action> where it.size <= 20
 
 // These are short, so a failure is shrunk to a few actions.
-test "the bills agree with a plain ledger" (actions: Actions) {
+test "the orders and the bills agree with a plain ledger" (actions: Actions) {
   set_time_limit(5m)
   opening: List<Action> = [:add_flask(80.5, 1.25), :order(1, 50, 3), :order(2, 70.25, 1), :wait(2)]
   _ = play(opening + actions)
@@ -31,10 +31,13 @@ fn draw_action(edit rng: Rng) -> Action {
   ago = if rng.chance(0.7) { 0 } else { rng.between(1, 20) }
 
   match rng.below(100) {
-    0..=10 => :fill(one, litres, ago)
-    11..=23 => :order(group, litres, days)
-    24..=43 => :hand_over(one, other, little, ago)
-    44..=59 => :take_back(one, left, ago)
+    0..=12 => :fill(one, litres, ago)
+    13..=14 => :set_boil_off(one, little)
+    15..=26 => :order(group, litres, days)
+    27..=30 => :cancel(one)
+    31..=37 => :collect(one, little)
+    38..=45 => :hand_over(one, other, little, ago)
+    46..=59 => :take_back(one, left, ago)
     60..=63 => :correct_out(one, litres)
     64..=67 => :correct_back(one, left)
     68..=76 => :recover(group, litres, ago)
