@@ -180,5 +180,76 @@ pub Migrations is db.Schema {
             and coalesce(returned_on, handed_on) = flask.measured_on)
         """,
     ),
+    // The next rules bill each record once. A bill has to agree with its group's records, a closing
+    // can't leave a group out, and those records are then fixed.
+    db_rules.on_insert(
+      "bill_matches_records",
+      "bill",
+      """
+        new.litres_taken + new.gas_recovered + new.gas_brought_forward > 0
+        and new.litres_taken = (
+          select coalesce(sum(litres_out), 0) from delivery
+          where group_id = new.group_id and to_char(returned_on, 'YYYY-MM') = new.month)
+        and new.litres_returned = (
+          select coalesce(sum(litres_back), 0) from delivery
+          where group_id = new.group_id and to_char(returned_on, 'YYYY-MM') = new.month)
+        and new.gas_recovered = (
+          select coalesce(sum(litres), 0) from recovery
+          where group_id = new.group_id and to_char(recovered_on, 'YYYY-MM') = new.month)
+        and new.gas_brought_forward = coalesce((
+          select gas_carried_forward from bill
+          where group_id = new.group_id and month < new.month order by month desc limit 1), 0)
+        """,
+    ),
+    db_rules.on_insert(
+      "closing_bills_everyone",
+      "closed_month",
+      """
+        not exists (select 1 from closed_month where month > new.month)
+        and not exists (
+          select 1 from delivery
+          where to_char(returned_on, 'YYYY-MM') <= new.month and not exists (
+            select 1 from bill
+            where group_id = delivery.group_id and month = to_char(delivery.returned_on, 'YYYY-MM')))
+        and not exists (
+          select 1 from recovery
+          where to_char(recovered_on, 'YYYY-MM') <= new.month and not exists (
+            select 1 from bill
+            where group_id = recovery.group_id and month = to_char(recovery.recovered_on, 'YYYY-MM')))
+        and not exists (
+          select 1 from bill earlier
+          where gas_carried_forward > 0 and month < new.month and not exists (
+            select 1 from bill where group_id = earlier.group_id and month > earlier.month))
+        """,
+    ),
+    db_rules.on_insert(
+      "handover_in_open_month",
+      "delivery",
+      "not exists (select 1 from closed_month where month >= to_char(new.handed_on, 'YYYY-MM'))",
+    ),
+    // A closed month's overdue list is read from the columns that can't change.
+    db_rules.on_update(
+      "billed_delivery_is_final",
+      "delivery",
+      """
+        new.flask_id = old.flask_id and new.group_id = old.group_id
+        and new.handed_on = old.handed_on and new.due_on = old.due_on
+        and not exists (
+          select 1 from closed_month
+          where month >= to_char(least(old.returned_on, new.returned_on), 'YYYY-MM'))
+        """,
+    ),
+    db_rules.on_delete("delivery_is_kept", "delivery", "false"),
+    db_rules.on_insert(
+      "gas_in_open_month",
+      "recovery",
+      "not exists (select 1 from closed_month where month >= to_char(new.recovered_on, 'YYYY-MM'))",
+    ),
+    db_rules.on_update("gas_is_final", "recovery", "false"),
+    db_rules.on_delete(
+      "billed_gas_is_kept",
+      "recovery",
+      "not exists (select 1 from closed_month where month >= to_char(old.recovered_on, 'YYYY-MM'))",
+    ),
   ]
 }

@@ -11,6 +11,18 @@ import ./lab { add_group, close, deliver, recover, skip_days, take_back, with_se
 
 with scenarios, keys.Keys, keys.KeyChecks = lab.fake_keys()
 
+// Sends the statements in one transaction. Returns the rule that refused them, or "" if none did.
+fn refusal(statements: [Sql]) -> Text {
+  with db.Pool = db.new_pool(), db.Db = test_db.of_scene() {
+    {
+      db.transaction(tx => for statement in statements { tx.execute(db.unchecked(statement)) })
+      ""
+    } catch e {
+      if e.cause is :constraint(name) | :duplicate(name) { name } else { "{e}" }
+    }
+  }
+}
+
 test "the database refuses a write that breaks a rule" {
   with_server(() => {
     _ = (add_group("Optics"), add_group("Magnets"))
@@ -37,18 +49,81 @@ test "the database refuses a write that breaks a rule" {
       ),
     ]
 
-    with db.Pool = db.new_pool(), db.Db = test_db.of_scene() {
-      for (rule, statement) in broken {
-        refusal = {
-          _ = db.execute(db.unchecked(statement))
-          ""
-        } catch e {
-          if e.cause is :constraint(name) | :duplicate(name) { name } else { "{e}" }
-        }
+    for (rule, statement) in broken { expect refusal([statement]).contains(rule) }
+  })
+}
 
-        expect refusal.contains(rule)
-      }
+test "the database keeps a closed month's records as they were billed" {
+  with_server(() => {
+    _ = (add_group("Optics"), add_group("Magnets"))
+    _ = (take_back(deliver(1, "A", 100), 0), deliver(1, "B", 100), recover(1, 5))
+    skip_days(31)
+    expect close("2027-03").status() == 201
+
+    broken: List<(Str, Sql)> = [
+      ("billed_delivery_is_final", "update delivery set litres_back = 1 where id = 1"),
+      ("billed_delivery_is_final", "update delivery set returned_on = '2027-04-01' where id = 1"),
+      ("billed_delivery_is_final", "update delivery set due_on = '2027-04-01' where id = 2"),
+      (
+        "billed_delivery_is_final",
+        "update delivery set returned_on = '2027-03-31', litres_back = 0 where id = 2",
+      ),
+      ("gas_in_open_month", "insert into recovery values (9, 1, 5, '2027-03-31')"),
+      ("gas_in_open_month", "insert into recovery values (9, 1, 5, '2027-01-31')"),
+      ("gas_is_final", "update recovery set recovered_on = '2027-04-01'"),
+      ("billed_gas_is_kept", "delete from recovery"),
+      ("bill_matches_records", "insert into bill values ('2027-03', 2, 0,0,0,0, 0,0,0, 0,0,0,0)"),
+      ("closing_bills_everyone", "insert into closed_month values ('2027-02', 1, 2, 0, 0, 0)"),
+    ]
+
+    for (rule, statement) in broken { expect refusal([statement]).contains(rule) }
+    expect refusal([
+      "insert into delivery values (9, 1, 1, 1, 5, '2027-03-31', '2027-04-14')",
+      "update helium_order set delivered = 105 where id = 1",
+    ]).contains("handover_in_open_month")
+    expect refusal([
+      "update flask set measured_by = null",
+      "delete from delivery where id = 1",
+      "update helium_order set delivered = 0 where id = 1",
+    ]).contains("delivery_is_kept")
+  })
+}
+
+test "the database refuses a closing whose bills don't agree with the records" {
+  with_server(() => {
+    _ = (add_group("Optics"), add_group("Magnets"), add_group("Lasers"))
+    _ = (deliver(3, "A", 100), recover(3, 7))
+    skip_days(31)
+    expect close("2027-03").status() == 201
+    _ = (take_back(deliver(1, "B", 100), 20), recover(2, 5))
+
+    // The columns after the group are the litres taken and returned, and the gas recovered and
+    // brought forward.
+    april: Sql = "insert into closed_month values ('2027-04', 1, 2, 0, 0, 0)"
+    bills: List<Sql> = [
+      "insert into bill values ('2027-04', 1, 100, 20, 0, 0, 0,0,0, 0,0,0,0)",
+      "insert into bill values ('2027-04', 2, 0, 0, 5, 0, 0,0,0, 0,0,0,0)",
+      "insert into bill values ('2027-04', 3, 0, 0, 0, 7, 0,0,0, 0,0,0,0)",
+    ]
+
+    wrong: List<(Int, Sql)> = [
+      (0, "insert into bill values ('2027-04', 1, 101, 20, 0, 0, 0,0,0, 0,0,0,0)"),
+      (0, "insert into bill values ('2027-04', 1, 100, 19, 0, 0, 0,0,0, 0,0,0,0)"),
+      (1, "insert into bill values ('2027-04', 2, 0, 0, 4, 0, 0,0,0, 0,0,0,0)"),
+      (2, "insert into bill values ('2027-04', 3, 0, 0, 0, 6, 0,0,0, 0,0,0,0)"),
+    ]
+
+    for (at, bill) in wrong {
+      var others = copy bills
+      _ = others.remove(at)
+      expect refusal([april] + others).contains("closing_bills_everyone")
+      expect refusal([april, bill] + others).contains("bill_matches_records")
     }
+
+    may: Sql = "insert into closed_month values ('2027-05', 1, 2, 0, 0, 0)"
+    expect refusal([may, "insert into bill values ('2027-05', 3, 0, 0, 0, 7, 0,0,0, 0,0,0,0)"])
+      .contains("closing_bills_everyone")
+    expect refusal([april] + bills) == ""
   })
 }
 
