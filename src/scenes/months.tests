@@ -1,6 +1,6 @@
 import keys
 import tasks
-import server/scenarios
+import server/scenarios { move_clock }
 import ./lab {
   add_flask, add_group, add_member, add_technician, admin, close, deliver, hand_over, order,
   recover, skip_days, take_back, with_server,
@@ -118,5 +118,50 @@ test "a preview shows what the closing will, and closes nothing" {
     expect preview.json_at("total") == "940.00" and admin().get("/months/2027-03").status() == 404
     skip_days(31)
     expect close("2027-03", plant_loss: 2).body == preview.body
+  })
+}
+
+test "a month's last day belongs to it, and the next day doesn't" {
+  with_server(() => {
+    _ = (add_group("Optics"), add_group("Magnets"))
+    (a, b) = (deliver(1, "A", 100), deliver(2, "B", 100))
+    skip_days(30)
+    _ = (take_back(a, 90), deliver(1, "C", 7), recover(1, 50))
+    skip_days(1)
+    _ = (take_back(b, 80), deliver(1, "D", 100), recover(2, 5))
+
+    // Only C was out with Optics as March ended, and only B was overdue.
+    march = close("2027-03")
+    expect march.int_at("bills.size") == 1 and march.json_at("total") == "40.00"
+    expect march.json_at("bills.0.gas_carried_forward") == "7.00"
+    expect march.int_at("overdue.size") == 1 and march.text_at("overdue.0.label") == "B"
+
+    skip_days(30)
+    april = close("2027-04")
+    expect april.json_at("bills.0.litres_taken") == "0.00" and april.json_at("total") == "470.00"
+  })
+}
+
+test "a correction or a change of gas that races with the closing is either billed or refused" {
+  (method, path, body, accepted) = each(
+    ("PATCH", "/deliveries/1", `{"litres_back":80}`, (200, "496.00")),
+    (
+      "POST",
+      "/recoveries",
+      `{"group_id":1,"litres":6,"recovered_on":"2027-03-31"}`,
+      (201, "40.00"),
+    ),
+    ("DELETE", "/recoveries/1", "", (204, "300.00")),
+  )
+
+  with_server(() => {
+    _ = (take_back(deliver(add_group("Optics"), "A", 100), 90), recover(1, 4))
+    move_clock(24h * 31)
+    (closed, changed) = simulate(only: [], () => {
+      tasks.all(() => close("2027-03"), () => admin().call(method, path, body))
+    })
+
+    outcome = (changed.status(), closed.json_at("total"))
+    expect outcome == accepted or outcome == (409, "196.00")
   })
 }
