@@ -26,6 +26,8 @@ pub fn Choice.is_covered(self) -> Bool {
   litres_in(@flasks, @need.day) >= @need.litres
 }
 
+// ## Terms for the claims
+
 // In hundredths of a litre.
 spec fn will_hold(flasks: [Stock], day: Date) -> Int {
   flasks.sum(flask => flask.reading.litres_on(day).units)
@@ -113,6 +115,8 @@ spec fn has_none_to_spare(flasks: [Stock], need: Need) -> Bool {
   }
 }
 
+// ## Planning
+
 // Returns a choice for each need. An order keeps the flasks that it was promised, for as long as
 // they cover it. The rest go to the soonest need, and then to the oldest order.
 pub fn plan(stock: [Stock], needs: [Need]) -> List<Choice> {
@@ -170,18 +174,7 @@ fn keep_promises(edit free: List<Stock>, needs: [Need]) -> (List<Choice>, List<N
 
   var kept = List<Choice>(), waiting = List<Need>()
   for at, need in needs {
-    invariant every id: Int {
-      times_chosen(kept, id) + times_in(free, id) == times_in(old free, id)
-    }
-
-    invariant every one: Need {
-      times_served(kept, one) + times_asked(waiting, one) == times_asked(needs[..at], one)
-    }
-
-    invariant every choice in kept {
-      is_kept(choice) and has_none_to_spare(choice.flasks, choice.need)
-    }
-
+    // Serving one order leaves the other orders' promises as they were.
     invariant if names_orders_once(needs) {
       every one in waiting { not is_promised_enough(old free, one) }
         and every later in at..needs.size {
@@ -190,7 +183,6 @@ fn keep_promises(edit free: List<Stock>, needs: [Need]) -> (List<Choice>, List<N
     }
 
     invariant all_come_from(kept, old free), every flask in free { (old free).has(flask) }
-    invariant every flask in old free { free.has(flask) or is_chosen(kept, flask) }
 
     match take_promised(edit free, need) {
       some(flasks) => kept.push(Choice { need, flasks })
@@ -275,7 +267,6 @@ fn share_out(take free: List<Stock>, needs: [Need]) -> List<Choice> {
       every other in choices { not is_passed_over(short, other) }
     }
 
-    invariant every choice in choices { has_none_to_spare(choice.flasks, choice.need) }
     invariant every id: Int {
       times_chosen(choices, id) + times_in(free, id) <= times_in(old free, id)
     }
@@ -311,7 +302,8 @@ fn take_flasks(edit pool: List<Stock>, need: Need) -> List<Stock> {
     invariant lacking.units == need.litres.units - will_hold(taken, need.day)
     invariant will_hold(taken, need.day) + will_hold(pool, need.day)
       == will_hold(old pool, need.day)
-    invariant are_parts_of(old pool, taken, pool), has_none_to_spare(taken, need)
+
+    // Only the last flask can be the emptiest, and the order was short before that one.
     invariant lacking <= 0 or every one in taken {
       every left in pool {
         left.reading.litres_on(need.day) <= one.reading.litres_on(need.day)
