@@ -9,6 +9,7 @@ SPEC.md leaves these open. Each has the answer that the service gives today.
 4. **When is a flask overdue?** After its due day, which is 14 days from the handover unless the technician gives another.
 5. **What is gas measured in?** The litres of liquid that it would make. Whoever reads the meter converts it.
 6. **When does a day end?** At midnight UTC, and so does a month.
+7. **How much may a group infer about the others?** It's never shown their records, but three things are shared. Its order's flasks and shortfall depend on what others have ordered. Ids are numbered across the lab, so their gaps count the others' records. And its share of the plant loss gives away how much the others used in all, which with two groups is the other's use.
 
 ## Rules that must always hold
 1. We never pay for helium that evaporated before the flask was handed to us.
@@ -25,7 +26,7 @@ SPEC.md leaves these open. Each has the answer that the service gives today.
 - An order can't be for a past day. One that isn't collected stays open, and its flasks are chosen for today. That's looked at again each hour.
 - A flask that's set aside for one order goes to another only if the technician sends `reassign`. The first order then gets other flasks, or is short.
 - A handover above the flask's last measured level is refused until its fill is recorded. A correction is only held to the flask's capacity.
-- Correcting a delivery also corrects the flask's level, unless the flask has been filled or handed over since.
+- Correcting a delivery also corrects the flask's level, unless the flask has been filled or handed over since. If the order then lacks helium, it's open again, unless it was cancelled.
 - A fill records a level, so it also serves to correct one, or with 0 to take a flask out of use. A flask that's out can't be filled.
 - A flask that went to the wrong group is returned at the same level, which costs nothing, though it still counts toward the order. One that's lost is returned with 0.
 - An event's day is today unless it's given. It can't be in the future or before the flask's last measurement. A handover, a return or gas can't be dated in a closed month.
@@ -35,4 +36,4 @@ SPEC.md leaves these open. Each has the answer that the service gives today.
 - A month in which no group used helium can't have a plant loss to pay for. Close it with 0, and add the loss to the next.
 - A group gets a bill if it returned a flask, recovered gas or brought gas forward. Half a cent rounds up. Spare cents of the plant loss go to the largest remainders, and then to the oldest group.
 - A month's overdue list has the flasks that were due by its last day and not back by the end of it. Being overdue costs nothing.
-- A flask, an order, a gas record and a plant loss have at most 100,000 litres, and a litre costs at most 10,000. A group has at most 200 open orders.
+- A flask, an order, a gas record and a plant loss have at most 100,000 litres, and a litre costs at most 10,000. A group that has 200 open orders can't place another.

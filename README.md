@@ -59,22 +59,39 @@ Litres and money have two decimal places. Days look like 2027-03-01, and months 
     total            = helium_charge - recovery_credit + plant_loss_share
 
 ## What's proved, and what's tested
+The proofs are about values. They stop at the SQL that reads and saves those values, and say nothing about a call that panics.
+
 **Proved,** given each group's totals for the month (src/billing.stet):
-- A group's helium charge is for the litres that it took and didn't return, to the nearest cent.
-- All of its gas is credited up to those litres, and no more. Gas that's credited isn't also carried forward, and the credit never exceeds the charge.
-- With the same share of the plant loss, more gas never raises a bill, and each further litre that's credited lowers it.
+- A bill shows those totals. Its helium charge is for the litres that the group took and didn't return, to the nearest cent.
+- All of its gas is credited up to those litres, and no more, and the credit never exceeds the charge.
+- All the rest of its gas is carried forward, up to the litres that it has out. If those flasks are all that the next month has, the two bills credit as many litres as one bill would have.
+- More gas never raises a group's bill, whatever gas the others have. With the same share of the plant loss, each further litre that's credited lowers it.
 - The shares of the plant loss add up to its cost, and the bills to the month's total. Each share is less than a cent from its exact part.
+- A month has bills to give if any group used helium, or if there's no plant loss.
 
-**Proved,** given the flasks in the store and the open orders (src/choosing.stet, src/evaporation.stet, src/orders.stet):
+**Proved,** given the flasks in the store and the open orders, each listed once (src/choosing.stet, src/evaporation.stet, src/orders.stet):
 - A flask's expected level falls by its daily boil-off until it's empty, and never rises.
-- A plan leaves out no order, chooses no flask twice, and chooses none that will be empty on the day.
-- An open order's shortfall is exactly what its deliveries and its flasks' expected litres leave uncovered.
+- A plan leaves out no order, chooses only flasks that are in the store, chooses none twice, and chooses none that will be empty on the day.
+- An order's flasks will hold enough on its day, unless no idle flask would help. It gets no flask that it can do without.
+- An order stays covered by the flasks that it was promised, for as long as they hold enough.
+- An order that's short loses no useful flask to one for a later day, or to a newer one for the same day, unless that one was promised it.
+- An open order's shortfall is exactly what its deliveries and the litres that it shows for its flasks leave uncovered.
 
-**Checked by the database at each commit:** a flask is set aside for one order at most, is out with one group at most, and is never both. It comes back no fuller than it left. No bill credits more than was used, a month's bills add up, and neither a bill nor a closed month's row can be changed or deleted.
+**Checked by the database at each commit** (src/database.stet):
+- A flask is set aside for one order at most, is out with one group at most, and is never both. It comes back no fuller than it left.
+- A bill's litres taken, litres returned and gas are those of its group's records for the month, and its gas brought forward is what the last bill carried. A closing leaves out no return, no gas record and no carried gas.
+- No bill credits more than was used, and a month's bills add up.
+- A closed month's row, bills, returned deliveries and gas can't be changed, deleted or added to, and no handover can be dated in it.
 
-**Only tested:**
-- Adding up each group's totals from its records. That's what bills each delivery once, starts from the level at handover so that earlier evaporation is left out, and brings gas forward. Generated histories are compared with a plain ledger.
-- That an order is short only if no idle flask would help, gets no flask that it can do without, and keeps its flasks once it's covered.
-- The overdue list, refusing days in closed months, roles, keeping groups apart, and requests that race or are retried.
+**Only tested,** by generated histories that are compared with a plain ledger (src/scenes/model.tests). In them flasks boil off, are refilled and go out again, orders are collected and cancelled, deliveries are corrected, gas is deleted, events are dated back, and months are closed late or skipped. One test checks that the histories really reach such cases.
+- That a delivery starts from the level at handover, so that earlier evaporation is left out. The service takes the technician's word for that level.
+- That the plan is given the right flasks, orders and days, is saved, and is made again after each change and as days pass. Each order's flasks and shortfall are checked after every action.
+- Each flask's level, the litres that are still out at a month's end, and the overdue list.
+- That a valid request is accepted, and that a closed month reads the same later.
+
+**Only tested,** in other ways:
+- Roles, and keeping groups apart. The access test tries every route as another group. Another test changes what one group orders, takes, recovers and pays, and expects another to be sent the same replies. Both leave out what groups share, which is question 7 in NOTES.md.
+- Which flask is chosen when several would do, and who gets a spare cent.
+- Requests that race or are retried.
 
 test/busy_lab.py runs a month through two copies of the built server. Each change to a flask or an order plans for all open orders again, which took about 20 ms with 1,000 flasks and 6,000 open orders.
