@@ -144,3 +144,35 @@ test "a correction leaves a later measurement alone, even of the same level on t
     expect admin().get("/flasks/{a}").json_at("litres") == "45.00"
   })
 }
+
+test "a correction can't bill a group for helium that had boiled off before its handover" {
+  with_server(() => {
+    ann = add_member("ann", add_group("Optics"))
+    a = add_flask("A", 110)
+    skip_days(20)
+    _ = (fill(a, 90), order(ann, 80, "2027-03-21"), hand_over(a, 1, 85))
+    expect admin().patch("/deliveries/1", `{"litres_out":110}`).status() == 409
+    expect admin().patch("/deliveries/1", `{"litres_out":90}`).status() == 200
+
+    // A later fill doesn't change what the flask held then.
+    _ = (take_back(a, 0), fill(a, 200))
+    expect admin().patch("/deliveries/1", `{"litres_out":90.01}`).text_at("code") == "level_rose"
+  })
+}
+
+test "a correction can't bill two groups for the same helium" {
+  with_server(() => {
+    (_, bo) = (add_group("Optics"), add_member("bo", add_group("Magnets")))
+    a = deliver(1, "A", 100)
+    _ = (take_back(a, 40), order(bo, 30, "2027-03-01"), hand_over(a, 2, 39))
+    expect admin().patch("/deliveries/1", `{"litres_back":0}`).status() == 409
+    expect admin().patch("/deliveries/2", `{"litres_out":45}`).text_at("code") == "level_rose"
+
+    // If both levels were wrong, they can be corrected one after the other.
+    expect admin().patch("/deliveries/1", `{"litres_back":50}`).status() == 200
+    expect admin().patch("/deliveries/2", `{"litres_out":45}`).status() == 200
+    expect admin().patch("/deliveries/2", `{"litres_out":20}`).status() == 200
+    expect admin().patch("/deliveries/1", `{"litres_back":20}`).status() == 200
+    expect admin().patch("/deliveries/2", `{"litres_out":20.01}`).text_at("code") == "level_rose"
+  })
+}
