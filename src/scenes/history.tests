@@ -50,6 +50,9 @@ pub type Case =
   | corrected_while_out
   | corrected_after_return
   | corrected_after_next_measurement
+  | corrected_upward
+  | correction_above_earlier_level
+  | correction_below_next_handover
   | correction_refused_once_billed
   | closing_out_of_turn
   | gas_carried_over_skipped_month
@@ -171,6 +174,7 @@ fn Run.add_flask(edit self, litres: Volume, boil_off_per_day: Volume) {
     .post("/flasks", body.put("litres", litres).put("boil_off_per_day", boil_off_per_day).finish())
     .int_at("id")
   @ledger.flasks.push(Flask { id, litres, measured_on: today(), boil_off_per_day })
+  @ledger.measure(id, litres, today(), loan_id: none)
 }
 
 fn Run.fill(edit self, flask: Flask, litres: Volume, day: Date) {
@@ -252,16 +256,27 @@ fn Run.correct(edit self, loan: Loan, litres_out: Volume?, litres_back: Volume?)
 
   is_billed = @ledger.billed_loans.has(loan.id)
   level = corrected.litres_back else corrected.litres_out
+  var if_accepted = copy @ledger
+  if_accepted.replace_loan(corrected)
   objections: List<Objection> = [
     ("month_closed", is_billed),
     ("flask_out", litres_back is not none and loan.returned_on is none),
-    ("level_rose", level > corrected.litres_out),
+    ("level_rose", if_accepted.has_level_that_rose()),
   ]
 
   if is_billed { @reached.add(:correction_refused_once_billed) }
+  if not is_billed and corrected.litres_out > @ledger.level_before(loan) {
+    @reached.add(:correction_above_earlier_level)
+  }
+
+  if not is_billed and litres_back is not none and if_accepted.has_level_that_rose() {
+    @reached.add(:correction_below_next_handover)
+  }
+
   if not @is_accepted(reply, objections) { return }
 
   @ledger.replace_loan(corrected)
+  if corrected.litres_out > loan.litres_out { @reached.add(:corrected_upward) }
   if @ledger.is_measured_since(loan) {
     @reached.add(:corrected_after_next_measurement)
     return

@@ -36,8 +36,8 @@ pub Loan is Json
 
 pub fn Loan.is_back_by(self, day: Date) -> Bool { @returned_on is some(back) and back <= day }
 
-// A fill has no loan.
-pub data Measurement { flask_id: Int, loan_id: Int? }
+// A new flask's level and a fill have no loan. A correction is a measurement too.
+pub data Measurement { flask_id: Int, litres: Volume, loan_id: Int? }
 
 pub data Gas { id: Int, group_id: Int, litres: Volume, recovered_on: Date }
 
@@ -100,7 +100,7 @@ pub fn Ledger.order(self, id: Int) -> Order {
 }
 
 pub fn Ledger.measure(edit self, flask_id: Int, litres: Volume, day: Date, loan_id: Int?) {
-  @measurements.push(Measurement { flask_id, loan_id })
+  @measurements.push(Measurement { flask_id, litres, loan_id })
   for edit flask in @flasks {
     if flask.id == flask_id { flask = Flask { ..flask, litres, measured_on: day } }
   }
@@ -108,6 +108,22 @@ pub fn Ledger.measure(edit self, flask_id: Int, litres: Volume, day: Date, loan_
 
 pub fn Ledger.is_measured_since(self, loan: Loan) -> Bool {
   @measurements.last_where(each => each.flask_id == loan.flask_id)?.loan_id != loan.id
+}
+
+// What the flask held when it was last measured before the loan.
+pub fn Ledger.level_before(self, loan: Loan) -> Volume {
+  at = @measurements.find_where(each => each.loan_id == loan.id) else panic("it was handed over")
+  last = @measurements[..at].last_where(each => each.flask_id == loan.flask_id)
+    else panic("a flask is measured when it's added")
+  earlier = @loans.first_where(each => last.loan_id == each.id) else return last.litres
+  earlier.litres_back else panic("it came back before it went out again")
+}
+
+// Whether any flask gained helium without a fill. Some group would pay for that helium.
+pub fn Ledger.has_level_that_rose(self) -> Bool {
+  @loans.any(loan => {
+    not (@level_before(loan) >= loan.litres_out >= (loan.litres_back else 0))
+  })
 }
 
 pub fn Ledger.replace_loan(edit self, new: Loan) {
