@@ -25,7 +25,7 @@ SPEC.md leaves these open. Each has the answer that the service gives today.
 - An order stays open until the levels measured at its handovers reach its litres, however small the gap. The group can cancel the rest.
 - An order can't be for a past day. One that isn't collected stays open, and its flasks are chosen for today. That's looked at again each hour.
 - A flask that's set aside for one order goes to another only if the technician sends `reassign`. The first order then gets other flasks, or is short.
-- A handover above the flask's last measured level is refused until its fill is recorded. A correction is only held to the flask's capacity.
+- A handover above the flask's last measured level is refused until its fill is recorded. Nor can a correction make a level rise without a fill: a handover stays at or below the level before it, and a leftover at or above the next handover. If both were wrong, correct one and then the other. A delivery from a build that didn't record the level before it is only held to the flask's capacity.
 - Correcting a delivery also corrects the flask's level, unless the flask has been filled or handed over since. If the order then lacks helium, it's open again, unless it was cancelled.
 - A fill records a level, so it also serves to correct one, or with 0 to take a flask out of use. A flask that's out can't be filled.
 - A flask that went to the wrong group is returned at the same level, which costs nothing, though it still counts toward the order. One that's lost is returned with 0.

@@ -78,13 +78,14 @@ The proofs are about values. They stop at the SQL that reads and saves those val
 - An open order's shortfall is exactly what its deliveries and the litres that it shows for its flasks leave uncovered.
 
 **Checked by the database at each commit** (src/database.stet):
-- A flask is set aside for one order at most, is out with one group at most, and is never both. It comes back no fuller than it left.
+- A flask is set aside for one order at most, is out with one group at most, and is never both. It leaves no fuller than the level that its delivery says it last had, and comes back no fuller than it left.
 - A bill's litres taken, litres returned and gas are those of its group's records for the month, and its gas brought forward is what the last bill carried. A closing leaves out no return, no gas record and no carried gas.
 - No bill credits more than was used, and a month's bills add up.
 - A closed month's row, bills, returned deliveries and gas can't be changed, deleted or added to, and no handover can be dated in it.
 
 **Only tested,** by generated histories that are compared with a plain ledger (src/scenes/model.tests). In them flasks boil off, are refilled and go out again, orders are collected and cancelled, deliveries are corrected, gas is deleted, events are dated back, and months are closed late or skipped. One test checks that the histories really reach such cases.
 - That a delivery starts from the level at handover, so that earlier evaporation is left out. The service takes the technician's word for that level.
+- That no correction makes a flask's level rise without a fill.
 - That the plan is given the right flasks, orders and days, is saved, and is made again after each change and as days pass. Each order's flasks and shortfall are checked after every action.
 - Each flask's level, the litres that are still out at a month's end, and the overdue list.
 - That a valid request is accepted, and that a closed month reads the same later.

@@ -174,7 +174,7 @@ pub type Deliveries {}
 
 Deliveries is tables.Shared {
   name = "delivery"
-  fixed = ["flask_id", "order_id", "group_id", "handed_on", "due_on"]
+  fixed = ["flask_id", "order_id", "group_id", "handed_on", "due_on", "leftover_of"]
 }
 
 pub fn deliveries(_: Technician) -> Writable<Deliveries, Everyone> { Deliveries.rows() }

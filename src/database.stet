@@ -251,5 +251,16 @@ pub Migrations is db.Schema {
       "recovery",
       "not exists (select 1 from closed_month where month >= to_char(old.recovered_on, 'YYYY-MM'))",
     ),
+    // The flask's last level before the handover, and the delivery whose leftover that was, if it
+    // hadn't been filled since. Deliveries from before this step have neither.
+    db.step(
+      "add_delivery_litres_before",
+      """
+        alter table delivery
+          add column litres_before numeric(8, 2),
+          add column leftover_of bigint unique references delivery,
+          add constraint level_only_falls check (litres_out <= litres_before)
+        """,
+    ),
   ]
 }

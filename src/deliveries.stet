@@ -94,8 +94,10 @@ fn hand_over(staff: Technician, edit tx: Tx, id: Int, new: Handover) -> Created<
   count_toward_order(edit tx, staff, order.id, new.litres)
   delivery = row.required(tx.execute_one<Delivery>("""
     insert into {access.deliveries(staff)}
-      (flask_id, order_id, group_id, litres_out, handed_on, due_on)
-    values ({id}, {order.id}, {order.group_id}, {new.litres}, {day}, {due_on}) returning *
+      (flask_id, order_id, group_id, litres_out, handed_on, due_on, litres_before, leftover_of)
+    values ({id}, {order.id}, {order.group_id}, {new.litres}, {day}, {due_on},
+      {flask.reading.litres}, {flask.measured_by})
+    returning *
     """))
 
   flasks.record_level(edit tx, staff, flask, new.litres, day, delivery.id)
@@ -143,7 +145,12 @@ fn correct(staff: Technician, edit tx: Tx, id: Int, new: Correction) -> Delivery
 
   flask = flasks.find(edit tx, staff, before.flask_id)
   flasks.check_fits(after.litres_out, flask.capacity)
-  if after.litres_back is some(litres_back) { check_leftover(after.litres_out, litres_back) }
+  check_level_before(edit tx, staff, after)
+  if after.litres_back is some(litres_back) {
+    check_leftover(after.litres_out, litres_back)
+    pass_leftover_on(edit tx, staff, id, litres_back)
+  }
+
   tx.save(access.deliveries(staff), before, after)
   count_toward_order(edit tx, staff, before.order_id, after.litres_out - before.litres_out)
 
@@ -155,6 +162,32 @@ fn correct(staff: Technician, edit tx: Tx, id: Int, new: Correction) -> Delivery
 
   reservations.replan(edit tx)
   after
+}
+
+// A group can't have been handed more than the flask last held.
+fn check_level_before(edit tx: Tx, staff: Technician, delivery: Delivery) {
+  held = tx.one<Level>("""
+    select litres_before from {access.deliveries(staff)}
+    where id = {delivery.id} and litres_before is not null
+    """)
+
+  if held is some(litres) and delivery.litres_out > litres {
+    fail error.conflict("That's more than the flask held before its handover.", code: "level_rose")
+  }
+}
+
+// If the flask went out again without a fill, that delivery started from this one's leftover.
+fn pass_leftover_on(edit tx: Tx, staff: Technician, id: Int, litres_back: Level) {
+  deliveries = access.deliveries(staff)
+  next = tx.one<Delivery>("select * from {deliveries} where leftover_of = {id}") else return
+  if next.litres_out > litres_back {
+    fail error.conflict(
+      "The flask then went out with more than that. Correct delivery {next.id} first.",
+      code: "level_rose",
+    )
+  }
+
+  tx.must_change("update {deliveries} set litres_before = {litres_back} where id = {next.id}")
 }
 
 fn count_toward_order(edit tx: Tx, staff: Technician, order_id: Int, litres: Volume) {

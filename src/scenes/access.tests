@@ -18,7 +18,7 @@ fn set_up_group(name: Str) -> Customer {
   group_id = add_group(name)
   (member, technician) = (add_member(name, group_id), add_technician("technician for {name}"))
   returned = take_back(deliver(group_id, "returned {group_id}", 20), 1)
-  _ = admin().patch("/deliveries/{returned.int_at("id")}", `{"litres_back":0}`)
+  _ = admin().patch("/deliveries/{returned.int_at("id")}", `{"litres_out":20,"litres_back":0}`)
   _ = admin().post("/accounts", `{"name":"deputy","role":"manager"}`)
   _ = (deliver(group_id, "out {group_id}", 20), recover(group_id, 5), recover(group_id, 6))
   _ = fill(add_flask("reserved {group_id}", 0), 50)

@@ -7,7 +7,7 @@ import server/scenarios
 import server/test_db
 import ../database { Migrations }
 import ../main
-import ./lab { add_group, close, deliver, recover, skip_days, take_back, with_server }
+import ./lab { add_group, admin, close, deliver, recover, skip_days, take_back, with_server }
 
 with scenarios, keys.Keys, keys.KeyChecks = lab.fake_keys()
 
@@ -42,6 +42,7 @@ test "the database refuses a write that breaks a rule" {
         "insert into bill values ('2027-03', 2, 5, 1, 9, 0, 5, 0, 0, 0, 0, 0, 0)",
       ),
       ("delivered_adds_up", "update helium_order set delivered = 0"),
+      ("level_only_falls", "update delivery set litres_out = 100.01 where id = 2"),
       ("reserved_is_in_store", "insert into reservation values (2, 1, true)"),
       (
         "out_with_one_group",
@@ -149,5 +150,8 @@ test "the migration finds the delivery that gave each flask its level" {
   test_db.run(main.main, Migrations.steps[..17], inserts: [rows], () => {
     found = test_db.rows("select measured_by from flask order by id")
     expect found.map(row => row[0] else "none") == ["2", "3", "none"]
+
+    // Nobody knows what the flask held before so old a delivery, so only its capacity is a limit.
+    expect admin().patch("/deliveries/3", `{"litres_out":99}`).status() == 200
   })
 }

@@ -29,6 +29,8 @@ pub type Action =
   | take_back(loan: Pick, left: Percent, ago: Days)
   | correct_out(loan: Pick, litres: Litres)
   | correct_back(loan: Pick, left: Percent)
+  // This corrects the leftover of an unbilled loan whose flask has been measured again.
+  | correct_earlier(loan: Pick, left: Percent)
   | recover(group: Group, litres: Litres, ago: Days)
   | delete_gas(Pick)
   | wait(Days)
@@ -117,6 +119,11 @@ fn Run.act(edit self, action: Action) {
       @correct(pick_recent(@ledger.loans, loan) else return, litres, none)
     :correct_back(at, left) => {
       loan = pick_recent(@ledger.loans, at) else return
+      @correct(loan, none, part_of(loan.litres_out, left))
+    }
+    :correct_earlier(at, left) => {
+      unbilled = @ledger.unbilled_loans(today())
+      loan = pick(unbilled.filter(each => @ledger.is_measured_since(each)), at) else return
       @correct(loan, none, part_of(loan.litres_out, left))
     }
     :recover(group, litres, ago) => @recover(group, litres, days_ago(ago))

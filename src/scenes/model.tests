@@ -58,6 +58,7 @@ fn long_history(seed: u64) -> List<Action> {
 
   for step in 0..200 {
     actions.push(draw_action(edit rng))
+    if step % 10 == 9 { actions.push(:correct_earlier(step / 10, step * 7 % 101)) }
 
     // The lab shuts for the summer, which leaves a month that can be skipped.
     if step == 120 {
