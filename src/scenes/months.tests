@@ -165,3 +165,19 @@ test "a correction or a change of gas that races with the closing is either bill
     expect outcome == accepted or outcome == (409, "196.00")
   })
 }
+
+test "gas isn't lost because a handover's level was still wrong when the month closed" {
+  with_server(() => {
+    ann = add_member("ann", add_group("Optics"))
+    a = add_flask("A", 90)
+    _ = (order(ann, 9, "2027-03-01"), hand_over(a, 1, 9), recover(1, 80))
+    skip_days(31)
+    _ = close("2027-03")
+    expect admin().patch("/deliveries/1", `{"litres_out":90}`).status() == 200
+    _ = take_back(a, 10)
+    skip_days(30)
+
+    // All 80 litres were recovered, so they cost 4 each.
+    expect close("2027-04").json_at("total") == "320.00"
+  })
+}
