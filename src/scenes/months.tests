@@ -1,6 +1,8 @@
+import json
 import keys
 import tasks
 import server/scenarios { move_clock }
+import ../units { Volume }
 import ./lab {
   add_flask, add_group, add_member, add_technician, admin, close, deliver, hand_over, order,
   recover, skip_days, take_back, with_server,
@@ -179,5 +181,44 @@ test "gas isn't lost because a handover's level was still wrong when the month c
 
     // All 80 litres were recovered, so they cost 4 each.
     expect close("2027-04").json_at("total") == "320.00"
+  })
+}
+
+// A flask of 100 litres is handed over at `litres_out`, which is first entered as `mistyped`.
+// Meanwhile the group recovers gas, and uses up another flask each month.
+data Mistake { litres_out: UpTo100, mistyped: UpTo100, months: FewMonths }
+data Month { gas: UpTo100, other_flask: UpTo100 }
+
+type UpTo100 = Volume where 0 < it <= 100
+type FewMonths = List<Month> where 1 <= it.size <= 3
+
+test "a handover that's corrected in time is billed as if it had been right" (mistake: Mistake) {
+  set_time_limit(5m)
+  with_server(() => {
+    for name, litres in Map.of_pairs([("right", mistake.litres_out), ("wrong", mistake.mistyped)]) {
+      placed = order(add_member(name, add_group(name)), 0.01, "2027-03-01")
+      expect hand_over(add_flask(name, 100), placed.int_at("id"), litres).status() == 201
+    }
+
+    for at, month in mistake.months {
+      for group_id in [1, 2] {
+        _ = take_back(deliver(group_id, "{group_id}.{at}", month.other_flask), 0)
+        _ = recover(group_id, month.gas * 2)
+      }
+
+      move_clock(24h * 31)
+      expect close("2027-0{3 + at}").status() == 201
+    }
+
+    correction = json.object().put("litres_out", mistake.litres_out).finish()
+    expect admin().patch("/deliveries/2", correction).status() == 200
+    _ = (take_back(1, 0), take_back(2, 0))
+    move_clock(24h * 31)
+    expect close("2027-0{3 + mistake.months.size}").status() == 201
+
+    (right, wrong) = (admin().get("/bills?group_id=1"), admin().get("/bills?group_id=2"))
+    for at in 0..=mistake.months.size {
+      expect wrong.json_at("items.{at}.total") == right.json_at("items.{at}.total")
+    }
   })
 }
