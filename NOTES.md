@@ -4,7 +4,7 @@
 SPEC.md leaves these open. Each has the answer that the service gives today.
 
 1. **What is the shared plant loss?** The litres that the liquefier and the recovery plant lost, which the manager enters when closing a month. They're charged at the price of lost helium, and divided by how much each group used. The service adds nothing for flasks that boil off in the store, since that would bill evaporation before handover. The manager has to leave it out of the figure too.
-2. **Which month pays for a flask that's out at the month's end?** The month in which it comes back, because its leftover is unknown until then. Gas that the group recovers meanwhile is carried forward, up to the litres that it still has out.
+2. **Which month pays for a flask that's out at the month's end?** The month in which it comes back, because its leftover is unknown until then. Gas that the group recovers meanwhile is carried forward, up to what the flasks that it still has held when they were last measured before their handovers. That's the most that a handover can be corrected to.
 3. **Who gets a flask when there are too few?** An order that's covered keeps its flasks, even against a newer order for an earlier day. The other flasks go to the soonest need, and then to the oldest order.
 4. **When is a flask overdue?** After its due day, which is 14 days from the handover unless the technician gives another.
 5. **What is gas measured in?** The litres of liquid that it would make. Whoever reads the meter converts it.
@@ -25,12 +25,12 @@ SPEC.md leaves these open. Each has the answer that the service gives today.
 - An order stays open until the levels measured at its handovers reach its litres, however small the gap. The group can cancel the rest.
 - An order can't be for a past day. One that isn't collected stays open, and its flasks are chosen for today. That's looked at again each hour.
 - A flask that's set aside for one order goes to another only if the technician sends `reassign`. The first order then gets other flasks, or is short.
-- A handover above the flask's last measured level is refused until its fill is recorded. Nor can a correction make a level rise without a fill: a handover stays at or below the level before it, and a leftover at or above the next handover. If both were wrong, correct one and then the other. A delivery from a build that didn't record the level before it is only held to the flask's capacity.
+- A handover above the flask's last measured level is refused until its fill is recorded. Nor can a correction make a level rise without a fill: a handover stays at or below the level before it, and a leftover at or above the next handover. If both were wrong, correct one and then the other. A delivery from a build that didn't record the level before it is only held to the flask's capacity, and so is the gas that waits for it.
 - Correcting a delivery also corrects the flask's level, unless the flask has been filled or handed over since. If the order then lacks helium, it's open again, unless it was cancelled.
 - A fill records a level, so it also serves to correct one, or with 0 to take a flask out of use. A flask that's out can't be filled.
 - A flask that went to the wrong group is returned at the same level, which costs nothing, though it still counts toward the order. One that's lost is returned with 0.
 - An event's day is today unless it's given. It can't be in the future or before the flask's last measurement. A handover, a return or gas can't be dated in a closed month.
-- Gas counts in the month of its `recovered_on`, so a meter that's read late should be dated back. Gas beyond what was used and what's still out earns nothing.
+- Gas counts in the month of its `recovered_on`, so a meter that's read late should be dated back. Gas beyond what was used and what can be carried forward (question 2) earns nothing.
 - A month can be closed once it's over, and can't be reopened. Months close in order, but one with no returns and no gas can be skipped, and then counts as closed.
 - Prices are given at each closing, and `lost_price` has to be above `recovered_price`.
 - A month in which no group used helium can't have a plant loss to pay for. Close it with 0, and add the loss to the next.

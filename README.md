@@ -64,7 +64,7 @@ The proofs are about values. They stop at the SQL that reads and saves those val
 **Proved,** given each group's totals for the month (src/billing.stet):
 - A bill shows those totals. Its helium charge is for the litres that the group took and didn't return, to the nearest cent.
 - All of its gas is credited up to those litres, and no more, and the credit never exceeds the charge.
-- All the rest of its gas is carried forward, up to the litres that it has out. If those flasks are all that the next month has, the two bills credit as many litres as one bill would have.
+- All the rest of its gas is carried forward, up to the most that it can have out. If the next month has only those flasks, taken at no more than that, and no new gas, the two bills credit as many litres as one bill would have.
 - More gas never raises a group's bill, whatever gas the others have. With the same share of the plant loss, each further litre that's credited lowers it.
 - The shares of the plant loss add up to its cost, and the bills to the month's total. Each share is less than a cent from its exact part.
 - A month has bills to give if any group used helium, or if there's no plant loss.
@@ -87,11 +87,12 @@ The proofs are about values. They stop at the SQL that reads and saves those val
 - That a delivery starts from the level at handover, so that earlier evaporation is left out. The service takes the technician's word for that level.
 - That no correction makes a flask's level rise without a fill.
 - That the plan is given the right flasks, orders and days, is saved, and is made again after each change and as days pass. Each order's flasks and shortfall are checked after every action.
-- Each flask's level, the litres that are still out at a month's end, and the overdue list.
+- Each flask's level, the most that's still out at a month's end, and the overdue list.
 - That a valid request is accepted, and that a closed month reads the same later.
 
 **Only tested,** in other ways:
 - Roles, and keeping groups apart. The access test tries every route as another group. Another test changes what one group orders, takes, recovers and pays, and expects another to be sent the same replies. Both leave out what groups share, which is question 7 in NOTES.md.
+- That a handover that's corrected after a closing gives the same bills as if it had been right.
 - Which flask is chosen when several would do, and who gets a spare cent.
 - Requests that race or are retried.
 

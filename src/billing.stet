@@ -17,7 +17,9 @@ pub data Usage {
   litres_returned: Litres,
   gas_recovered: Litres,
   gas_brought_forward: Litres,
-  litres_still_out: Litres,  // In the flasks that the group had at the month's end.
+  // What the flasks that the group had at the month's end held before their handovers. The level
+  // at a handover can still be corrected, but not to more than this.
+  most_still_out: Litres,
 } where litres_returned <= litres_taken
 
 pub Usage is Row
@@ -68,10 +70,10 @@ spec fn credits_recovery(bill: Bill, usage: Usage, terms: Terms) -> Bool {
     )
 }
 
-// All of the gas that isn't credited is carried forward, up to the litres that are still out.
+// All of the gas that isn't credited is carried forward, up to the most that's still out.
 spec fn carries_spare_gas(bill: Bill, usage: Usage) -> Bool {
   spare = usage.gas_recovered + usage.gas_brought_forward - bill.litres_credited
-  bill.gas_carried_forward == min(spare, usage.litres_still_out)
+  bill.gas_carried_forward == min(spare, usage.most_still_out)
 }
 
 // The bill shows the totals that it was worked out from, so that the group can check it.
@@ -85,7 +87,7 @@ spec fn shows_usage(bill: Bill, usage: Usage) -> Bool {
 // Gas is never made up or counted twice, and the lab never ends up paying a group.
 spec fn does_no_harm(bill: Bill, usage: Usage) -> Bool {
   bill.litres_credited + bill.gas_carried_forward <= usage.gas_recovered + usage.gas_brought_forward
-    and bill.gas_carried_forward <= usage.litres_still_out
+    and bill.gas_carried_forward <= usage.most_still_out
     and 0 <= bill.recovery_credit <= bill.helium_charge
 }
 
@@ -165,7 +167,7 @@ fn bill(usage: Usage, terms: Terms, plant_loss_share: Money) -> Bill {
     litres_credited: credited,
     litres_lost: used - credited,
     // Spare gas can only have come from the flasks that are still out, so it waits for their bill.
-    gas_carried_forward: min(gas - credited, usage.litres_still_out),
+    gas_carried_forward: min(gas - credited, usage.most_still_out),
     helium_charge,
     recovery_credit,
     plant_loss_share,
@@ -216,7 +218,7 @@ pub proof fn waiting_loses_no_credit(
 ) {
   require credits_recovery(bills.0, first, terms.0), carries_spare_gas(bills.0, first)
   require next.gas_brought_forward == bills.0.gas_carried_forward, next.gas_recovered == 0
-  require next.litres_taken <= first.litres_still_out, credits_recovery(bills.1, next, terms.1)
+  require next.litres_taken <= first.most_still_out, credits_recovery(bills.1, next, terms.1)
 
   spec used = first.litres_taken - first.litres_returned + next.litres_taken - next.litres_returned
   claim bills.0.litres_credited + bills.1.litres_credited

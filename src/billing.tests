@@ -13,7 +13,7 @@ fn usage(
     litres_returned: returned,
     gas_recovered: gas,
     gas_brought_forward: brought,
-    litres_still_out: still_out,
+    most_still_out: still_out,
   }
 }
 

@@ -142,7 +142,7 @@ fn usages(
   tx.all<Usage>("""
     select group_id, sum(taken) as litres_taken, sum(returned) as litres_returned,
       sum(gas) as gas_recovered, sum(brought) as gas_brought_forward,
-      sum(still_out) as litres_still_out
+      sum(still_out) as most_still_out
     from (
       select group_id, litres_out as taken, coalesce(litres_back, 0) as returned,
         0 as gas, 0 as brought, 0 as still_out
@@ -154,7 +154,9 @@ fn usages(
       select group_id, 0, 0, 0, gas_carried_forward, 0
       from {access.visible_bills(User.of_staff(staff))} where month = {last_closed}
       union all
-      select group_id, 0, 0, 0, 0, litres_out from {out_at_end_of(staff, last)}) entry
+      select group_id, 0, 0, 0, 0, coalesce(delivery.litres_before, flask.capacity)
+      from {out_at_end_of(staff, last)}
+      join {access.flasks(staff)} on flask.id = delivery.flask_id) entry
     group by group_id having sum(taken + gas + brought) > 0 order by group_id
     """)
 }

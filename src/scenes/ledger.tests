@@ -176,7 +176,8 @@ pub fn Ledger.close(
     (used, all_gas) = (litres_taken - litres_returned, gas_recovered + gas_brought_forward)
     litres_credited = min(all_gas, used)
     still_out = @out_after(end).filter(loan => loan.group_id == group_id)
-    gas_carried_forward = min(all_gas - litres_credited, still_out.sum(loan => loan.litres_out))
+    most_still_out = still_out.sum(loan => @level_before(loan))
+    gas_carried_forward = min(all_gas - litres_credited, most_still_out)
 
     @billed_loans.extend(loans.map(loan => loan.id))
     @billed_gas.extend(gas.map(each => each.id))
