@@ -1,6 +1,7 @@
 import keys
-import server/scenarios { anonymous }
-import ./lab { add_group, add_member, add_technician, admin, with_server }
+import tasks
+import server/scenarios { anonymous, wait }
+import ./lab { add_group, add_manager, add_member, add_technician, admin, with_server }
 
 with scenarios, keys.Keys, keys.KeyChecks = lab.fake_keys()
 
@@ -27,5 +28,20 @@ test "a member belongs to a group, and staff to none" {
     expect admin().post("/accounts", `{"name":"a","role":"member","group_id":9}`).status() == 404
     expect admin().post("/accounts", `{"name":"a","role":"manager","group_id":1}`).status() == 400
     expect admin().get("/accounts").int_at("items.size") == 1
+  })
+}
+
+test "a revoked manager can't get a new token by a request that had already begun" {
+  with_server(() => {
+    mia = add_manager("mia")
+    (issued, _) = tasks.all(
+      () => mia.with_slow_body(200ms).post("/accounts/2/token", "\{}"),
+      () => {
+        wait(50ms)
+        expect admin().delete("/accounts/2/token").status() == 204
+      },
+    )
+
+    expect issued.status() == 401
   })
 }

@@ -43,6 +43,10 @@ pub fn add_technician(name: Str) -> TestClient {
   add_account(name, json.object().put("name", name).put("role", "technician").finish())
 }
 
+pub fn add_manager(name: Str) -> TestClient {
+  add_account(name, json.object().put("name", name).put("role", "manager").finish())
+}
+
 // Time passes quickest while the server is off.
 pub fn skip_days(days: Int) {
   kill()
