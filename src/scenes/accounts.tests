@@ -1,7 +1,7 @@
 import keys
 import tasks
-import server/scenarios { anonymous, wait }
-import ./lab { add_group, add_manager, add_member, add_technician, admin, with_server }
+import server/scenarios { anonymous, served_routes, wait }
+import ./lab { add_group, add_manager, add_member, add_technician, admin, with_server, with_token }
 
 with scenarios, keys.Keys, keys.KeyChecks = lab.fake_keys()
 
@@ -43,5 +43,34 @@ test "a revoked manager can't get a new token by a request that had already begu
     )
 
     expect issued.status() == 401
+  })
+}
+
+// This finds each route by itself, including any that's added later.
+test "no route serves a request whose token ended while its body was arriving" {
+  role = each("member", "technician", "manager")
+  ending = each("DELETE", "POST")
+  with_server(() => {
+    _ = match role {
+      "member" => add_member("eve", add_group("Optics"))
+      "technician" => add_technician("eve")
+      else => add_manager("eve")
+    }
+
+    for (method, pattern) in served_routes() {
+      path = pattern.replace(":id", "99").replace(":month", "2027-01")
+      eve = with_token("eve", admin().post("/accounts/2/token", "").text_at("token"))
+      if path == "/healthz" or eve.call(method, path, "\{}").status() == 403 { continue }
+
+      (reply, _) = tasks.all(
+        () => eve.with_slow_body(200ms).call(method, path, "\{}"),
+        () => {
+          wait(50ms)
+          expect admin().call(ending, "/accounts/2/token", "").status() < 300
+        },
+      )
+
+      expect (method, path, reply.status()) == (method, path, 401)
+    }
   })
 }
