@@ -19,6 +19,7 @@ SPEC.md leaves these open. Each has the answer that the service gives today.
 5. The flasks chosen for our order will hold enough on its day, or the order shows what's short. No flask is chosen for two orders, or out with two groups.
 6. Each delivery is billed once, to the group that took it, and a closed month never changes.
 7. No other group sees or changes our orders, deliveries, gas or bills.
+8. Once our token is revoked or replaced, no request with it begins any work, even one that was already being sent.
 
 ## Other rules
 - An order gets whole flasks: the emptiest one that's enough, or else the fullest and then the same again for the rest. So a group may get more than it ordered, and pays only for what it doesn't return.

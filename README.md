@@ -94,6 +94,7 @@ The proofs are about values. They stop at the SQL that reads and saves those val
 - Roles, and keeping groups apart. The access test tries every route as another group. Another test changes what one group orders, takes, recovers and pays, and expects another to be sent the same replies. Both leave out what groups share, which is question 7 in NOTES.md.
 - That a handover that's corrected after a closing gives the same bills as if it had been right.
 - Which flask is chosen when several would do, and who gets a spare cent.
+- That each route refuses a token that was revoked or replaced while the request was arriving.
 - Requests that race or are retried.
 
 test/busy_lab.py runs a month through two copies of the built server. Each change to a flask or an order plans for all open orders again, which took about 20 ms with 1,000 flasks and 6,000 open orders.

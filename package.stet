@@ -9,3 +9,6 @@ limits src/main.stet
   only src/access may use server/tables
   only src/reservations may use src/access.for_planning
   nobody may use db.unchecked
+
+  // A handler takes one of src/access's callers, since those check that its token still works.
+  only src/access may use http.SignedIn.admit, http.Staff.admit, http.MaybeStaff.admit

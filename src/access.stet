@@ -1,12 +1,13 @@
 // Who is calling, and which rows they may reach. A statement takes each table from one of these
 // functions, so a handler can't forget to keep a member to their own group.
 
+import error
 import json { Json }
 import keys
 import sql { Everyone, Row, Rows, Writable }
 import server/auth
 import server/db { Tx }
-import server/http { MaybeStaff, Staff }
+import server/http { MaybeStaff, SignedIn, Staff }
 import server/row
 import server/row_ids { Id }
 import server/tables
@@ -26,20 +27,40 @@ const admin_id: Str = "1"
 
 data TokenOwner is Row { id: Int, role: Role }
 
-// The admin's token is a setting. Every other is stored, as its hash.
-pub fn sign_in(request: http.SignInRequest, admin_token: keys.Key) -> auth.SignIn<Text> {
+// Who signed in, and with which stored token. The admin's token is a setting, so it has no hash.
+pub type Bearer { account_id: Text, token_hash: [u8; 32]? }
+
+pub fn sign_in(request: http.SignInRequest, admin_token: keys.Key) -> auth.SignIn<Bearer> {
   proof = auth.verify_key("ADMIN_TOKEN", request.bearer(), admin_token) catch e {
     return auth.key_unavailable(e)
   }
 
   if proof is not none {
-    return auth.by_proof_lookup(proof, _ => :found(copy admin_id, Int(Role.manager)))
+    return auth.by_proof_lookup_with_id(
+      proof,
+      _ => :found(Bearer { account_id: admin_id, token_hash: none }, Int(Role.manager)),
+      bearer => bearer.account_id,
+    )
   }
 
-  auth.by_hash(request.bearer(), hash => {
-    owner = Accounts.whole().find_by_token<TokenOwner>("token_hash", hash) else return :unknown
-    :found("{owner.id}", Int(owner.role))
-  })
+  auth.by_hash_with_id(
+    request.bearer(),
+    hash => {
+      owner = Accounts.whole().find_by_token<TokenOwner>("token_hash", hash) else return :unknown
+      :found(Bearer { account_id: "{owner.id}", token_hash: hash }, Int(owner.role))
+    },
+    bearer => bearer.account_id,
+  )
+}
+
+// A request signs in before its body has arrived, and its token may have ended since. So each
+// `admit` looks again, in the handler's transaction.
+fn check_token(edit tx: Tx, caller: SignedIn<Bearer>) {
+  hash = caller.id.token_hash else return
+  account = Accounts.readable(caller.owner())
+  if tx.one<Int>("select id from {account} where token_hash = {hash}") is none {
+    fail error.new(401, "That token has been revoked or replaced.", code: "token_ended")
+  }
 }
 
 // Anyone who has signed in. Staff reach every group's rows, and a member only their own group's.
@@ -47,10 +68,11 @@ pub check User { reach: Reach }
 
 type Reach = all_groups | one_group(Int)
 
-pub User is verbs.Caller<Text> {
+pub User is verbs.Caller<Bearer> {
   checks = ["group"]
 
-  fn admit(take by: MaybeStaff<Text>, _given: (), edit tx: Tx) -> User {
+  fn admit(take by: MaybeStaff<Bearer>, _given: (), edit tx: Tx) -> User {
+    check_token(edit tx, by.caller)
     if by.staff is not none { return User { reach: :all_groups } }
     account = Accounts.readable(by.caller.owner())
     group_id =
@@ -69,16 +91,26 @@ pub fn User.own_group(self) -> Int? {
 }
 
 // A technician or a manager.
-pub type Technician = Staff<Text>
+pub check Technician { by: Staff<Bearer> }
 
-pub check Manager { pub staff: Staff<Text> }
+pub Technician is verbs.Caller<Bearer> {
+  checks = ["technician"]
 
-pub Manager is verbs.Caller<Text> {
+  fn admit(take by: Staff<Bearer>, _given: (), edit tx: Tx) -> Technician {
+    check_token(edit tx, http.caller_of_staff(by))
+    Technician { by }
+  }
+}
+
+pub check Manager { pub staff: Technician }
+
+pub Manager is verbs.Caller<Bearer> {
   checks = ["manager"]
   role = Int(Role.manager)
 
-  fn admit(take by: Staff<Text>, _given: (), edit _tx: verbs.NoDatabase) -> Manager {
-    Manager { staff: by }
+  fn admit(take by: Staff<Bearer>, _given: (), edit tx: Tx) -> Manager {
+    check_token(edit tx, http.caller_of_staff(by))
+    Manager { staff: Technician { by } }
   }
 }
 
@@ -98,7 +130,7 @@ pub Accounts is row_ids.Table {
 }
 
 pub fn accounts(manager: Manager) -> Writable<Accounts, Everyone> {
-  Accounts.whole().for_staff(manager.staff)
+  Accounts.whole().for_staff(manager.staff.by)
 }
 
 pub type Groups {}

@@ -7,7 +7,7 @@ import server/db { Page, Tx }
 import server/http { Created }
 import server/row
 import server/verbs { Verbs }
-import ./access { Technician, User }
+import ./access { Bearer, Technician, User }
 import ./calendar
 import ./flasks
 import ./inputs { Paging }
@@ -15,7 +15,7 @@ import ./orders { Order }
 import ./reservations
 import ./units { Amount, Level, Volume }
 
-pub fn add_routes(edit router: http.Router<Text>) {
+pub fn add_routes(edit router: http.Router<Bearer>) {
   router.query("GET /deliveries", list_deliveries)
   router.change("PATCH /deliveries/:id", correct)
   router.change("POST /flasks/:id/handover", hand_over)

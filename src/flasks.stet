@@ -8,14 +8,14 @@ import server/http { Created }
 import server/row
 import server/row_ids { Id }
 import server/verbs { Verbs }
-import ./access { Flasks, Technician, User }
+import ./access { Bearer, Flasks, Technician, User }
 import ./calendar
 import ./evaporation { Reading }
 import ./inputs { Name, Paging }
 import ./reservations
 import ./units { Amount, Level }
 
-pub fn add_routes(edit router: http.Router<Text>) {
+pub fn add_routes(edit router: http.Router<Bearer>) {
   router.query("GET /flasks", list_flasks)
   router.change("POST /flasks", add_flask)
   router.query("GET /flasks/:id", show_flask)

@@ -9,7 +9,7 @@ import system
 import server/config
 import server/db { Db, Tx }
 import server/http
-import ./access { Role }
+import ./access { Bearer, Role }
 import ./accounts
 import ./database
 import ./deliveries
@@ -20,7 +20,7 @@ import ./orders
 import ./recoveries
 import ./reservations
 
-fn add_routes(edit router: http.Router<Text>) {
+fn add_routes(edit router: http.Router<Bearer>) {
   accounts.add_routes(edit router)
   groups.add_routes(edit router)
   flasks.add_routes(edit router)

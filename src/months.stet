@@ -8,13 +8,13 @@ import server/db { Page, Tx }
 import server/http { Created }
 import server/row_ids { Id }
 import server/verbs { Verbs }
-import ./access { Flasks, Manager, Technician, User }
+import ./access { Bearer, Flasks, Manager, Technician, User }
 import ./billing { Bill, Terms, Usage }
 import ./calendar
 import ./inputs { Paging }
 import ./units { Money }
 
-pub fn add_routes(edit router: http.Router<Text>) {
+pub fn add_routes(edit router: http.Router<Bearer>) {
   router.query("GET /months", list_months)
   router.query("GET /months/:month", show_month)
   router.query("GET /months/:month/preview", preview_month)

@@ -8,7 +8,7 @@ import server/http { Created }
 import server/row
 import server/row_ids { Id }
 import server/verbs { Verbs }
-import ./access { Flasks, User }
+import ./access { Bearer, Flasks, User }
 import ./calendar
 import ./evaporation { Reading }
 import ./groups
@@ -16,7 +16,7 @@ import ./inputs { Paging }
 import ./reservations
 import ./units { Amount, Level, Litres }
 
-pub fn add_routes(edit router: http.Router<Text>) {
+pub fn add_routes(edit router: http.Router<Bearer>) {
   router.query("GET /orders", list_orders)
   router.change("POST /orders", place_order)
   router.query("GET /orders/:id", show_order)

@@ -7,13 +7,13 @@ import server/db { Page, Tx }
 import server/http { Created }
 import server/row
 import server/verbs { Verbs }
-import ./access { Technician, User }
+import ./access { Bearer, Technician, User }
 import ./calendar
 import ./groups
 import ./inputs { Paging }
 import ./units { Amount }
 
-pub fn add_routes(edit router: http.Router<Text>) {
+pub fn add_routes(edit router: http.Router<Bearer>) {
   router.query("GET /recoveries", list_recoveries)
   router.change("POST /recoveries", record_recovery)
   router.change("DELETE /recoveries/:id", delete_recovery)
