@@ -74,3 +74,11 @@ test "no route serves a request whose token ended while its body was arriving" {
     }
   })
 }
+
+test "revoking the admin's token is refused, since only the setting can change it" {
+  with_server(() => {
+    refusal = add_manager("mia").delete("/accounts/1/token")
+    expect refusal.status() == 409 and refusal.text_at("code") == "token_is_setting"
+    expect admin().get("/accounts").status() == 200
+  })
+}
