@@ -82,3 +82,19 @@ test "revoking the admin's token is refused, since only the setting can change i
     expect admin().get("/accounts").status() == 200
   })
 }
+
+test "whichever account it is, a token stops working just when a manager is told that it has" {
+  (id, method) = (each(1..=4), each("DELETE", "POST"))
+  with_server(() => {
+    owners = [
+      admin(),
+      add_member("ann", add_group("Optics")),
+      add_technician("t"),
+      add_manager("m"),
+    ]
+    has_ended = add_manager("mia").call(method, "/accounts/{id}/token", "").status() < 300
+    for at, owner in owners {
+      expect owner.get("/groups").status() == if has_ended and at + 1 == id { 401 } else { 200 }
+    }
+  })
+}
