@@ -23,7 +23,7 @@ pub Role is Json
 pub Role is Row
 
 // The first migration adds this account, which is a manager's.
-const admin_id: Str = "1"
+pub const admin_id = 1
 
 data TokenOwner is Row { id: Int, role: Role }
 
@@ -38,7 +38,7 @@ pub fn sign_in(request: http.SignInRequest, admin_token: keys.Key) -> auth.SignI
   if proof is not none {
     return auth.by_proof_lookup_with_id(
       proof,
-      _ => :found(Bearer { account_id: admin_id, token_hash: none }, Int(Role.manager)),
+      _ => :found(Bearer { account_id: "{admin_id}", token_hash: none }, Int(Role.manager)),
       bearer => bearer.account_id,
     )
   }

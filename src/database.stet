@@ -262,5 +262,14 @@ pub Migrations is db.Schema {
           add constraint level_only_falls check (litres_out <= litres_before)
         """,
     ),
+    // ADMIN_TOKEN is the admin's only token, so changing it locks out whoever had the account.
+    db.step(
+      "admin_has_no_stored_token",
+      """
+        update account set token_hash = null where id = 1;
+        alter table account
+          add constraint admin_has_no_stored_token check (id <> 1 or token_hash is null)
+        """,
+    ),
   ]
 }

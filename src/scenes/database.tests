@@ -7,7 +7,9 @@ import server/scenarios
 import server/test_db
 import ../database { Migrations }
 import ../main
-import ./lab { add_group, admin, close, deliver, recover, skip_days, take_back, with_server }
+import ./lab {
+  add_group, admin, close, deliver, recover, skip_days, take_back, with_server, with_token,
+}
 
 with scenarios, keys.Keys, keys.KeyChecks = lab.fake_keys()
 
@@ -153,5 +155,19 @@ test "the migration finds the delivery that gave each flask its level" {
 
     // Nobody knows what the flask held before so old a delivery, so only its capacity is a limit.
     expect admin().patch("/deliveries/3", `{"litres_out":99}`).status() == 200
+  })
+}
+
+test "the migration ends a token that was issued to the admin" {
+  rows: Sql = """
+    update account set token_hash = sha256('old admin');
+    insert into account (name, role, token_hash) values ('mia', 'manager', sha256('old mia'))
+    """
+
+  test_db.run(main.main, Migrations.steps[..17], inserts: [rows], () => {
+    expect with_token("old admin", "old admin").get("/accounts").status() == 401
+    expect with_token("mia", "old mia").get("/accounts").status() == 200
+    expect refusal(["update account set token_hash = 'x' where id = 1"])
+      .contains("admin_has_no_stored_token")
   })
 }
