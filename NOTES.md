@@ -5,11 +5,15 @@ SPEC.md leaves these open. Each has the answer that the service gives today.
 
 1. **What is the shared plant loss?** The litres that the liquefier and the recovery plant lost, which the manager enters when closing a month. They're charged at the price of lost helium, and divided by how much each group used. The service adds nothing for flasks that boil off in the store, since that would bill evaporation before handover. The manager has to leave it out of the figure too.
 2. **Which month pays for a flask that's out at the month's end?** The month in which it comes back, because its leftover is unknown until then. Gas that the group recovers meanwhile is carried forward, up to what the flasks that it still has held when they were last measured before their handovers. That's the most that a handover can be corrected to.
-3. **Who gets a flask when there are too few?** An order that's covered keeps its flasks, even against a newer order for an earlier day. The other flasks go to the soonest need, and then to the oldest order.
+3. **Who gets a flask when there are too few?** An order that's covered keeps its flasks, even against a newer order for an earlier day. The other flasks go to the soonest need, and then to the oldest order. An order whose day has passed counts as needed today, so it goes after an older order for today, however long it has waited.
 4. **When is a flask overdue?** After its due day, which is 14 days from the handover unless the technician gives another.
 5. **What is gas measured in?** The litres of liquid that it would make. Whoever reads the meter converts it.
 6. **When does a day end?** At midnight UTC, and so does a month.
 7. **How much may a group infer about the others?** It's never shown their records, but three things are shared. Its order's flasks and shortfall depend on what others have ordered. Ids are numbered across the lab, so their gaps count the others' records. And its share of the plant loss gives away how much the others used in all, which with two groups is the other's use.
+8. **Should a handover above the forecast be refused?** It isn't, since the technician's measurement is trusted over a forecast. So if a flask was filled to 110 litres 20 days ago and is forecast to hold 90, a technician who enters 110 without measuring bills the group for 20 litres that had boiled off. Refusing would prevent that, but a true reading above the forecast would then have to be recorded as a fill first.
+9. **Should a handover that's recorded against the wrong order be undone?** It can only be returned at the same level. That costs nothing, but the order can then show as delivered, with no shortfall, though its group got no helium. The group has to order again, and has lost its place. The alternative is a route that voids a handover.
+10. **How much stock may one order hold?** Any amount. An order for 20 litres in 90 days is promised two flasks of 100 that each lose a litre a day, and another group's order for tomorrow is then short. An order that lacks 0.01 litres can hold a flask of 250. Only a cancellation or `reassign` frees them. The alternatives are to promise flasks only so many days ahead, and to count a nearly full order as delivered.
+11. **Should flasks be swapped to cover more orders?** They aren't: each order chooses in turn. So today's order can take a flask that boils off slowly, and leave next week's short with one that boils off fast, though the other way round would cover both.
 
 ## Rules that must always hold
 1. We never pay for helium that evaporated before the flask was handed to us.
@@ -29,7 +33,7 @@ SPEC.md leaves these open. Each has the answer that the service gives today.
 - A handover above the flask's last measured level is refused until its fill is recorded. Nor can a correction make a level rise without a fill: a handover stays at or below the level before it, and a leftover at or above the next handover. If both were wrong, correct one and then the other. A delivery from a build that didn't record the level before it is only held to the flask's capacity, and so is the gas that waits for it.
 - Correcting a delivery also corrects the flask's level, unless the flask has been filled or handed over since. If the order then lacks helium, it's open again, unless it was cancelled.
 - A fill records a level, so it also serves to correct one, or with 0 to take a flask out of use. A flask that's out can't be filled.
-- A flask that went to the wrong group is returned at the same level, which costs nothing, though it still counts toward the order. One that's lost is returned with 0.
+- A flask that's lost is returned with 0.
 - An event's day is today unless it's given. It can't be in the future or before the flask's last measurement. A handover, a return or gas can't be dated in a closed month.
 - Gas counts in the month of its `recovered_on`, so a meter that's read late should be dated back. Gas beyond what was used and what can be carried forward (question 2) earns nothing.
 - A month can be closed once it's over, and can't be reopened. Months close in order, but one with no returns and no gas can be skipped, and then counts as closed.

@@ -69,10 +69,10 @@ The proofs are about values. They stop at the SQL that reads and saves those val
 - The shares of the plant loss add up to its cost, and the bills to the month's total. Each share is less than a cent from its exact part.
 - A month has bills to give if any group used helium, or if there's no plant loss.
 
-**Proved,** given the flasks in the store and the open orders, each listed once (src/choosing.stet, src/evaporation.stet, src/orders.stet):
+**Proved,** given the flasks in the store and the open orders, each listed once, where an order whose day has passed counts as today's (src/choosing.stet, src/evaporation.stet, src/orders.stet):
 - A flask's expected level falls by its daily boil-off until it's empty, and never rises.
 - A plan leaves out no order, chooses only flasks that are in the store, chooses none twice, and chooses none that will be empty on the day.
-- An order's flasks will hold enough on its day, unless no idle flask would help. It gets no flask that it can do without.
+- An order's flasks will hold enough on its day, unless no idle flask would help. It gets no flask that it can do without. It can be short though swapping flasks with another order would cover both.
 - An order stays covered by the flasks that it was promised, for as long as they hold enough.
 - An order that's short loses no useful flask to one for a later day, or to a newer one for the same day, unless that one was promised it.
 - An open order's shortfall is exactly what its deliveries and the litres that it shows for its flasks leave uncovered.
@@ -84,7 +84,7 @@ The proofs are about values. They stop at the SQL that reads and saves those val
 - A closed month's row, bills, returned deliveries and gas can't be changed, deleted or added to, and no handover can be dated in it.
 
 **Only tested,** by generated histories that are compared with a plain ledger (src/scenes/model.tests). In them flasks boil off, are refilled and go out again, orders are collected and cancelled, deliveries are corrected, gas is deleted, events are dated back, and months are closed late or skipped. One test checks that the histories really reach such cases.
-- That a delivery starts from the level at handover, so that earlier evaporation is left out. The service takes the technician's word for that level.
+- That a delivery starts from the level at handover, so that earlier evaporation is left out. The service takes the technician's word for that level, up to the flask's last one (question 8 in NOTES.md).
 - That no correction makes a flask's level rise without a fill.
 - That the plan is given the right flasks, orders and days, is saved, and is made again after each change and as days pass. Each order's flasks and shortfall are checked after every action.
 - Each flask's level, the most that's still out at a month's end, and the overdue list.
