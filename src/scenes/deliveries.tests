@@ -1,8 +1,9 @@
 import keys
 import tasks
 import server/scenarios
+import ../units { Volume }
 import ./lab {
-  add_flask, add_group, add_member, admin, close, deliver, fill, hand_over, labels, order,
+  add_flask, add_group, add_member, admin, close, deliver, fill, hand_over, labels, order, preview,
   skip_days, take_back, with_server,
 }
 
@@ -174,5 +175,25 @@ test "a correction can't bill two groups for the same helium" {
     expect admin().patch("/deliveries/2", `{"litres_out":20}`).status() == 200
     expect admin().patch("/deliveries/1", `{"litres_back":20}`).status() == 200
     expect admin().patch("/deliveries/2", `{"litres_out":20.01}`).text_at("code") == "level_rose"
+  })
+}
+
+test "a level that's copied from an old tag doesn't bill a group for evaporation" {
+  with_server(() => {
+    ann = add_member("ann", add_group("Optics"))
+    a = add_flask("A", 110)
+    skip_days(20)
+    _ = order(ann, 80, "2027-03-21")
+    state = ["/flasks", "/orders", "/deliveries"]
+    before = state.map(path => admin().get(path).body)
+    for litres in [Volume(110), 90.01] {
+      refusal = hand_over(a, 1, litres)
+      expect refusal.status() == 409 and refusal.text_at("code") == "above_forecast"
+      expect refusal.text_at("error").contains("90.00")
+    }
+
+    expect state.map(path => admin().get(path).body) == before
+    expect hand_over(a, 1, 90).status() == 201 and take_back(a, 90).status() == 200
+    expect preview("2027-03").json_at("bills.0.total") == "0.00"
   })
 }

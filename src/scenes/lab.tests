@@ -104,3 +104,7 @@ pub fn close(month: Str, plant_loss: Volume = 0) -> Reply {
   terms = json.object().put("recovered_price", 4).put("lost_price", 30)
   admin().post("/months/{month}/close", terms.put("plant_loss_litres", plant_loss).finish())
 }
+
+pub fn preview(month: Str) -> Reply {
+  admin().get("/months/{month}/preview?recovered_price=4&lost_price=30&plant_loss_litres=0")
+}
