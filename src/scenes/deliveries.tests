@@ -1,6 +1,8 @@
+import json
 import keys
 import tasks
-import server/scenarios
+import time
+import server/scenarios { move_clock }
 import ../units { Volume }
 import ./lab {
   add_flask, add_group, add_member, admin, close, deliver, fill, hand_over, labels, order, preview,
@@ -195,5 +197,53 @@ test "a level that's copied from an old tag doesn't bill a group for evaporation
     expect state.map(path => admin().get(path).body) == before
     expect hand_over(a, 1, 90).status() == 201 and take_back(a, 90).status() == 200
     expect preview("2027-03").json_at("bills.0.total") == "0.00"
+  })
+}
+
+// A flask is measured, and waits in the store. Its handover is recorded some days late.
+data Stay { source: Source, litres: UpTo100, boil_off: UpTo5, in_store: FewDays, late: FewDays }
+
+type Source = new_flask | filled | leftover | corrected_leftover
+type UpTo100 = Volume where 0 < it <= 100
+type UpTo5 = Volume where 0 <= it <= 5
+type FewDays = Int where 0 <= it <= 15
+
+test "whatever level is entered, a flask that comes back untouched costs nothing" (
+  stay: Stay,
+  entered: UpTo100,
+) {
+  set_time_limit(5m)
+  with_server(() => {
+    (_, bo) = (add_group("Optics"), add_member("bo", add_group("Magnets")))
+    a = if stay.source is :new_flask { add_flask("A", stay.litres) } else { deliver(1, "A", 100) }
+    match stay.source {
+      :new_flask => {}
+      :filled => _ = (take_back(a, 0), fill(a, stay.litres))
+      :leftover => _ = take_back(a, stay.litres)
+      :corrected_leftover => {
+        correction = json.object().put("litres_back", stay.litres).finish()
+        _ = (take_back(a, 100), admin().patch("/deliveries/1", correction))
+      }
+    }
+
+    _ = admin().patch("/flasks/{a}", json.object().put("boil_off_per_day", stay.boil_off).finish())
+    order_id = order(bo, 1, "2027-03-01").int_at("id")
+    move_clock(24h * stay.in_store)
+    day = time.date(Clock.now())
+    move_clock(24h * stay.late)
+
+    really_held: Volume = max(stay.litres - stay.boil_off * stay.in_store, 0)
+    for litres in [stay.litres, entered, really_held + 0.01, really_held] {
+      out = json.object().put("order_id", order_id).put("litres", litres).put("handed_on", day)
+      if admin().post("/flasks/{a}/handover", out.finish()).status() != 201 { continue }
+
+      back = json.object().put("litres", min(litres, really_held)).put("returned_on", day)
+      expect admin().post("/flasks/{a}/return", back.finish()).status() == 200
+      bills = preview("2027-03")
+      expect bills.json_at("bills.{bills.int_at("bills.size") - 1}.total") == "0.00"
+      return
+    }
+
+    expect really_held == 0  // Only an empty flask can't go out.
   })
 }

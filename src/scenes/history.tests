@@ -17,6 +17,9 @@ pub type Days = Int where 0 <= it <= 20
 // Chooses among the records that suit an action. If there are none, the action is skipped.
 pub type Pick = Int where 0 <= it < 60
 
+// The level that a technician enters at a handover. A flask's tag has its last measurement.
+pub type Entered = below_forecast(Little) | above_forecast(Little) | from_tag | above_tag
+
 pub type Action =
   | add_flask(litres: Litres, boil_off: Little)
   | fill(flask: Pick, litres: Litres, ago: Days)
@@ -25,7 +28,7 @@ pub type Action =
   | cancel(Pick)
   // This hands over a flask that's set aside for the order, and the next hands over any.
   | collect(order: Pick, below_forecast: Little)
-  | hand_over(flask: Pick, order: Pick, below_forecast: Little, ago: Days)
+  | hand_over(flask: Pick, order: Pick, level: Entered, ago: Days)
   | take_back(loan: Pick, left: Percent, ago: Days)
   | correct_out(loan: Pick, litres: Litres)
   | correct_back(loan: Pick, left: Percent)
@@ -40,6 +43,7 @@ pub type Action =
 // What a history has to reach in order to be a fair test.
 pub type Case =
   | evaporated_before_handover
+  | handover_above_forecast
   | flask_used_twice_in_a_month
   | flask_refilled
   | gas_brought_forward
@@ -102,14 +106,14 @@ fn Run.act(edit self, action: Action) {
     :set_boil_off(flask, litres) => @set_boil_off(pick(@ledger.flasks, flask) else return, litres)
     :order(group, litres, ahead) => @order(group, litres, ahead)
     :cancel(order) => @cancel(pick(@ledger.open_orders(), order) else return)
-    :collect(order, below_forecast) => {
+    :collect(order, little) => {
       held = pick(@holdings.filter(each => not each.flasks.is_empty()), order) else return
-      @hand_over(held.flasks[0], @ledger.order(held.order_id), below_forecast, today())
+      @hand_over(held.flasks[0], @ledger.order(held.order_id), :below_forecast(little), today())
     }
-    :hand_over(flask, order, below_forecast, ago) => @hand_over(
+    :hand_over(flask, order, level, ago) => @hand_over(
       pick(@ledger.in_store().filter(each => each.litres > 0), flask) else return,
       pick(@ledger.open_orders(), order) else return,
-      below_forecast,
+      level,
       days_ago(ago),
     )
     :take_back(loan, left, ago) => {
@@ -163,6 +167,7 @@ fn Run.is_accepted(edit self, reply: Reply, objections: [Objection]) -> Bool {
 
   expect reply.status() == 409 and codes.has(reply.text_at("code"))
   if codes == ["month_closed"] { @reached.add(:refused_in_closed_month) }
+  if codes == ["above_forecast"] { @reached.add(:handover_above_forecast) }
   if codes == ["earlier_month_open"] { @reached.add(:closing_out_of_turn) }
   false
 }
@@ -215,12 +220,26 @@ fn Run.cancel(edit self, order: Order) {
   }
 }
 
-fn Run.hand_over(edit self, flask: Flask, order: Order, below_forecast: Volume, day: Date) {
-  litres = max(flask.holds_on(day) - below_forecast, 0.01)
+fn Run.hand_over(edit self, flask: Flask, order: Order, level: Entered, day: Date) {
+  forecast = flask.holds_on(day)
+  litres: Volume = match level {
+    :below_forecast(little) => max(forecast - little, 0.01)
+    :above_forecast(little) => forecast + max(little, 0.01)
+    :from_tag => flask.litres
+    :above_tag => flask.litres + 0.01
+  }
+
   reassign = @holdings.any(held => held.has(flask.id) and held.order_id != order.id)
   body = json.object().put("order_id", order.id).put("litres", litres).put("reassign", reassign)
   reply = admin().post("/flasks/{flask.id}/handover", body.put("handed_on", day).finish())
-  if not @is_accepted(reply, [@closed(day), measured_since(flask, day)]) { return }
+  objections: List<Objection> = [
+    @closed(day),
+    measured_since(flask, day),
+    ("level_rose", litres > flask.litres),
+    ("above_forecast", forecast < litres <= flask.litres),
+  ]
+
+  if not @is_accepted(reply, objections) { return }
 
   id = reply.int_at("id")
   @ledger.measure(flask.id, litres, day, id)
@@ -235,7 +254,7 @@ fn Run.hand_over(edit self, flask: Flask, order: Order, below_forecast: Volume, 
   })
 
   if reassign { @reached.add(:flask_reassigned) }
-  if litres < flask.holds_on(day) < flask.litres { @reached.add(:evaporated_before_handover) }
+  if litres < forecast < flask.litres { @reached.add(:evaporated_before_handover) }
 }
 
 fn Run.take_back(edit self, loan: Loan, left: Percent, day: Date) {
