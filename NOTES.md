@@ -10,7 +10,6 @@ SPEC.md leaves these open. Each has the answer that the service gives today.
 5. **What is gas measured in?** The litres of liquid that it would make. Whoever reads the meter converts it.
 6. **When does a day end?** At midnight UTC, and so does a month.
 7. **How much may a group infer about the others?** It's never shown their records, but three things are shared. Its order's flasks and shortfall depend on what others have ordered. Ids are numbered across the lab, so their gaps count the others' records. And its share of the plant loss gives away how much the others used in all, which with two groups is the other's use.
-8. **Should a handover above the forecast be refused?** It isn't, since the technician's measurement is trusted over a forecast. So if a flask was filled to 110 litres 20 days ago and is forecast to hold 90, a technician who enters 110 without measuring bills the group for 20 litres that had boiled off. Refusing would prevent that, but a true reading above the forecast would then have to be recorded as a fill first.
 9. **Should a handover that's recorded against the wrong order be undone?** It can only be returned at the same level. That costs nothing, but the order can then show as delivered, with no shortfall, though its group got no helium. The group has to order again, and has lost its place. The alternative is a route that voids a handover.
 10. **How much stock may one order hold?** Any amount. An order for 20 litres in 90 days is promised two flasks of 100 that each lose a litre a day, and another group's order for tomorrow is then short. An order that lacks 0.01 litres can hold a flask of 250. Only a cancellation or `reassign` frees them. The alternatives are to promise flasks only so many days ahead, and to count a nearly full order as delivered.
 11. **Should flasks be swapped to cover more orders?** They aren't: each order chooses in turn. So today's order can take a flask that boils off slowly, and leave next week's short with one that boils off fast, though the other way round would cover both.
@@ -24,13 +23,15 @@ SPEC.md leaves these open. Each has the answer that the service gives today.
 6. Each delivery is billed once, to the group that took it, and a closed month never changes.
 7. No other group sees or changes our orders, deliveries, gas or bills.
 8. Once our token is revoked or replaced, no request with it begins any work, even one that was already being sent.
+9. We're never billed from a level above the flask's forecast, unless a technician said that they remeasured it, or corrected it.
 
 ## Other rules
 - An order gets whole flasks: the emptiest one that's enough, or else the fullest and then the same again for the rest. So a group may get more than it ordered, and pays only for what it doesn't return.
 - An order stays open until the levels measured at its handovers reach its litres, however small the gap. The group can cancel the rest.
 - An order can't be for a past day. One that isn't collected stays open, and its flasks are chosen for today. That's looked at again each hour.
 - A flask that's set aside for one order goes to another only if the technician sends `reassign`. The first order then gets other flasks, or is short.
-- A handover above the flask's last measured level is refused until its fill is recorded. Nor can a correction make a level rise without a fill: a handover stays at or below the level before it, and a leftover at or above the next handover. If both were wrong, correct one and then the other. A delivery from a build that didn't record the level before it is only held to the flask's capacity, and so is the gas that waits for it.
+- A handover above the level that's forecast for its day gets `above_forecast`, unless it says `remeasured`. A correction isn't held to the forecast.
+- A handover above the flask's last measured level gets `level_rose` until its fill is recorded, even if it says `remeasured`. Nor can a correction make a level rise without a fill: a handover stays at or below the level before it, and a leftover at or above the next handover. If both were wrong, correct one and then the other. A delivery from a build that didn't record the level before it is only held to the flask's capacity, and so is the gas that waits for it.
 - Correcting a delivery also corrects the flask's level, unless the flask has been filled or handed over since. If the order then lacks helium, it's open again, unless it was cancelled.
 - A fill records a level, so it also serves to correct one, or with 0 to take a flask out of use. A flask that's out can't be filled.
 - A flask that's lost is returned with 0.

@@ -37,7 +37,7 @@ Send a token as `Authorization: Bearer …`. `ADMIN_TOKEN` is the first manager'
 | technician | `GET /flasks`, `GET /flasks/:id`, `GET /flasks/:id/fills` | |
 | technician | `PATCH /flasks/:id` | `boil_off_per_day` |
 | technician | `POST /flasks/:id/fills` | `litres` after the fill, `filled_on?` |
-| technician | `POST /flasks/:id/handover` | `order_id`, `litres` as measured now, `handed_on?`, `due_on?`, `reassign?` |
+| technician | `POST /flasks/:id/handover` | `order_id`, `litres` as measured now, `handed_on?`, `due_on?`, `reassign?`, and `remeasured?` to allow more than the forecast |
 | technician | `POST /flasks/:id/return` | `litres` left, `returned_on?` |
 | technician | `PATCH /deliveries/:id` | `litres_out?`, `litres_back?`, until it's billed |
 | technician | `POST /recoveries`, `DELETE /recoveries/:id` | `group_id`, `litres`, `recovered_on?` |
@@ -57,6 +57,15 @@ Litres and money have two decimal places. Days look like 2027-03-01, and months 
     recovery_credit  = litres credited × (lost_price - recovered_price)
     plant_loss_share = plant_loss_litres × lost_price, divided by the litres that each group used
     total            = helium_charge - recovery_credit + plant_loss_share
+
+## Where it takes the technician's word
+A group pays from the level at handover, which is refused if it's above the forecast for that day. The service can't read a flask itself, so a wrong entry can still bill a group for evaporation in these ways:
+- **A handover with `remeasured: true`,** or a correction of one, may be anything up to the flask's last measured level.
+- **The forecast comes from what was entered:** the level and the day of a new flask, a fill or a return, and the boil-off rate. An old level that's entered as today's, a rate that's too low or a handover that's dated too early makes it too high.
+- **A level at or below the forecast** is accepted, though the flask may have boiled off faster.
+- **A handover is checked once, as it's recorded.** It isn't checked again when the rate is changed or the leftover before it is corrected, and older builds didn't check it at all.
+
+Leftovers and gas are taken on trust too, but a leftover can't be above its handover.
 
 ## What's proved, and what's tested
 The proofs are about values. They stop at the SQL that reads and saves those values, and say nothing about a call that panics.
@@ -84,7 +93,7 @@ The proofs are about values. They stop at the SQL that reads and saves those val
 - A closed month's row, bills, returned deliveries and gas can't be changed, deleted or added to, and no handover can be dated in it.
 
 **Only tested,** by generated histories that are compared with a plain ledger (src/scenes/model.tests). In them flasks boil off, are refilled and go out again, orders are collected and cancelled, deliveries are corrected, gas is deleted, events are dated back, and months are closed late or skipped. One test checks that the histories really reach such cases.
-- That a delivery starts from the level at handover, so that earlier evaporation is left out. The service takes the technician's word for that level, up to the flask's last one (question 8 in NOTES.md).
+- That a delivery starts from the level at handover, so that earlier evaporation is left out. That level is refused if it's above the forecast and wasn't remeasured. Another test draws flasks that wait in the store and come back untouched, and expects them to cost nothing.
 - That no correction makes a flask's level rise without a fill.
 - That the plan is given the right flasks, orders and days, is saved, and is made again after each change and as days pass. Each order's flasks and shortfall are checked after every action.
 - Each flask's level, the most that's still out at a month's end, and the overdue list.

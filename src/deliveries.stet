@@ -65,6 +65,8 @@ data Handover is Json {
   due_on: Date?,
   // Allows a flask that's set aside for another order.
   reassign: Bool = false,
+  // Says that the level was just read, which allows one above the forecast.
+  remeasured: Bool = false,
 }
 
 fn hand_over(staff: Technician, edit tx: Tx, id: Int, new: Handover) -> Created<Delivery> {
@@ -90,6 +92,14 @@ fn hand_over(staff: Technician, edit tx: Tx, id: Int, new: Handover) -> Created<
   due_on = new.due_on else day.plus_days(usual_loan_days) else panic("it's before the year 9999")
   error.check(due_on >= day, "A flask can't be due before its handover.", code: "due_too_soon")
   flasks.check_in_order(flask, day)
+
+  forecast = flask.reading.litres_on(day)
+  if new.litres > forecast and not new.remeasured {
+    fail error.conflict(
+      "The flask's forecast for that day is {forecast} litres. If you read more, send remeasured.",
+      code: "above_forecast",
+    )
+  }
 
   count_toward_order(edit tx, staff, order.id, new.litres)
   delivery = row.required(tx.execute_one<Delivery>("""

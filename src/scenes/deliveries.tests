@@ -181,22 +181,52 @@ test "a correction can't bill two groups for the same helium" {
 }
 
 test "a level that's copied from an old tag doesn't bill a group for evaporation" {
-  with_server(() => {
-    ann = add_member("ann", add_group("Optics"))
-    a = add_flask("A", 110)
-    skip_days(20)
-    _ = order(ann, 80, "2027-03-21")
+  with_stale_flask(() => {
     state = ["/flasks", "/orders", "/deliveries"]
     before = state.map(path => admin().get(path).body)
     for litres in [Volume(110), 90.01] {
-      refusal = hand_over(a, 1, litres)
+      refusal = hand_over(1, 1, litres)
       expect refusal.status() == 409 and refusal.text_at("code") == "above_forecast"
       expect refusal.text_at("error").contains("90.00")
     }
 
     expect state.map(path => admin().get(path).body) == before
-    expect hand_over(a, 1, 90).status() == 201 and take_back(a, 90).status() == 200
+    expect hand_over(1, 1, 90).status() == 201 and take_back(1, 90).status() == 200
     expect preview("2027-03").json_at("bills.0.total") == "0.00"
+  })
+}
+
+// Flask 1 held 110 litres 20 days ago and is forecast at 90, and order 1 is for today.
+fn with_stale_flask(scene: fn()) {
+  with_server(() => {
+    ann = add_member("ann", add_group("Optics"))
+    _ = add_flask("A", 110)
+    skip_days(20)
+    _ = order(ann, 80, "2027-03-21")
+    scene()
+  })
+}
+
+test "a handover is held to its own day's forecast, unless the flask was remeasured" {
+  (fields, outcome) = each(
+    (`"litres":95.01,"handed_on":"2027-03-16"`, "above_forecast"),
+    (`"litres":95,"handed_on":"2027-03-16"`, "accepted"),
+    (`"litres":93,"remeasured":false`, "above_forecast"),
+    (`"litres":93,"remeasured":true`, "accepted"),
+    (`"litres":110.01`, "level_rose"),
+    (`"litres":110.01,"remeasured":true`, "level_rose"),
+  )
+
+  with_stale_flask(() => {
+    reply = admin().post("/flasks/1/handover", `{"order_id":1,` + fields + `}`)
+    expect outcome == if reply.status() == 201 { "accepted" } else { reply.text_at("code") }
+  })
+}
+
+test "a correction may go above the forecast" {
+  with_stale_flask(() => {
+    _ = hand_over(1, 1, 90)
+    expect admin().patch("/deliveries/1", `{"litres_out":93}`).json_at("litres_out") == "93.00"
   })
 }
 

@@ -28,7 +28,7 @@ pub type Action =
   | cancel(Pick)
   // This hands over a flask that's set aside for the order, and the next hands over any.
   | collect(order: Pick, below_forecast: Little)
-  | hand_over(flask: Pick, order: Pick, level: Entered, ago: Days)
+  | hand_over(flask: Pick, order: Pick, level: Entered, remeasured: Bool, ago: Days)
   | take_back(loan: Pick, left: Percent, ago: Days)
   | correct_out(loan: Pick, litres: Litres)
   | correct_back(loan: Pick, left: Percent)
@@ -44,6 +44,7 @@ pub type Action =
 pub type Case =
   | evaporated_before_handover
   | handover_above_forecast
+  | remeasured_above_forecast
   | flask_used_twice_in_a_month
   | flask_refilled
   | gas_brought_forward
@@ -108,12 +109,19 @@ fn Run.act(edit self, action: Action) {
     :cancel(order) => @cancel(pick(@ledger.open_orders(), order) else return)
     :collect(order, little) => {
       held = pick(@holdings.filter(each => not each.flasks.is_empty()), order) else return
-      @hand_over(held.flasks[0], @ledger.order(held.order_id), :below_forecast(little), today())
+      @hand_over(
+        held.flasks[0],
+        @ledger.order(held.order_id),
+        :below_forecast(little),
+        false,
+        today(),
+      )
     }
-    :hand_over(flask, order, level, ago) => @hand_over(
+    :hand_over(flask, order, level, remeasured, ago) => @hand_over(
       pick(@ledger.in_store().filter(each => each.litres > 0), flask) else return,
       pick(@ledger.open_orders(), order) else return,
       level,
+      remeasured,
       days_ago(ago),
     )
     :take_back(loan, left, ago) => {
@@ -220,7 +228,14 @@ fn Run.cancel(edit self, order: Order) {
   }
 }
 
-fn Run.hand_over(edit self, flask: Flask, order: Order, level: Entered, day: Date) {
+fn Run.hand_over(
+  edit self,
+  flask: Flask,
+  order: Order,
+  level: Entered,
+  remeasured: Bool,
+  day: Date,
+) {
   forecast = flask.holds_on(day)
   litres: Volume = match level {
     :below_forecast(little) => max(forecast - little, 0.01)
@@ -230,13 +245,17 @@ fn Run.hand_over(edit self, flask: Flask, order: Order, level: Entered, day: Dat
   }
 
   reassign = @holdings.any(held => held.has(flask.id) and held.order_id != order.id)
-  body = json.object().put("order_id", order.id).put("litres", litres).put("reassign", reassign)
-  reply = admin().post("/flasks/{flask.id}/handover", body.put("handed_on", day).finish())
+  body = json.object().put("order_id", order.id).put("litres", litres).put("handed_on", day)
+  reply = admin().post(
+    "/flasks/{flask.id}/handover",
+    body.put("reassign", reassign).put("remeasured", remeasured).finish(),
+  )
+
   objections: List<Objection> = [
     @closed(day),
     measured_since(flask, day),
     ("level_rose", litres > flask.litres),
-    ("above_forecast", forecast < litres <= flask.litres),
+    ("above_forecast", forecast < litres <= flask.litres and not remeasured),
   ]
 
   if not @is_accepted(reply, objections) { return }
@@ -253,6 +272,7 @@ fn Run.hand_over(edit self, flask: Flask, order: Order, level: Entered, day: Dat
     due_on: plus(day, 14),
   })
 
+  if litres > forecast { @reached.add(:remeasured_above_forecast) }
   if reassign { @reached.add(:flask_reassigned) }
   if litres < forecast < flask.litres { @reached.add(:evaporated_before_handover) }
 }

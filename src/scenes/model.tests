@@ -36,7 +36,7 @@ fn draw_action(edit rng: Rng) -> Action {
     15..=26 => :order(group, litres, days)
     27..=30 => :cancel(one)
     31..=37 => :collect(one, little)
-    38..=45 => :hand_over(one, other, :below_forecast(little), ago)
+    38..=45 => :hand_over(one, other, :below_forecast(little), false, ago)
     46..=59 => :take_back(one, left, ago)
     60..=63 => :correct_out(one, litres)
     64..=67 => :correct_back(one, left)
@@ -62,7 +62,7 @@ fn long_history(seed: u64) -> List<Action> {
     actions.push(draw_action(edit rng))
     if step % 10 == 9 { actions.push(:correct_earlier(step / 10, step * 7 % 101)) }
     if step % 10 == 4 {
-      actions.push(:hand_over(step / 10, 0, too_high[step / 10 % 3], 0))
+      actions.push(:hand_over(step / 10, 0, too_high[step / 10 % 3], step % 20 == 4, 0))
     }
 
     // The lab shuts for the summer, which leaves a month that can be skipped.
@@ -92,7 +92,7 @@ test "a few long histories reach each of the hard cases" {
 
 // Hands a new, full flask to a group. Of up to six records, a Pick of 59 is the newest.
 fn delivery(group: history.Group, litres: history.Litres) -> List<Action> {
-  [:add_flask(litres, 1), :order(group, litres, 0), :hand_over(59, 0, :below_forecast(0), 0)]
+  [:add_flask(litres, 1), :order(group, litres, 0), :hand_over(59, 0, :below_forecast(0), false, 0)]
 }
 
 test "gas is carried over several months, and credited once" {
