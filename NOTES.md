@@ -1,18 +1,9 @@
 # Notes
 
 ## Open questions
-SPEC.md leaves these open. Each has the answer that the service gives today.
+Each has the answer that the service gives today.
 
-1. **What is the shared plant loss?** The litres that the liquefier and the recovery plant lost, which the manager enters when closing a month. They're charged at the price of lost helium, and divided by how much each group used. The service adds nothing for flasks that boil off in the store, since that would bill evaporation before handover. The manager has to leave it out of the figure too.
-2. **Which month pays for a flask that's out at the month's end?** The month in which it comes back, because its leftover is unknown until then. Gas that the group recovers meanwhile is carried forward, up to what the flasks that it still has held when they were last measured before their handovers. That's the most that a handover can be corrected to.
-3. **Who gets a flask when there are too few?** An order that's covered keeps its flasks, even against a newer order for an earlier day. The other flasks go to the soonest need, and then to the oldest order. An order whose day has passed counts as needed today, so it goes after an older order for today, however long it has waited.
-4. **When is a flask overdue?** After its due day, which is 14 days from the handover unless the technician gives another.
-5. **What is gas measured in?** The litres of liquid that it would make. Whoever reads the meter converts it.
-6. **When does a day end?** At midnight UTC, and so does a month.
-7. **How much may a group infer about the others?** It's never shown their records, but three things are shared. Its order's flasks and shortfall depend on what others have ordered. Ids are numbered across the lab, so their gaps count the others' records. And its share of the plant loss gives away how much the others used in all, which with two groups is the other's use.
-9. **Should a handover that's recorded against the wrong order be undone?** It can only be returned at the same level. That costs nothing, but the order can then show as delivered, with no shortfall, though its group got no helium. The group has to order again, and has lost its place. The alternative is a route that voids a handover.
-10. **How much stock may one order hold?** Any amount. An order for 20 litres in 90 days is promised two flasks of 100 that each lose a litre a day, and another group's order for tomorrow is then short. An order that lacks 0.01 litres can hold a flask of 250. Only a cancellation or `reassign` frees them. The alternatives are to promise flasks only so many days ahead, and to count a nearly full order as delivered.
-11. **Should flasks be swapped to cover more orders?** They aren't: each order chooses in turn. So today's order can take a flask that boils off slowly, and leave next week's short with one that boils off fast, though the other way round would cover both.
+1. **Should undoing a handover bring back the promises that it ended?** It doesn't, since the plan is just made again. If an order for Friday was promised a flask that's then handed over by mistake, the undo gives that flask to a short order for tomorrow, and Friday's is short. Bringing the promise back could mean taking flasks from orders that have been promised them since.
 
 ## Rules that must always hold
 1. We never pay for helium that evaporated before the flask was handed to us.
@@ -24,22 +15,36 @@ SPEC.md leaves these open. Each has the answer that the service gives today.
 7. No other group sees or changes our orders, deliveries, gas or bills.
 8. Once our token is revoked or replaced, no request with it begins any work, even one that was already being sent.
 9. We're never billed from a level above the flask's forecast, unless a technician said that they remeasured it, or corrected it.
+10. An order that's more than 7 days off never keeps a useful flask from a sooner order that's short.
+11. An undone handover costs no group anything, and changes no closed month.
 
 ## Other rules
+- A covered order keeps its flasks against other orders, even a newer one for an earlier day, only when its day is at most 7 days from today. One that's further off chooses afresh whenever the plan is made, as a short order does. Once its day is that near, it keeps the flasks that it was last shown, if they cover it.
+- The other flasks go to the soonest need, and then to the oldest order. An order whose day has passed counts as needed today, so it goes after an older order for today, however long it has waited.
+- Each order chooses in turn, and flasks aren't swapped to cover more orders. So today's order can take a flask that boils off slowly, and leave next week's short with one that boils off fast.
 - An order gets whole flasks: the emptiest one that's enough, or else the fullest and then the same again for the rest. So a group may get more than it ordered, and pays only for what it doesn't return.
 - An order stays open until the levels measured at its handovers reach its litres, however small the gap. The group can cancel the rest.
+- Once an order's handovers reach 98% of its litres, without rounding, no flask is chosen for it, so it isn't "short" in rule 10's sense. It still shows what it lacks as its shortfall, and a technician can still hand it a flask. Below 98%, it's planned for all that it lacks.
 - An order can't be for a past day. One that isn't collected stays open, and its flasks are chosen for today. That's looked at again each hour.
-- A flask that's set aside for one order goes to another only if the technician sends `reassign`. The first order then gets other flasks, or is short.
+- A flask that's set aside for one order goes to another only if the technician sends `reassign`, however far off the first order is. The first order then gets other flasks, or is short.
 - A handover above the level that's forecast for its day gets `above_forecast`, unless it says `remeasured`. A correction isn't held to the forecast.
 - A handover above the flask's last measured level gets `level_rose` until its fill is recorded, even if it says `remeasured`. Nor can a correction make a level rise without a fill: a handover stays at or below the level before it, and a leftover at or above the next handover. If both were wrong, correct one and then the other. A delivery from a build that didn't record the level before it is only held to the flask's capacity, and so is the gas that waits for it.
 - Correcting a delivery also corrects the flask's level, unless the flask has been filled or handed over since. If the order then lacks helium, it's open again, unless it was cancelled.
+- A handover can be undone until its flask comes back (`already_returned`) or its month is closed (`month_closed`). The delivery is then gone. Its order no longer counts those litres, keeps its age, and is open again if it lacks helium, unless it was cancelled.
+- An undo puts the flask back in the store with the level and the day of its last measurement before the handover, as corrected since. For a delivery from an older build, that's the flask's last fill or return. The flask keeps the handover's level and day if it had neither, or if nothing shows which came last.
 - A fill records a level, so it also serves to correct one, or with 0 to take a flask out of use. A flask that's out can't be filled.
 - A flask that's lost is returned with 0.
+- A flask is overdue after its due day, which is 14 days from the handover unless the technician gives another.
+- A day ends at midnight UTC, and so does a month.
 - An event's day is today unless it's given. It can't be in the future or before the flask's last measurement. A handover, a return or gas can't be dated in a closed month.
-- Gas counts in the month of its `recovered_on`, so a meter that's read late should be dated back. Gas beyond what was used and what can be carried forward (question 2) earns nothing.
+- A flask that's out at a month's end is paid for in the month in which it comes back. Gas that the group recovers meanwhile is carried forward, up to what the flasks that it still has held when they were last measured before their handovers. That's the most that a handover can be corrected to.
+- Gas is measured in the litres of liquid that it would make. Whoever reads the meter converts it.
+- Gas counts in the month of its `recovered_on`, so a meter that's read late should be dated back. Gas beyond what was used and what can be carried forward earns nothing.
 - A month can be closed once it's over, and can't be reopened. Months close in order, but one with no returns and no gas can be skipped, and then counts as closed.
 - Prices are given at each closing, and `lost_price` has to be above `recovered_price`.
+- The plant loss is the litres that the liquefier and the recovery plant lost, which the manager enters when closing a month. They're charged at the price of lost helium, and divided by how much each group used. The service adds nothing for flasks that boil off in the store, and the manager has to leave that out of the figure too.
 - A month in which no group used helium can't have a plant loss to pay for. Close it with 0, and add the loss to the next.
 - A group gets a bill if it returned a flask, recovered gas or brought gas forward. Half a cent rounds up. Spare cents of the plant loss go to the largest remainders, and then to the oldest group.
 - A month's overdue list has the flasks that were due by its last day and not back by the end of it. Being overdue costs nothing.
+- A group is never shown another's records, but three things are shared. Its order's flasks and shortfall depend on what others have ordered. Ids are numbered across the lab, so their gaps count the others' records. And its share of the plant loss gives away how much the others used in all, which with two groups is the other's use.
 - A flask, an order, a gas record and a plant loss have at most 100,000 litres, and a litre costs at most 10,000. A group that has 200 open orders can't place another.

@@ -100,7 +100,7 @@ The proofs are about values. They stop at the SQL that reads and saves those val
 - That a valid request is accepted, and that a closed month reads the same later.
 
 **Only tested,** in other ways:
-- Roles, and keeping groups apart. The access test tries every route as another group. Another test changes what one group orders, takes, recovers and pays, and expects another to be sent the same replies. Both leave out what groups share, which is question 7 in NOTES.md.
+- Roles, and keeping groups apart. The access test tries every route as another group. Another test changes what one group orders, takes, recovers and pays, and expects another to be sent the same replies. Both leave out what groups share, which NOTES.md lists.
 - That a handover that's corrected after a closing gives the same bills as if it had been right.
 - Which flask is chosen when several would do, and who gets a spare cent.
 - That each route refuses a token that was revoked or replaced while the request was arriving.
