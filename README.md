@@ -82,8 +82,8 @@ The proofs are about values. They stop at the SQL that reads and saves those val
 - A flask's expected level falls by its daily boil-off until it's empty, and never rises.
 - A plan leaves out no order, chooses only flasks that are in the store, chooses none twice, and chooses none that will be empty on the day.
 - An order's flasks will hold enough on its day, unless no idle flask would help. It gets no flask that it can do without. It can be short though swapping flasks with another order would cover both.
-- An order stays covered by the flasks that it was promised, for as long as they hold enough.
-- An order that's short loses no useful flask to one for a later day, or to a newer one for the same day, unless that one was promised it.
+- An order that's at most 7 days off stays covered by the flasks that it was promised, for as long as they hold enough.
+- An order that's short loses no useful flask to one for a later day, or to a newer one for the same day, unless that one was promised it and is at most 7 days off.
 - An open order's shortfall is exactly what its deliveries and the litres that it shows for its flasks leave uncovered.
 
 **Checked by the database at each commit** (src/database.stet):
@@ -102,6 +102,7 @@ The proofs are about values. They stop at the SQL that reads and saves those val
 **Only tested,** in other ways:
 - Roles, and keeping groups apart. The access test tries every route as another group. Another test changes what one group orders, takes, recovers and pays, and expects another to be sent the same replies. Both leave out what groups share, which NOTES.md lists.
 - That a handover that's corrected after a closing gives the same bills as if it had been right.
+- That an order that's more than 7 days off chooses as if it had been promised nothing, and that an older build's plan is made again as the server starts.
 - Which flask is chosen when several would do, and who gets a spare cent.
 - That each route refuses a token that was revoked or replaced while the request was arriving.
 - Requests that race or are retried.

@@ -4,6 +4,9 @@ import time { Date }
 import ./evaporation { Reading }
 import ./units { Amount, Level, Volume }
 
+// A promise only binds when its order's day is at most this far from today.
+const promise_days = 7
+
 // A flask in the store. It's promised to an order if the last plan covered that order with it.
 pub data Stock { flask_id: Int, reading: Reading, promised_to: Int? }
 pub Stock is Row
@@ -85,6 +88,10 @@ spec fn is_promised_enough(stock: [Stock], need: Need) -> Bool {
   holds_enough(promised_to(stock, need.order_id), need)
 }
 
+spec fn is_within_a_week(need: Need, today: Date) -> Bool {
+  need.day.day_number() <= today.day_number() + 7
+}
+
 // The order is covered by flasks that it was promised.
 spec fn is_kept(choice: Choice) -> Bool {
   holds_enough(choice.flasks, choice.need)
@@ -117,9 +124,10 @@ spec fn has_none_to_spare(flasks: [Stock], need: Need) -> Bool {
 
 // ## Planning
 
-// Returns a choice for each need. An order keeps the flasks that it was promised, for as long as
-// they cover it. The rest go to the soonest need, and then to the oldest order.
-pub fn plan(stock: [Stock], needs: [Need]) -> List<Choice> {
+// Returns a choice for each need. An order for the coming week keeps the flasks that it was
+// promised, for as long as they cover it. The rest go to the soonest need, and then to the oldest
+// order.
+pub fn plan(stock: [Stock], needs: [Need], today: Date) -> List<Choice> {
   // A flask that's in the store once is chosen at most once, and no other flask is chosen.
   claim every id: Int { times_chosen(result, id) <= times_in(stock, id) }
   claim every need: Need { times_served(result, need) == times_asked(needs, need) }
@@ -131,10 +139,12 @@ pub fn plan(stock: [Stock], needs: [Need]) -> List<Choice> {
     is_chosen(result, flask) or helps_no_short_order(flask, result)
   }
 
-  // An order keeps its flasks while they cover it, whatever other orders there are.
+  // An order for the coming week keeps its flasks while they cover it, whatever others there are.
   claim if names_orders_once(needs) {
     every choice in result {
-      if is_promised_enough(stock, choice.need) { is_kept(choice) }
+      if is_within_a_week(choice.need, today) and is_promised_enough(stock, choice.need) {
+        is_kept(choice)
+      }
     }
   }
 
@@ -143,15 +153,22 @@ pub fn plan(stock: [Stock], needs: [Need]) -> List<Choice> {
     every other in result { not is_passed_over(short, other) or is_kept(other) }
   }
 
+  // An order that's further off never keeps a useful flask from one that's sooner and short.
+  claim every short in result {
+    every other in result {
+      not is_passed_over(short, other) or is_within_a_week(other.need, today)
+    }
+  }
+
   claim every choice in result { has_none_to_spare(choice.flasks, choice.need) }
 
   var free = copy stock
-  (kept, waiting) = keep_promises(edit free, needs)
+  (kept, waiting) = keep_promises(edit free, needs, today)
   kept + share_out(free, waiting.sorted_by(need => (need.day, need.order_id)))
 }
 
-// Returns the choices of the orders whose promised flasks still cover them, and the other needs.
-fn keep_promises(edit free: List<Stock>, needs: [Need]) -> (List<Choice>, List<Need>) {
+// Returns the choices of the orders whose promises bind and still cover them, and the other needs.
+fn keep_promises(edit free: List<Stock>, needs: [Need], today: Date) -> (List<Choice>, List<Need>) {
   claim every id: Int {
     times_chosen(result.0, id) + times_in(free, id) == times_in(old free, id)
   }
@@ -165,8 +182,11 @@ fn keep_promises(edit free: List<Stock>, needs: [Need]) -> (List<Choice>, List<N
     is_kept(choice) and has_none_to_spare(choice.flasks, choice.need)
   }
 
+  claim every choice in result.0 { is_within_a_week(choice.need, today) }
   claim if names_orders_once(needs) {
-    every need in result.1 { not is_promised_enough(old free, need) }
+    every need in result.1 {
+      not (is_within_a_week(need, today) and is_promised_enough(old free, need))
+    }
   }
 
   claim all_come_from(result.0, old free), every flask in free { (old free).has(flask) }
@@ -176,7 +196,9 @@ fn keep_promises(edit free: List<Stock>, needs: [Need]) -> (List<Choice>, List<N
   for at, need in needs {
     // Serving one order leaves the other orders' promises as they were.
     invariant if names_orders_once(needs) {
-      every one in waiting { not is_promised_enough(old free, one) }
+      every one in waiting {
+        not (is_within_a_week(one, today) and is_promised_enough(old free, one))
+      }
         and every later in at..needs.size {
           is_promised_enough(free, needs[later]) == is_promised_enough(old free, needs[later])
         }
@@ -184,9 +206,11 @@ fn keep_promises(edit free: List<Stock>, needs: [Need]) -> (List<Choice>, List<N
 
     invariant all_come_from(kept, old free), every flask in free { (old free).has(flask) }
 
-    match take_promised(edit free, need) {
-      some(flasks) => kept.push(Choice { need, flasks })
-      none => waiting.push(need)
+    is_near = need.day.day_number() - today.day_number() <= promise_days
+    if is_near and take_promised(edit free, need) is some(flasks) {
+      kept.push(Choice { need, flasks })
+    } else {
+      waiting.push(need)
     }
   }
 

@@ -10,9 +10,13 @@ fn need(order_id: Int, litres: Amount, days_ahead: Int) -> Need {
 }
 
 // Returns the ids of each need's flasks.
+fn flask_ids(choices: [Choice]) -> List<List<Int>> {
+  by_order = choices.sorted_by(choice => choice.need.order_id)
+  by_order.map(choice => choice.flasks.map(each => each.flask_id))
+}
+
 fn chosen(stock: List<Stock>, needs: List<Need>) -> List<List<Int>> {
-  choices = plan(stock, needs).sorted_by(choice => choice.need.order_id)
-  choices.map(choice => choice.flasks.map(each => each.flask_id))
+  flask_ids(plan(stock, needs, day(0)))
 }
 
 test "an order gets the emptiest flask that will still hold enough on its day" {
@@ -38,9 +42,15 @@ test "the soonest need goes first, and then the oldest order" {
 
 test "a promise is kept while it covers its order" {
   stock: List<Stock> = [flask(1, 100, promised_to: 1)]
-  expect chosen(stock, [need(1, 91, 9), need(2, 50, 2)]) == [[1], []]
-  expect chosen(stock, [need(1, 92, 9), need(2, 50, 2)]) == [[], [1]]
+  expect chosen(stock, [need(1, 93, 7), need(2, 50, 2)]) == [[1], []]
+  expect chosen(stock, [need(1, 94, 7), need(2, 50, 2)]) == [[], [1]]
   expect chosen(stock, [need(2, 50, 2)]) == [[1]]
+}
+
+test "a promise for more than a week ahead doesn't bind" {
+  stock: List<Stock> = [flask(1, 100, promised_to: 1)]
+  expect chosen(stock, [need(1, 50, 8), need(2, 50, 2)]) == [[], [1]]
+  expect chosen(stock + [flask(2, 60)], [need(1, 50, 8)]) == [[2]]
 }
 
 // Small numbers make for ties and for contention.
@@ -50,6 +60,7 @@ type Dozen = Int where 0 <= it <= 12
 test "any plan is sound, thrifty and keeps its promises" (
   flasks: List<(Dozen, Few, Few?)>,
   orders: List<(Dozen, Few)>,
+  days_early: Dozen,
 ) {
   var stock = List<Stock>(), needs = List<Need>()
   for id, (litres, boil_off, promised_to) in flasks {
@@ -58,7 +69,8 @@ test "any plan is sound, thrifty and keeps its promises" (
 
   for id, (litres, days_ahead) in orders { needs.push(need(id, Volume(litres + 1), days_ahead)) }
 
-  choices = plan(stock, needs)
+  today = day(-days_early)
+  choices = plan(stock, needs, today)
   expect choices.map(choice => choice.need).sorted_by(each => each.order_id) == needs
   taken = choices.flat_map(choice => choice.flasks.map(each => each.flask_id))
   expect Set.of(taken).size == taken.size
@@ -76,8 +88,17 @@ test "any plan is sound, thrifty and keeps its promises" (
     expect choice.is_covered() or idle.all(each => will_hold[each.flask_id] == 0)
 
     promised = stock.filter(each => each.promised_to == choice.need.order_id)
-    if promised.sum(each => will_hold[each.flask_id]) > wanted {
+    if days_early + days_ahead <= 7 and promised.sum(each => will_hold[each.flask_id]) > wanted {
       expect choice.is_covered() and choice.flasks.all(each => promised.has(each))
     }
   }
+
+  // The orders that are further off choose as if they had been promised nothing.
+  far = needs.filter(each => time.days_between(today, each.day) > 7)
+  var lapsed = copy stock
+  for edit each in lapsed {
+    if far.any(one => each.promised_to == one.order_id) { each.promised_to = none }
+  }
+
+  expect flask_ids(plan(lapsed, needs, today)) == flask_ids(choices)
 }

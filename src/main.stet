@@ -52,6 +52,9 @@ fn main() {
   var opened = db.open_from_settings(db.all_serializable())
   opened.migrate<database.Migrations>()
 
+  // The saved plan may be from another day, or from a build with other rules.
+  with Db = opened { db.transaction(tx => reservations.replan(edit tx)) }
+
   // Up to four cores serve requests. They share what's created above, and the database's
   // connections. Each has its own copy of anything that's created inside this call
   // (`stet doc SERVICE.cores`).

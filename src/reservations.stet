@@ -7,11 +7,13 @@ import ./calendar
 import ./choosing { Need, Stock }
 
 // A reservation is a promise if its order is covered. Otherwise a sooner order may take the flask.
+// Whether a promise is near enough to bind changes with the date, so each plan decides that.
 data Reservation is Row { flask_id: Int, order_id: Int, is_promised: Bool }
 
 // Call this after any change to a flask or an order, in the same transaction.
 pub fn replan(edit tx: Tx) {
   (orders, reservations) = access.for_planning()
+  today = calendar.today()
   stock = tx.all<Stock>("""
     select flask.id as flask_id, flask.litres, flask.measured_on, flask.boil_off_per_day,
       reservation.order_id as promised_to
@@ -22,12 +24,12 @@ pub fn replan(edit tx: Tx) {
 
   needs = tx.all<Need>("""
     select id as order_id, litres - delivered as litres,
-      greatest(needed_on, {calendar.today()}::date) as day
+      greatest(needed_on, {today}::date) as day
     from {orders} where status = 'open' order by id
     """)
 
   var planned = Set<Reservation>()
-  for choice in choosing.plan(stock, needs) {
+  for choice in choosing.plan(stock, needs, today) {
     (order_id, is_promised) = (choice.need.order_id, choice.is_covered())
     for flask in choice.flasks {
       planned.add(Reservation { flask_id: flask.flask_id, order_id, is_promised })

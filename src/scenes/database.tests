@@ -8,7 +8,7 @@ import server/test_db
 import ../database { Migrations }
 import ../main
 import ./lab {
-  add_group, admin, close, deliver, recover, skip_days, take_back, with_server, with_token,
+  add_group, admin, close, deliver, labels, recover, skip_days, take_back, with_server, with_token,
 }
 
 with scenarios, keys.Keys, keys.KeyChecks = lab.fake_keys()
@@ -169,5 +169,20 @@ test "the migration ends a token that was issued to the admin" {
     expect with_token("mia", "old mia").get("/accounts").status() == 200
     expect refusal(["update account set token_hash = 'x' where id = 1"])
       .contains("admin_has_no_stored_token")
+  })
+}
+
+test "an older build's promise for a far day has lapsed by the first request" {
+  rows: Sql = """
+    insert into research_group (name) values ('Optics');
+    insert into flask (label, capacity, boil_off_per_day, litres, measured_on)
+    values ('A', 99, 0, 99, '2027-03-01'), ('B', 99, 0, 99, '2027-03-01');
+    insert into helium_order (group_id, litres, needed_on)
+    values (1, 9, '2027-03-08'), (1, 9, '2027-03-09'), (1, 999, '2027-03-02');
+    insert into reservation values (1, 1, true), (2, 2, true)
+    """
+
+  test_db.run(main.main, Migrations.steps[..17], inserts: [rows], () => {
+    expect labels(1) == ["A"] and labels(2).is_empty() and labels(3) == ["B"]
   })
 }

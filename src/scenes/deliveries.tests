@@ -61,12 +61,23 @@ test "a flask goes to another order only if the technician says so" {
   with_server(() => {
     ann = add_member("ann", add_group("Optics"))
     a = add_flask("A", 100)
-    _ = (order(ann, 50, "2027-03-20"), order(ann, 50, "2027-03-01"))
+    _ = (order(ann, 50, "2027-03-08"), order(ann, 50, "2027-03-01"))
     expect hand_over(a, 2, 100).text_at("code") == "flask_reserved"
     body = `{"order_id":2,"litres":100,"reassign":true}`
     expect ann.post("/flasks/{a}/handover", body).status() == 403
     expect admin().post("/flasks/{a}/handover", body).status() == 201
     expect ann.get("/orders/1").json_at("shortfall") == "50.00"
+  })
+}
+
+test "a far order's flask also goes to another order only if the technician says so" {
+  with_server(() => {
+    ann = add_member("ann", add_group("Optics"))
+    (_, b) = (add_flask("A", 60), add_flask("B", 100))
+    _ = (order(ann, 50, "2027-03-20"), order(ann, 50, "2027-03-01"))
+    expect labels(1) == ["B"] and hand_over(b, 2, 100).text_at("code") == "flask_reserved"
+    body = `{"order_id":2,"litres":100,"reassign":true}`
+    expect admin().post("/flasks/{b}/handover", body).status() == 201
   })
 }
 

@@ -65,6 +65,7 @@ pub type Case =
   | gas_carried_over_skipped_month
   | order_of_several_flasks
   | promise_kept_from_sooner_order
+  | far_order_gave_way
   | covered_order_fell_short
   | flasks_changed_by_waiting
   | flask_reassigned
@@ -354,7 +355,13 @@ fn Run.check_orders(edit self, action: Action) {
       continue
     }
 
-    if last.is_covered() and not held.is_covered() { @reached.add(:covered_order_fell_short) }
+    if last.is_covered() and not held.is_covered() {
+      @reached.add(:covered_order_fell_short)
+      if action is :order(_, _, _) and held.is_far_off(today()) {
+        @reached.add(:far_order_gave_way)
+      }
+    }
+
     if action is :wait(_) and held.flasks.any(flask => not last.has(flask.id)) {
       @reached.add(:flasks_changed_by_waiting)
     }

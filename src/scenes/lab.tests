@@ -54,11 +54,11 @@ pub fn skip_days(days: Int) {
   start([])
 }
 
-// Adds a flask of 250 litres, which loses one a day.
-pub fn add_flask(label: Str, litres: Volume) -> Int {
+// Adds a flask of 250 litres.
+pub fn add_flask(label: Str, litres: Volume, boil_off: Volume = 1) -> Int {
   body = json.object().put("label", label).put("litres", litres)
   admin()
-    .post("/flasks", body.put("capacity", 250).put("boil_off_per_day", 1).finish())
+    .post("/flasks", body.put("capacity", 250).put("boil_off_per_day", boil_off).finish())
     .int_at("id")
 }
 

@@ -1,6 +1,6 @@
 import keys
 import tasks
-import server/scenarios { becomes_true }
+import server/scenarios { becomes_true, move_clock }
 import ./lab {
   add_flask, add_group, add_member, admin, fill, labels, order, skip_days, with_server,
 }
@@ -37,12 +37,51 @@ test "a covered order keeps its flask until it's cancelled" {
   with_server(() => {
     (ann, bo) = (add_member("ann", add_group("Optics")), add_member("bo", add_group("Magnets")))
     _ = add_flask("A", 100)
-    _ = order(ann, 50, "2027-03-20")
+    _ = order(ann, 50, "2027-03-08")
     expect order(bo, 50, "2027-03-02").json_at("shortfall") == "50.00"
     expect bo.post("/orders/1/cancel", "").status() == 404
     expect ann.post("/orders/1/cancel", "").text_at("status") == "cancelled"
     expect labels(1).is_empty() and labels(2) == ["A"]
     expect admin().get("/orders?status=open").int_at("items.size") == 1
+  })
+}
+
+test "an order for a far day gives way to one for tomorrow" {
+  with_server(() => {
+    (ann, bo) = (add_member("ann", add_group("Optics")), add_member("bo", add_group("Magnets")))
+    for label in ["A", "B", "C", "D", "E"] { _ = add_flask(label, 110, boil_off: 1.2) }
+    far = order(ann, 100, "2027-05-15")
+    expect far.json_at("shortfall") == "0.00" and far.int_at("flasks.size") == 5
+    for at in 0..5 { expect far.json_at("flasks.{at}.expected_litres") == "20.00" }
+
+    soon = order(bo, 100, "2027-03-02")
+    expect soon.json_at("flasks") == `[{"id":1,"label":"A","expected_litres":108.80}]`
+    expect soon.json_at("shortfall") == "0.00"
+    expect labels(1) == ["B", "C", "D", "E"]
+      and ann.get("/orders/1").json_at("shortfall") == "20.00"
+  })
+}
+
+test "a flask is promised 7 days ahead, and not 8" {
+  (needed_on, expected_litres, shortfalls) =
+    each(("2027-03-08", "101.60", "0.00 100.00"), ("2027-03-09", "100.40", "100.00 0.00"))
+
+  with_server(() => {
+    (ann, bo) = (add_member("ann", add_group("Optics")), add_member("bo", add_group("Magnets")))
+    _ = add_flask("A", 110, boil_off: 1.2)
+    expect order(ann, 100, needed_on).json_at("flasks.0.expected_litres") == expected_litres
+    _ = order(bo, 100, "2027-03-02")
+    expect [1, 2].map(id => admin().get("/orders/{id}").json_at("shortfall")).join(" ")
+      == shortfalls
+  })
+}
+
+test "a covered order's promise binds as soon as its day is a week off, with no plan between" {
+  with_server(() => {
+    (ann, bo) = (add_member("ann", add_group("Optics")), add_member("bo", add_group("Magnets")))
+    _ = (add_flask("A", 110), order(ann, 100, "2027-03-09"))
+    move_clock(24h)
+    expect order(bo, 100, "2027-03-03").json_at("shortfall") == "100.00" and labels(1) == ["A"]
   })
 }
 

@@ -27,8 +27,11 @@ pub fn Holding.goes_before(self, other: Holding) -> Bool {
   (@day, @order_id) < (other.day, other.order_id)
 }
 
-// Whether the order was covered before this action, by flasks that would still cover it.
-pub fn Holding.has_promise(self, before: [Holding], store: [Flask]) -> Bool {
+pub fn Holding.is_far_off(self, today: Date) -> Bool { time.days_between(today, @day) > 7 }
+
+// Whether the order is near, and was covered before this action by flasks that would still do.
+fn Holding.has_promise(self, before: [Holding], store: [Flask], today: Date) -> Bool {
+  if @is_far_off(today) { return false }
   last = before.first_where(each => each.order_id == @order_id) else return false
   last.is_covered()
     and Holding { ..self, flasks: store.filter(flask => last.has(flask.id)) }.is_covered()
@@ -48,7 +51,7 @@ pub fn check_orders(
   store = books.in_store()
   holdings = shown.filter_map(order => check_order(order, books, store, today))
   for held in holdings {
-    if held.has_promise(before, store) {
+    if held.has_promise(before, store, today) {
       last = before.first_where(each => each.order_id == held.order_id) else panic("it's promised")
       expect held.is_covered() and held.flasks.all(flask => last.has(flask.id))
     }
@@ -60,7 +63,7 @@ pub fn check_orders(
     for flask in store.filter(each => each.holds_on(held.day) > 0) {
       holder = holdings.first_where(other => other.has(flask.id))
       expect holder is some(other)
-        and (not held.goes_before(other) or other.has_promise(before, store))
+        and (not held.goes_before(other) or other.has_promise(before, store, today))
     }
   }
 
