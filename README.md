@@ -78,7 +78,7 @@ The proofs are about values. They stop at the SQL that reads and saves those val
 - The shares of the plant loss add up to its cost, and the bills to the month's total. Each share is less than a cent from its exact part.
 - A month has bills to give if any group used helium, or if there's no plant loss.
 
-**Proved,** given the flasks in the store and the open orders, each listed once, where an order whose day has passed counts as today's (src/choosing.stet, src/evaporation.stet, src/orders.stet):
+**Proved,** given the flasks in the store and the open orders that have been handed less than 98% of their litres, each listed once, where an order whose day has passed counts as today's (src/choosing.stet, src/evaporation.stet, src/orders.stet):
 - A flask's expected level falls by its daily boil-off until it's empty, and never rises.
 - A plan leaves out no order, chooses only flasks that are in the store, chooses none twice, and chooses none that will be empty on the day.
 - An order's flasks will hold enough on its day, unless no idle flask would help. It gets no flask that it can do without. It can be short though swapping flasks with another order would cover both.
@@ -96,6 +96,7 @@ The proofs are about values. They stop at the SQL that reads and saves those val
 - That a delivery starts from the level at handover, so that earlier evaporation is left out. That level is refused if it's above the forecast and wasn't remeasured. Another test draws flasks that wait in the store and come back untouched, and expects them to cost nothing.
 - That no correction makes a flask's level rise without a fill.
 - That the plan is given the right flasks, orders and days, is saved, and is made again after each change and as days pass. Each order's flasks and shortfall are checked after every action.
+- That an order gets no flask once it has been handed 98% of its litres, and is planned for again if it drops below.
 - Each flask's level, the most that's still out at a month's end, and the overdue list.
 - That a valid request is accepted, and that a closed month reads the same later.
 

@@ -22,10 +22,11 @@ pub fn replan(edit tx: Tx) {
     where flask.litres > 0
     """)
 
+  // An order that has been handed 98% of its litres stays open, but isn't worth another flask.
   needs = tx.all<Need>("""
     select id as order_id, litres - delivered as litres,
       greatest(needed_on, {today}::date) as day
-    from {orders} where status = 'open' order by id
+    from {orders} where status = 'open' and delivered < litres * 0.98 order by id
     """)
 
   var planned = Set<Reservation>()

@@ -34,6 +34,8 @@ pub type Action =
   | correct_back(loan: Pick, left: Percent)
   // This corrects the leftover of an unbilled loan whose flask has been measured again.
   | correct_earlier(loan: Pick, left: Percent)
+  // This corrects a handover so that its order has just 98% of its litres, or just under.
+  | correct_to_nearly_all(loan: Pick, is_under: Bool)
   | recover(group: Group, litres: Litres, ago: Days)
   | delete_gas(Pick)
   | wait(Days)
@@ -70,6 +72,8 @@ pub type Case =
   | flasks_changed_by_waiting
   | flask_reassigned
   | order_reopened
+  | order_nearly_delivered
+  | planned_for_just_under_98_percent
 
 type Run {
   ledger: Ledger = Ledger {},
@@ -138,6 +142,13 @@ fn Run.act(edit self, action: Action) {
       unbilled = @ledger.unbilled_loans(today())
       loan = pick(unbilled.filter(each => @ledger.is_measured_since(each)), at) else return
       @correct(loan, none, part_of(loan.litres_out, left))
+    }
+    :correct_to_nearly_all(at, is_under) => {
+      loan = pick_recent(@ledger.loans, at) else return
+      order = @ledger.order(loan.order_id)
+      total = Volume.units((order.litres.units * 98).ceil_div(100) - if is_under { 1 } else { 0 })
+      litres = loan.litres_out + total - @ledger.delivered(order)
+      if litres > 0 { @correct(loan, litres, none) }
     }
     :recover(group, litres, ago) => @recover(group, litres, days_ago(ago))
     :delete_gas(gas) => @delete_gas(pick(@ledger.gas, gas) else return)
@@ -344,6 +355,10 @@ fn Run.check_levels(self) {
 fn Run.check_orders(edit self, action: Action) {
   shown = json.decode<Page<ShownOrder>>(admin().get("/orders").body).items
   now = set_aside.check_orders(shown, @ledger, today(), @holdings)
+  if @ledger.orders.any(order => @ledger.is_nearly_delivered(order)) {
+    @reached.add(:order_nearly_delivered)
+  }
+
   for held in now {
     if held.flasks.size > 1 { @reached.add(:order_of_several_flasks) }
     if not held.is_covered() and now.any(other => held.goes_before(other) and other.is_covered()) {
@@ -352,6 +367,10 @@ fn Run.check_orders(edit self, action: Action) {
 
     last = @holdings.first_where(each => each.order_id == held.order_id) else {
       if action is :correct_out(_, _) { @reached.add(:order_reopened) }
+      if action is :correct_to_nearly_all(_, true) and not held.flasks.is_empty() {
+        @reached.add(:planned_for_just_under_98_percent)
+      }
+
       continue
     }
 

@@ -85,6 +85,10 @@ pub fn Ledger.status(self, order: Order) -> Text {
   if @delivered(order) < order.litres { "open" } else { "delivered" }
 }
 
+pub fn Ledger.is_nearly_delivered(self, order: Order) -> Bool {
+  @status(order) == "open" and @delivered(order).units * 100 >= order.litres.units * 98
+}
+
 pub fn Ledger.open_orders(self) -> List<Order> { @orders.filter(order => @status(order) == "open") }
 
 pub fn Ledger.is_closed(self, day: Date) -> Bool {

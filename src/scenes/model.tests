@@ -61,6 +61,10 @@ fn long_history(seed: u64) -> List<Action> {
   for step in 0..200 {
     actions.push(draw_action(edit rng))
     if step % 10 == 9 { actions.push(:correct_earlier(step / 10, step * 7 % 101)) }
+    if step % 10 == 7 {
+      for is_under in [false, true] { actions.push(:correct_to_nearly_all(step / 10, is_under)) }
+    }
+
     if step % 10 == 4 {
       actions.push(:hand_over(step / 10, 0, too_high[step / 10 % 3], step % 20 == 4, 0))
     }

@@ -1,8 +1,10 @@
+import json
 import keys
 import tasks
 import server/scenarios { becomes_true, move_clock }
+import ../units { Volume }
 import ./lab {
-  add_flask, add_group, add_member, admin, fill, labels, order, skip_days, with_server,
+  add_flask, add_group, add_member, admin, fill, hand_over, labels, order, skip_days, with_server,
 }
 
 with scenarios, keys.Keys, keys.KeyChecks = lab.fake_keys()
@@ -104,6 +106,35 @@ test "an order that isn't collected is topped up as its flask boils off" {
     expect labels(1) == ["A"]
     skip_days(4)
     expect becomes_true(61m, () => labels(1) == ["A", "B"])
+  })
+}
+
+test "no flask is set aside for an order that has been handed 98% of its litres" {
+  // The last two need rounding: 98% of them is 107.8098 and 108.2802.
+  (litres, least) = each((Volume(110), Volume(107.80)), (110.01, 107.81), (110.49, 108.29))
+  with_server(() => {
+    ann = add_member("ann", add_group("Optics"))
+    (a, _) = (add_flask("A", 110, boil_off: 0), add_flask("B", 110, boil_off: 0))
+    _ = (order(ann, litres, "2027-03-01"), hand_over(a, 1, least))
+    shown = ann.get("/orders/1")
+    expect shown.text_at("status") == "open" and labels(1).is_empty()
+    expect shown.json_at("shortfall") == "{litres - least}"
+
+    _ = admin().patch("/deliveries/1", json.object().put("litres_out", least - 0.01).finish())
+    expect labels(1) == ["B"] and ann.get("/orders/1").json_at("shortfall") == "0.00"
+  })
+}
+
+test "the last drop of an order can be cancelled, or handed over" {
+  with_server(() => {
+    ann = add_member("ann", add_group("Optics"))
+    for id in [1, 2] {
+      _ = (order(ann, 110, "2027-03-01"), hand_over(add_flask("{id}", 110), id, 109.5))
+    }
+
+    expect ann.post("/orders/1/cancel", "").text_at("status") == "cancelled"
+    expect hand_over(add_flask("spare", 50), 2, 50).status() == 201
+    expect ann.get("/orders/2").text_at("status") == "delivered"
   })
 }
 

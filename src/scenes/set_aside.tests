@@ -70,7 +70,7 @@ pub fn check_orders(
   holdings
 }
 
-// Returns none if the order isn't open.
+// Returns none if the order isn't to be planned for.
 fn check_order(shown: ShownOrder, books: Ledger, store: [Flask], today: Date) -> Holding? {
   order = books.order(shown.id)
   expect shown.delivered == books.delivered(order) and shown.status == books.status(order)
@@ -79,9 +79,15 @@ fn check_order(shown: ShownOrder, books: Ledger, store: [Flask], today: Date) ->
     return none
   }
 
+  lacking = order.litres - books.delivered(order)
+  if books.is_nearly_delivered(order) {
+    expect shown.flasks.is_empty() and shown.shortfall == lacking
+    return none
+  }
+
   held = Holding {
     order_id: order.id,
-    lacking: order.litres - books.delivered(order),
+    lacking,
     day: max(order.needed_on, today),
     flasks: store.filter(flask => shown.flasks.any(each => each.id == flask.id)),
   }
