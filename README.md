@@ -40,6 +40,7 @@ Send a token as `Authorization: Bearer …`. `ADMIN_TOKEN` is the first manager'
 | technician | `POST /flasks/:id/handover` | `order_id`, `litres` as measured now, `handed_on?`, `due_on?`, `reassign?`, and `remeasured?` to allow more than the forecast |
 | technician | `POST /flasks/:id/return` | `litres` left, `returned_on?` |
 | technician | `PATCH /deliveries/:id` | `litres_out?`, `litres_back?`, until it's billed |
+| technician | `DELETE /deliveries/:id` | Undoes a handover, until the flask comes back or the handover's month is closed |
 | technician | `POST /recoveries`, `DELETE /recoveries/:id` | `group_id`, `litres`, `recovered_on?` |
 | technician | `GET /months`, `GET /months/:month` | Closed months. One month comes with its `bills` and `overdue` flasks |
 | manager | `GET /months/:month/preview`, `POST /months/:month/close` | `recovered_price` and `lost_price` for a litre, `plant_loss_litres` |
@@ -91,6 +92,7 @@ The proofs are about values. They stop at the SQL that reads and saves those val
 - A bill's litres taken, litres returned and gas are those of its group's records for the month, and its gas brought forward is what the last bill carried. A closing leaves out no return, no gas record and no carried gas.
 - No bill credits more than was used, and a month's bills add up.
 - A closed month's row, bills, returned deliveries and gas can't be changed, deleted or added to, and no handover can be dated in it.
+- A delivery can only be deleted while its flask is out and its handover's month is open. An order counts just the litres of the deliveries that it has.
 
 **Only tested,** by generated histories that are compared with a plain ledger (src/scenes/model.tests). In them flasks boil off, are refilled and go out again, orders are collected and cancelled, deliveries are corrected, gas is deleted, events are dated back, and months are closed late or skipped. One test checks that the histories really reach such cases.
 - That a delivery starts from the level at handover, so that earlier evaporation is left out. That level is refused if it's above the forecast and wasn't remeasured. Another test draws flasks that wait in the store and come back untouched, and expects them to cost nothing.

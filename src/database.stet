@@ -271,5 +271,19 @@ pub Migrations is db.Schema {
           add constraint admin_has_no_stored_token check (id <> 1 or token_hash is null)
         """,
     ),
+    // The day on which litres_before was measured. Deliveries from before this step don't have it.
+    db.step(
+      "add_delivery_measured_before_on",
+      "alter table delivery add column measured_before_on date",
+    ),
+    db_rules.on_delete(
+      "only_open_handover_is_undone",
+      "delivery",
+      """
+        old.returned_on is null
+        and not exists (select 1 from closed_month where month >= to_char(old.handed_on, 'YYYY-MM'))
+        """,
+    ),
+    db_rules.drop("delivery_is_kept"),
   ]
 }

@@ -9,7 +9,7 @@ import server/row
 import server/verbs { Verbs }
 import ./access { Bearer, Technician, User }
 import ./calendar
-import ./flasks
+import ./flasks { Measurement }
 import ./inputs { Paging }
 import ./orders { Order }
 import ./reservations
@@ -18,6 +18,7 @@ import ./units { Amount, Level, Volume }
 pub fn add_routes(edit router: http.Router<Bearer>) {
   router.query("GET /deliveries", list_deliveries)
   router.change("PATCH /deliveries/:id", correct)
+  router.change("DELETE /deliveries/:id", undo_handover)
   router.change("POST /flasks/:id/handover", hand_over)
   router.change("POST /flasks/:id/return", take_back)
 }
@@ -104,9 +105,10 @@ fn hand_over(staff: Technician, edit tx: Tx, id: Int, new: Handover) -> Created<
   count_toward_order(edit tx, staff, order.id, new.litres)
   delivery = row.required(tx.execute_one<Delivery>("""
     insert into {access.deliveries(staff)}
-      (flask_id, order_id, group_id, litres_out, handed_on, due_on, litres_before, leftover_of)
+      (flask_id, order_id, group_id, litres_out, handed_on, due_on,
+        litres_before, measured_before_on, leftover_of)
     values ({id}, {order.id}, {order.group_id}, {new.litres}, {day}, {due_on},
-      {flask.reading.litres}, {flask.measured_by})
+      {flask.reading.litres}, {flask.reading.measured_on}, {flask.measured_by})
     returning *
     """))
 
@@ -198,6 +200,31 @@ fn pass_leftover_on(edit tx: Tx, staff: Technician, id: Int, litres_back: Level)
   }
 
   tx.must_change("update {deliveries} set litres_before = {litres_back} where id = {next.id}")
+}
+
+// Leaves things as if the handover had never been recorded.
+fn undo_handover(staff: Technician, edit tx: Tx, id: Int) {
+  delivery = error.found(tx.find<Delivery>(access.deliveries(staff), id))
+  if delivery.returned_on is not none {
+    fail error.conflict("The flask has come back.", code: "already_returned")
+  }
+
+  calendar.check_open(edit tx, staff, delivery.handed_on)
+  last = measurement_before(edit tx, staff, delivery)
+    else Measurement { litres: delivery.litres_out, day: delivery.handed_on, delivery_id: none }
+  flasks.set_level(edit tx, staff, delivery.flask_id, last)
+  tx.delete(access.deliveries(staff), delivery)
+  count_toward_order(edit tx, staff, delivery.order_id, -delivery.litres_out)
+  reservations.replan(edit tx)
+}
+
+// Returns the flask's last measurement before an open delivery, if that can be known.
+fn measurement_before(edit tx: Tx, staff: Technician, delivery: Delivery) -> Measurement? {
+  tx.one<Measurement>("""
+    select litres_before as litres, measured_before_on as day, leftover_of as delivery_id
+    from {access.deliveries(staff)}
+    where id = {delivery.id} and litres_before is not null and measured_before_on is not null
+    """)
 }
 
 fn count_toward_order(edit tx: Tx, staff: Technician, order_id: Int, litres: Volume) {

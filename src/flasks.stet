@@ -81,9 +81,17 @@ pub fn record_level(
 ) {
   check_fits(litres, flask.capacity)
   check_in_order(flask, day)
+  set_level(edit tx, staff, flask.id.value, Measurement { litres, day, delivery_id })
+}
+
+pub data Measurement { litres: Level, day: Date, delivery_id: Int? }
+pub Measurement is Row
+
+// Unlike `record_level`, this can go back to an earlier measurement.
+pub fn set_level(edit tx: Tx, staff: Technician, id: Int, to: Measurement) {
   tx.must_change("""
     update {access.flasks(staff)}
-    set litres = {litres}, measured_on = {day}, measured_by = {delivery_id} where id = {flask.id}
+    set litres = {to.litres}, measured_on = {to.day}, measured_by = {to.delivery_id} where id = {id}
     """)
 }
 

@@ -42,7 +42,7 @@ fn set_up_group(name: Str) -> Customer {
       "/flasks/*",
       "/months/*",
       "POST /groups",
-      "PATCH /deliveries/:id",
+      "PATCH DELETE /deliveries/:id",
       "POST DELETE /recoveries/*",
     ],
     refused: [

@@ -84,11 +84,22 @@ test "the database keeps a closed month's records as they were billed" {
       "insert into delivery values (9, 1, 1, 1, 5, '2027-03-31', '2027-04-14')",
       "update helium_order set delivered = 105 where id = 1",
     ]).contains("handover_in_open_month")
-    expect refusal([
-      "update flask set measured_by = null",
+
+    // The first was billed, the second is still out from March, and the third came back in April.
+    _ = take_back(deliver(1, "C", 100), 0)
+    deletes: List<Sql> = [
       "delete from delivery where id = 1",
-      "update helium_order set delivered = 0 where id = 1",
-    ]).contains("delivery_is_kept")
+      "delete from delivery where id = 2",
+      "delete from delivery where id = 3",
+    ]
+
+    for delete in deletes {
+      expect refusal([
+        "update flask set measured_by = null",
+        delete,
+        "update helium_order set delivered = 0 where id not in (select order_id from delivery)",
+      ]).contains("only_open_handover_is_undone")
+    }
   })
 }
 

@@ -85,6 +85,14 @@ pub fn take_back(flask_id: Int, litres: Volume) -> Reply {
   admin().post("/flasks/{flask_id}/return", json.object().put("litres", litres).finish())
 }
 
+pub fn undo(delivery_id: Int) -> Reply { admin().delete("/deliveries/{delivery_id}") }
+
+// Returns a flask's last measurement, as in "40.00 on 2027-03-01".
+pub fn measured(flask_id: Int) -> Text {
+  flask = admin().get("/flasks/{flask_id}")
+  "{flask.json_at("litres")} on {flask.text_at("measured_on")}"
+}
+
 pub fn recover(group_id: Int, litres: Volume) -> Reply {
   admin()
     .post("/recoveries", json.object().put("group_id", group_id).put("litres", litres).finish())
