@@ -218,13 +218,33 @@ fn undo_handover(staff: Technician, edit tx: Tx, id: Int) {
   reservations.replan(edit tx)
 }
 
+// What a delivery recorded of the flask's last measurement. Older builds left out the day,
+// and the oldest recorded nothing.
+data Before is Row { litres_before: Level?, measured_before_on: Date?, leftover_of: Int? }
+
 // Returns the flask's last measurement before an open delivery, if that can be known.
 fn measurement_before(edit tx: Tx, staff: Technician, delivery: Delivery) -> Measurement? {
-  tx.one<Measurement>("""
-    select litres_before as litres, measured_before_on as day, leftover_of as delivery_id
-    from {access.deliveries(staff)}
-    where id = {delivery.id} and litres_before is not null and measured_before_on is not null
+  deliveries = access.deliveries(staff)
+  before = row.required(tx.one<Before>("select * from {deliveries} where id = {delivery.id}"))
+  if (before.litres_before, before.measured_before_on) is (some(litres), some(day)) {
+    return Measurement { litres, day, delivery_id: before.leftover_of }
+  }
+
+  // The flask has been out ever since, so it's the later of its last fill and its last return.
+  fill = flasks.last_fill(edit tx, staff, delivery.flask_id)
+  previous = tx.one<Delivery>("""
+    select * from {deliveries} where flask_id = {delivery.flask_id} and id < {delivery.id}
+    order by id desc limit 1
     """)
+    else return fill
+
+  (some(litres), some(day)) = (previous.litres_back, previous.returned_on)
+    else panic("a flask comes back before it goes out again")
+  leftover = Measurement { litres, day, delivery_id: previous.id }
+  filled = fill else return leftover
+  if filled.day < leftover.day or before.leftover_of is not none { return leftover }
+  if filled.day > previous.handed_on or before.litres_before is not none { return filled }
+  none  // It was filled, handed over and returned on one day, and the fill could be first or last.
 }
 
 fn count_toward_order(edit tx: Tx, staff: Technician, order_id: Int, litres: Volume) {

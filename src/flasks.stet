@@ -173,6 +173,13 @@ fn list_fills(staff: Technician, edit tx: Tx, id: Int, paging: Paging) -> Page<F
   tx.page<Fill>(access.fills(staff).where("flask_id = {flask.id}"), "id", paging.page())
 }
 
+pub fn last_fill(edit tx: Tx, staff: Technician, id: Int) -> Measurement? {
+  fill = try tx.one<Fill>(
+    "select * from {access.fills(staff)} where flask_id = {id} order by id desc limit 1"
+  )
+  Measurement { litres: fill.litres, day: fill.filled_on, delivery_id: none }
+}
+
 fn record_fill(staff: Technician, edit tx: Tx, id: Int, new: NewFill) -> Created<Fill> {
   flask = find_in_store(edit tx, staff, id)
   day = calendar.day_of_event(new.filled_on)

@@ -8,7 +8,8 @@ import server/test_db
 import ../database { Migrations }
 import ../main
 import ./lab {
-  add_group, admin, close, deliver, labels, recover, skip_days, take_back, with_server, with_token,
+  add_group, admin, close, deliver, labels, measured, recover, skip_days, take_back, undo,
+  with_server, with_token,
 }
 
 with scenarios, keys.Keys, keys.KeyChecks = lab.fake_keys()
@@ -195,5 +196,70 @@ test "an older build's promise for a far day has lapsed by the first request" {
 
   test_db.run(main.main, Migrations.steps[..17], inserts: [rows], () => {
     expect labels(1) == ["A"] and labels(2).is_empty() and labels(3) == ["B"]
+  })
+}
+
+test "undoing an older build's handover finds the flask's last measurement, where it can" {
+  // Each flask went out at 30 on the 20th, as delivery 100 + its id. Flasks 1 to 5 did so under a
+  // build that recorded the level before, and the rest under one that didn't.
+  rows: Sql = """
+    insert into research_group (name) values ('Optics');
+    insert into flask (label, capacity, boil_off_per_day, litres, measured_on)
+    select id::text, 99, 0, 30, '2027-02-20' from generate_series(1, 11) id;
+    insert into fill (flask_id, litres, filled_on)
+    values (2, 50, '2027-02-01'), (2, 60, '2027-02-10'), (4, 60, '2027-02-10'),
+      (5, 60, '2027-02-10'), (7, 60, '2027-02-10'), (9, 60, '2027-02-05'), (10, 60, '2027-02-10'),
+      (11, 60, '2027-02-10');
+    with placed as (
+      insert into helium_order (group_id, litres, needed_on, delivered)
+      values (1, 9, '2027-02-01', 7 * 50 + 11 * 30)),
+    returned as (
+      insert into delivery
+        (id, flask_id, order_id, group_id, litres_out, handed_on, due_on, litres_back, returned_on)
+      select id, id, 1, 1, 50, handed_on::date, '2027-02-28', 40, '2027-02-10'
+      from (values (3, '2027-02-05'), (4, '2027-02-10'), (5, '2027-02-10'), (8, '2027-02-05'),
+        (9, '2027-02-05'), (10, '2027-02-05'), (11, '2027-02-10')) as earlier (id, handed_on))
+    insert into delivery
+      (id, flask_id, order_id, group_id, litres_out, handed_on, due_on, litres_before, leftover_of)
+    select 100 + id, id, 1, 1, 30, '2027-02-20', '2027-03-06', litres_before, leftover_of
+    from generate_series(1, 11) id
+    left join (values (1, 70, null), (2, 60, null), (3, 40, 3), (4, 40, 4), (5, 60, null))
+      as known (id, litres_before, leftover_of) using (id);
+    update flask set measured_by = 100 + id
+    """
+
+  (filled, leftover, unknown) =
+    ("60.00 on 2027-02-10", "45.00 on 2027-02-10", "30.00 on 2027-02-20")
+  expected = [
+    unknown,  // The day of a new flask's level wasn't kept.
+    filled,   // It was filled twice.
+    leftover,
+    leftover,  // It was filled, handed over and returned on one day.
+    filled,    // It was handed over, returned and filled on one day.
+    unknown,   // It was new.
+    filled,
+    leftover,
+    leftover,  // It was filled before it went out.
+    filled,    // It was filled on the day that it came back.
+    unknown,   // All three were on one day.
+  ]
+
+  // These steps are the last ones before handovers could be undone.
+  test_db.run(main.main, Migrations.steps[..28], inserts: [rows], () => {
+    returned = [3, 4, 5, 8, 9, 10, 11]
+    for id in returned {
+      expect admin().patch("/deliveries/{id}", `{"litres_back":45}`).status() == 200
+    }
+
+    for at, level in expected {
+      expect undo(101 + at).status() == 204
+      expect (at + 1, measured(at + 1)) == (at + 1, Text(level))
+    }
+
+    // A correction reaches just the flasks that have gone back to their leftover.
+    for id in returned {
+      _ = admin().patch("/deliveries/{id}", `{"litres_back":5}`)
+      expect measured(id).starts_with("5.00") == (expected[id - 1] == leftover)
+    }
   })
 }
