@@ -94,11 +94,12 @@ The proofs are about values. They stop at the SQL that reads and saves those val
 - A closed month's row, bills, returned deliveries and gas can't be changed, deleted or added to, and no handover can be dated in it.
 - A delivery can only be deleted while its flask is out and its handover's month is open. An order counts just the litres of the deliveries that it has.
 
-**Only tested,** by generated histories that are compared with a plain ledger (src/scenes/model.tests). In them flasks boil off, are refilled and go out again, orders are collected and cancelled, deliveries are corrected, gas is deleted, events are dated back, and months are closed late or skipped. One test checks that the histories really reach such cases.
+**Only tested,** by generated histories that are compared with a plain ledger (src/scenes/model.tests). In them flasks boil off, are refilled and go out again, orders are collected and cancelled, deliveries are corrected or undone, gas is deleted, events are dated back, and months are closed late or skipped. One test checks that the histories really reach such cases.
 - That a delivery starts from the level at handover, so that earlier evaporation is left out. That level is refused if it's above the forecast and wasn't remeasured. Another test draws flasks that wait in the store and come back untouched, and expects them to cost nothing.
 - That no correction makes a flask's level rise without a fill.
 - That the plan is given the right flasks, orders and days, is saved, and is made again after each change and as days pass. Each order's flasks and shortfall are checked after every action.
 - That an order gets no flask once it has been handed 98% of its litres, and is planned for again if it drops below.
+- That an undone handover is in no list or bill, carries no gas forward, and gives its flask and its order back what they had.
 - Each flask's level, the most that's still out at a month's end, and the overdue list.
 - That a valid request is accepted, and that a closed month reads the same later.
 
@@ -107,6 +108,7 @@ The proofs are about values. They stop at the SQL that reads and saves those val
 - That a handover that's corrected after a closing gives the same bills as if it had been right.
 - That an order that's more than 7 days off chooses as if it had been promised nothing, and that an older build's plan is made again as the server starts.
 - Which flask is chosen when several would do, and who gets a spare cent.
+- What an undo restores for a delivery from an older build.
 - That each route refuses a token that was revoked or replaced while the request was arriving.
 - Requests that race or are retried.
 

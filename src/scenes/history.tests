@@ -36,6 +36,9 @@ pub type Action =
   | correct_earlier(loan: Pick, left: Percent)
   // This corrects a handover so that its order has just 98% of its litres, or just under.
   | correct_to_nearly_all(loan: Pick, is_under: Bool)
+  // This undoes a handover whose flask is still out, and the next tries any.
+  | undo(Pick)
+  | undo_any(Pick)
   | recover(group: Group, litres: Litres, ago: Days)
   | delete_gas(Pick)
   | wait(Days)
@@ -74,6 +77,11 @@ pub type Case =
   | order_reopened
   | order_nearly_delivered
   | planned_for_just_under_98_percent
+  | undone_to_fill
+  | undone_to_leftover
+  | undo_reopened_order
+  | undo_refused_once_returned
+  | undo_refused_in_closed_month
 
 type Run {
   ledger: Ledger = Ledger {},
@@ -150,6 +158,8 @@ fn Run.act(edit self, action: Action) {
       litres = loan.litres_out + total - @ledger.delivered(order)
       if litres > 0 { @correct(loan, litres, none) }
     }
+    :undo(loan) => @undo(pick(@ledger.open_loans(), loan) else return)
+    :undo_any(loan) => @undo(pick_recent(@ledger.loans, loan) else return)
     :recover(group, litres, ago) => @recover(group, litres, days_ago(ago))
     :delete_gas(gas) => @delete_gas(pick(@ledger.gas, gas) else return)
     :wait(days) => pass_days(days)
@@ -347,6 +357,27 @@ fn Run.correct(edit self, loan: Loan, litres_out: Volume?, litres_back: Volume?)
 }
 
 data Correction is Json { litres_out: Volume?, litres_back: Volume? }
+
+fn Run.undo(edit self, loan: Loan) {
+  reply = admin().delete("/deliveries/{loan.id}")
+  is_back = loan.returned_on is not none
+  objections: List<Objection> = [
+    ("already_returned", is_back),
+    ("month_closed", not is_back and @ledger.is_closed(loan.handed_on)),
+  ]
+
+  if not @is_accepted(reply, objections) {
+    @reached.add(if is_back { :undo_refused_once_returned } else { :undo_refused_in_closed_month })
+    return
+  }
+
+  order = @ledger.order(loan.order_id)
+  was_delivered = @ledger.status(order) == "delivered"
+  @ledger.undo(loan)
+  if was_delivered and @ledger.status(order) == "open" { @reached.add(:undo_reopened_order) }
+  is_leftover = @ledger.measurements.last()?.loan_id is not none
+  @reached.add(if is_leftover { :undone_to_leftover } else { :undone_to_fill })
+}
 
 fn Run.check_levels(self) {
   expect json.decode<Page<Flask>>(admin().get("/flasks").body).items == @ledger.flasks

@@ -37,7 +37,7 @@ pub Loan is Json
 pub fn Loan.is_back_by(self, day: Date) -> Bool { @returned_on is some(back) and back <= day }
 
 // A new flask's level and a fill have no loan. A correction is a measurement too.
-pub data Measurement { flask_id: Int, litres: Volume, loan_id: Int? }
+pub data Measurement { flask_id: Int, litres: Volume, day: Date, loan_id: Int? }
 
 pub data Gas { id: Int, group_id: Int, litres: Volume, recovered_on: Date }
 
@@ -104,7 +104,7 @@ pub fn Ledger.order(self, id: Int) -> Order {
 }
 
 pub fn Ledger.measure(edit self, flask_id: Int, litres: Volume, day: Date, loan_id: Int?) {
-  @measurements.push(Measurement { flask_id, litres, loan_id })
+  @measurements.push(Measurement { flask_id, litres, day, loan_id })
   for edit flask in @flasks {
     if flask.id == flask_id { flask = Flask { ..flask, litres, measured_on: day } }
   }
@@ -134,6 +134,16 @@ pub fn Ledger.replace_loan(edit self, new: Loan) {
   for edit loan in @loans {
     if loan.id == new.id { loan = new }
   }
+}
+
+// Strikes out the loan and its measurements, as if they had never been written down.
+pub fn Ledger.undo(edit self, loan: Loan) {
+  litres = @level_before(loan)
+  @loans.retain(each => each.id != loan.id)
+  @measurements.retain(each => each.loan_id != loan.id)
+  last = @measurements.last_where(each => each.flask_id == loan.flask_id)
+    else panic("a flask is measured when it's added")
+  @measure(loan.flask_id, litres, last.day, last.loan_id)
 }
 
 pub fn Ledger.unbilled_loans(self, until: Date) -> List<Loan> {

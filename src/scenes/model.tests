@@ -48,7 +48,18 @@ fn draw_action(edit rng: Rng) -> Action {
   }
 }
 
-const too_high: List<Entered> = [:above_forecast(0.01), :from_tag, :above_tag]
+// Each of these comes once in ten steps, since chance alone wouldn't reach its cases.
+fn rare_actions(step: Int) -> List<Action> {
+  turn = step / 10
+  too_high: List<Entered> = [:above_forecast(0.01), :from_tag, :above_tag]
+  match step % 10 {
+    4 => [:hand_over(turn, 0, too_high[turn % 3], turn % 2 == 0, 0)]
+    5 => [if turn % 3 == 0 { :undo_any(turn) } else { :undo(turn) }]
+    7 => [:correct_to_nearly_all(turn, false), :correct_to_nearly_all(turn, true)]
+    9 => [:correct_earlier(turn, step * 7 % 101)]
+    else => []
+  }
+}
 
 // Several months of a lab with five flasks, so that each goes out again and again.
 fn long_history(seed: u64) -> List<Action> {
@@ -60,14 +71,7 @@ fn long_history(seed: u64) -> List<Action> {
 
   for step in 0..200 {
     actions.push(draw_action(edit rng))
-    if step % 10 == 9 { actions.push(:correct_earlier(step / 10, step * 7 % 101)) }
-    if step % 10 == 7 {
-      for is_under in [false, true] { actions.push(:correct_to_nearly_all(step / 10, is_under)) }
-    }
-
-    if step % 10 == 4 {
-      actions.push(:hand_over(step / 10, 0, too_high[step / 10 % 3], step % 20 == 4, 0))
-    }
+    actions.append(rare_actions(step))
 
     // The lab shuts for the summer, which leaves a month that can be skipped.
     if step == 120 {
