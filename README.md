@@ -112,4 +112,4 @@ The proofs are about values. They stop at the SQL that reads and saves those val
 - That each route refuses a token that was revoked or replaced while the request was arriving.
 - Requests that race or are retried.
 
-test/busy_lab.py runs a month through two copies of the built server. Each change to a flask or an order plans for all open orders again, which took about 20 ms with 1,000 flasks and 6,000 open orders.
+test/busy_lab.py runs a month through two copies of the built server. Each change to a flask or an order plans for all open orders again, which took about 20 ms with 1,000 flasks and 6,000 open orders. Orders that are more than a week off choose again each time, so a new order that moved 1,000 of them to other flasks took about 40 ms.

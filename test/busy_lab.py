@@ -24,11 +24,12 @@ month_end = today.replace(day=1) - datetime.timedelta(days=1)
 month_start = month_end.replace(day=1)
 
 
-def call(server, path, body=None, status=(200, 201)):
+def call(server, path, body=None, status=(200, 201), method=None):
     request = urllib.request.Request(
         f"http://127.0.0.1:{PORTS[server % 2]}{path}",
         None if body is None else json.dumps(body, default=str).encode(),
         {"authorization": f"Bearer {TOKEN}", "content-type": "application/json"},
+        method=method,
     )
     try:
         reply = urllib.request.urlopen(request, timeout=60)
@@ -36,7 +37,7 @@ def call(server, path, body=None, status=(200, 201)):
         reply = refusal
     text = reply.read()
     assert reply.status in status, (path, reply.status, text)
-    return json.loads(text, parse_float=Decimal)
+    return json.loads(text, parse_float=Decimal) if text else None
 
 
 def all_pages(path):
@@ -82,10 +83,22 @@ def run_month():
     chosen = [flask["id"] for order in all_pages("/orders") for flask in order["flasks"]]
     assert sorted(chosen) == sorted(flasks), "each flask is set aside exactly once"
 
-    handed = at_once("handovers", FLASKS, lambda i: call(i, f"/flasks/{flasks[i]}/handover", {
-        "order_id": orders[i % len(orders)]["id"], "litres": 99999.99,
-        "handed_on": month_start, "reassign": True,
-    }))
+    def hand_over(i, day):
+        return call(i, f"/flasks/{flasks[i]}/handover", {
+            "order_id": orders[i % len(orders)]["id"], "litres": 99999.99,
+            "handed_on": day, "reassign": True, "remeasured": day != month_start,
+        })
+
+    def levels():
+        return [(flask["litres"], flask["measured_on"]) for flask in all_pages("/flasks")]
+
+    before = levels()
+    mistakes = at_once("mistaken handovers", FLASKS, lambda i: hand_over(i, today))
+    at_once("undos", FLASKS, lambda i: call(
+        i, f"/deliveries/{mistakes[i]['id']}", status=(204,), method="DELETE"))
+    assert levels() == before and all_pages("/deliveries") == []
+
+    handed = at_once("handovers", FLASKS, lambda i: hand_over(i, month_start))
     returned = at_once("returns", FLASKS - 10, lambda i: call(i, f"/flasks/{flasks[i]}/return", {
         "litres": i, "returned_on": month_end,
     }))
