@@ -61,7 +61,7 @@ Litres and money have two decimal places. Days look like 2027-03-01, and months 
 
 ## Where it takes the technician's word
 A group pays from the level at handover, which is refused if it's above the forecast for that day. The service can't read a flask itself, so a wrong entry can still bill a group for evaporation in these ways:
-- **A handover with `remeasured: true`,** or a correction of one, may be anything up to the flask's last measured level.
+- **A handover with `remeasured: true`, or a correction of any handover,** may be anything up to the flask's last measured level.
 - **The forecast comes from what was entered:** the level and the day of a new flask, a fill or a return, and the boil-off rate. An old level that's entered as today's, a rate that's too low or a handover that's dated too early makes it too high.
 - **A level at or below the forecast** is accepted, though the flask may have boiled off faster.
 - **A handover is checked once, as it's recorded.** It isn't checked again when the rate is changed or the leftover before it is corrected, and older builds didn't check it at all.
