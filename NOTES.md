@@ -3,12 +3,12 @@
 ## Open questions
 Each has the answer that the service gives today.
 
-1. **Should undoing a handover bring back the promises that it ended?** It doesn't, since the plan is just made again. If an order for Friday was promised a flask that's then handed over by mistake, the undo gives that flask to a short order for tomorrow, and Friday's is short. Bringing the promise back could mean taking flasks from orders that have been promised them since.
+1. **Should gas that an older build carried forward be credited late?** It is, like any gas that's brought forward. But only an older build carried gas past lost litres, and for that gas it matters whether a quiet month is closed or skipped. Closing it spends the gas on the old loss at the old prices, and skipping it keeps the gas for the flask's own bill. A month with any gas can't be skipped, so if prices then rise, a little more gas can raise the sum of a group's bills. Rule 3 therefore compares bills from the same closings. To avoid the case, don't skip the first month after the upgrade.
 
 ## Rules that must always hold
 1. We never pay for helium that evaporated before the flask was handed to us.
-2. Our recovery credit never exceeds the helium that we took and didn't return as liquid.
-3. Helium that we lose costs more than helium that we recover, so recovering more never raises our bill.
+2. A month's credits, on time and late together, never exceed the helium that we took and didn't return as liquid in it, or its helium charge.
+3. Helium that we lose costs more than helium that we recover, so recovering more in a month never raises that month's bill, or the sum of our bills.
 4. The shares of the plant loss add up to its cost, and the bills to the month's total, to the cent.
 5. The flasks chosen for our order will hold enough on its day, or the order shows what's short. No flask is chosen for two orders, or out with two groups.
 6. Each delivery is billed once, to the group that took it, and a closed month never changes.
@@ -17,6 +17,8 @@ Each has the answer that the service gives today.
 9. We're never billed from a level above the flask's forecast, unless a technician said that they remeasured it, or corrected it.
 10. An order that's more than 7 days off never keeps a useful flask from a sooner order that's short.
 11. An undone handover costs no group anything, and changes no closed month.
+12. Nothing is credited twice. Each litre of our gas is credited once, carried forward or shown as uncredited.
+13. A month's credits come to the same, to the cent, as if every litre that they credit had been on time.
 
 ## Other rules
 - A covered order keeps its flasks against other orders, even a newer one for an earlier day, only when its day is at most 7 days from today. One that's further off chooses afresh whenever the plan is made, as a short order does. Once its day is that near, it keeps the flasks that it was last shown, if they cover it.
@@ -31,15 +33,21 @@ Each has the answer that the service gives today.
 - A handover above the flask's last measured level gets `level_rose` until its fill is recorded, even if it says `remeasured`. Nor can a correction make a level rise without a fill: a handover stays at or below the level before it, and a leftover at or above the next handover. If both were wrong, correct one and then the other. A delivery from a build that didn't record the level before it is only held to the flask's capacity, and so is the gas that waits for it.
 - Correcting a delivery also corrects the flask's level, unless the flask has been filled or handed over since. If the order then lacks helium, it's open again, unless it was cancelled.
 - A handover can be undone until its flask comes back (`already_returned`) or its month is closed (`month_closed`). The delivery is then gone. Its order no longer counts those litres, keeps its age, and is open again if it lacks helium, unless it was cancelled.
+- An undo makes the plan again, and brings back no promises. If an order for Friday was promised a flask that's then handed over by mistake, the undo can give that flask to a short order for tomorrow.
 - An undo puts the flask back in the store with the level and the day of its last measurement before the handover, as corrected since. For a delivery from an older build, that's the flask's last fill or return. The flask keeps the handover's level and day if it had neither, or if nothing shows which came last.
 - A fill records a level, so it also serves to correct one, or with 0 to take a flask out of use. A flask that's out can't be filled.
 - A flask that's lost is returned with 0.
 - A flask is overdue after its due day, which is 14 days from the handover unless the technician gives another.
 - A day ends at midnight UTC, and so does a month.
 - An event's day is today unless it's given. It can't be in the future or before the flask's last measurement. A handover, a return or gas can't be dated in a closed month.
-- A flask that's out at a month's end is paid for in the month in which it comes back. Gas that the group recovers meanwhile is carried forward, up to what the flasks that it still has held when they were last measured before their handovers. That's the most that a handover can be corrected to.
+- A flask that's out at a month's end is paid for in the month in which it comes back. Gas that's left after the month's own use and its late credits is carried forward, up to what the flasks that it still has held when they were last measured before their handovers. That's the most that a handover can be corrected to.
 - Gas is measured in the litres of liquid that it would make. Whoever reads the meter converts it.
-- Gas counts in the month of its `recovered_on`, so a meter that's read late should be dated back. Gas beyond what was used and what can be carried forward earns nothing.
+- Gas counts in the month of its `recovered_on`, so a meter that's read late should be dated back.
+- At a closing, a group's gas, recovered and brought forward together, goes first to that month's use. Then it goes to the litres that the group was billed as lost in the three calendar months before and that haven't been credited since, oldest first. Skipped months count toward the three. Then it's carried forward, and the rest earns nothing.
+- A late litre is worth the `lost_price` less the `recovered_price` of the month that billed it. The credit goes on the new bill, which lists it even if it rounds to 0.00, and the earlier bill stays as it was.
+- A bill's total and a month's can be negative, which means that the lab owes it. That isn't carried to the next bill.
+- `/creditable` goes by the last closed month, and not by today. So an item stays after its `until` has passed, for as long as gas can still be dated back to that day.
+- A bill from an older build has no late credits, and its `gas_uncredited` is the gas that it neither credited nor carried forward. That gas stays uncredited, but the bill's lost litres can be credited late.
 - A month can be closed once it's over, and can't be reopened. Months close in order, but one with no returns and no gas can be skipped, and then counts as closed.
 - Prices are given at each closing, and `lost_price` has to be above `recovered_price`.
 - The plant loss is the litres that the liquefier and the recovery plant lost, which the manager enters when closing a month. They're charged at the price of lost helium, and divided by how much each group used. The service adds nothing for flasks that boil off in the store, and the manager has to leave that out of the figure too.
