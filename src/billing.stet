@@ -35,6 +35,7 @@ pub data Bill {
   litres_credited: Litres,
   litres_lost: Litres,
   gas_carried_forward: Litres,
+  gas_uncredited: Litres,
   helium_charge: Money,    // For all that was used, at the price of lost helium.
   recovery_credit: Money,  // Brings the credited litres down to the price of recovered helium.
   plant_loss_share: Money,
@@ -84,9 +85,10 @@ spec fn shows_usage(bill: Bill, usage: Usage) -> Bool {
     and bill.gas_brought_forward == usage.gas_brought_forward
 }
 
-// Gas is never made up or counted twice, and the lab never ends up paying a group.
+// Gas is never made up, mislaid or counted twice, and the lab never ends up paying a group.
 spec fn does_no_harm(bill: Bill, usage: Usage) -> Bool {
-  bill.litres_credited + bill.gas_carried_forward <= usage.gas_recovered + usage.gas_brought_forward
+  bill.litres_credited + bill.gas_carried_forward + bill.gas_uncredited
+      == usage.gas_recovered + usage.gas_brought_forward
     and bill.gas_carried_forward <= usage.most_still_out
     and 0 <= bill.recovery_credit <= bill.helium_charge
 }
@@ -155,6 +157,9 @@ fn bill(usage: Usage, terms: Terms, plant_loss_share: Money) -> Bill {
   used = usage.litres_used()
   gas = usage.gas_recovered + usage.gas_brought_forward
   credited = min(gas, used)
+
+  // Spare gas may have come from the flasks that are still out, so it waits for their bill.
+  carried = min(gas - credited, usage.most_still_out)
   helium_charge = cost(used, terms.lost_price)
   recovery_credit = cost(credited, terms.lost_price - terms.recovered_price)
 
@@ -166,8 +171,8 @@ fn bill(usage: Usage, terms: Terms, plant_loss_share: Money) -> Bill {
     gas_brought_forward: usage.gas_brought_forward,
     litres_credited: credited,
     litres_lost: used - credited,
-    // Spare gas can only have come from the flasks that are still out, so it waits for their bill.
-    gas_carried_forward: min(gas - credited, usage.most_still_out),
+    gas_carried_forward: carried,
+    gas_uncredited: gas - credited - carried,
     helium_charge,
     recovery_credit,
     plant_loss_share,

@@ -31,6 +31,11 @@ test "gas is credited up to what was used, and the rest waits only for flasks th
   expect bill(usage(50, gas: 10, brought: 30), terms, 0).litres_lost == 10
 }
 
+test "gas that's neither credited nor carried forward is shown as uncredited" {
+  expect bill(usage(100, 20, gas: 150, still_out: 50), terms, 0).gas_uncredited == 20
+  expect bill(usage(100, 20, gas: 70), terms, 0).gas_uncredited == 0
+}
+
 test "half a cent rounds up" { expect cost(0.5, 0.01) == 0.01 and cost(0.49, 0.01) == 0 }
 
 fn shares(usages: List<Usage>, loss: Level) -> List<Money>? {

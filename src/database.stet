@@ -285,5 +285,10 @@ pub Migrations is db.Schema {
         """,
     ),
     db_rules.drop("delivery_is_kept"),
+    // Bills from before this step don't have it, since a bill is never changed.
+    db.step(
+      "add_bill_gas_uncredited",
+      "alter table bill add column gas_uncredited numeric(18, 2) check (gas_uncredited >= 0)",
+    ),
   ]
 }

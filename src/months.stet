@@ -54,7 +54,7 @@ fn show_month(staff: Technician, edit tx: Tx, month: YearMonth) -> Statement {
     tx.one<ClosedMonth>("select * from {access.closed_months(staff)} where month = {month}")
   )
 
-  rows = access.visible_bills(User.of_staff(staff))
+  rows = saved_bills(User.of_staff(staff))
   bills = tx.all<Bill>("select * from {rows} where month = {month} order by group_id")
   Statement { summary: format.Flat(summary), bills, overdue: overdue(edit tx, staff, month) }
 }
@@ -182,14 +182,22 @@ data Filter is http.Query { group_id: Int? = none, month: YearMonth? = none }
 data PricedBill is Row { month: YearMonth, terms: Terms, bill: Bill }
 data BillView is Json { month: YearMonth, terms: Terms, bill: format.Flat<Bill> }
 
-fn list_bills(user: User, edit tx: Tx, filter: Filter, paging: Paging) -> Page<BillView> {
-  var rows: sql.Rows<PricedBill> = """
-    select bill.*, closed_month.recovered_price, closed_month.lost_price,
-      closed_month.plant_loss_litres
+// An older build didn't save gas_uncredited, so that's worked out from its bill's other figures.
+fn saved_bills(user: User) -> sql.Rows<PricedBill> {
+  """
+    select bill.month, recovered_price, lost_price, plant_loss_litres, group_id, litres_taken,
+      litres_returned, gas_recovered, gas_brought_forward, litres_credited, litres_lost,
+      gas_carried_forward, helium_charge, recovery_credit, plant_loss_share, bill.total,
+      coalesce(
+        gas_uncredited,
+        gas_recovered + gas_brought_forward - litres_credited - gas_carried_forward) as gas_uncredited
     from {access.visible_bills(user)}
     join {access.month_details()} on closed_month.month = bill.month
     """
+}
 
+fn list_bills(user: User, edit tx: Tx, filter: Filter, paging: Paging) -> Page<BillView> {
+  var rows = saved_bills(user)
   if filter.group_id is some(group_id) { rows = rows.where("group_id = {group_id}") }
   if filter.month is some(month) { rows = rows.where("month = {month}") }
   page = tx.page<PricedBill>(rows, "month, group_id", paging.page())

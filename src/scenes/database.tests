@@ -263,3 +263,37 @@ test "undoing an older build's handover finds the flask's last measurement, wher
     }
   })
 }
+
+// These steps are the last ones before gas was credited late.
+const steps_before_late_credits = 31
+
+test "an older build's bill shows the gas that it neither credited nor carried forward" {
+  // The group used 10 litres in December, and has had another flask of 30 since then.
+  rows: Sql = """
+    insert into research_group (name) values ('Optics');
+    insert into flask (label, capacity, boil_off_per_day, litres, measured_on)
+    values ('A', 30, 0, 0, '2026-12-02'), ('B', 30, 0, 30, '2026-12-01');
+    with placed as (
+      insert into helium_order (group_id, litres, needed_on, delivered)
+      values (1, 40, '2026-12-01', 40))
+    insert into delivery
+      (flask_id, order_id, group_id, litres_out, handed_on, due_on, litres_back, returned_on)
+    values (1, 1, 1, 10, '2026-12-01', '2026-12-15', 0, '2026-12-02'),
+      (2, 1, 1, 30, '2026-12-01', '2026-12-15', null, null);
+    insert into recovery (group_id, litres, recovered_on)
+    values (1, 45, '2026-12-20'), (1, 7, '2027-01-20');
+    with closed as (insert into closed_month values ('2026-12', 4, 30, 0, 0, 40))
+    insert into bill values ('2026-12', 1, 10, 0, 45, 0, 10, 0, 30, 300, 260, 0, 40)
+    """
+
+  january: Sql = """
+    with closed as (insert into closed_month values ('2027-01', 4, 30, 0, 0, 0))
+    insert into bill values ('2027-01', 1, 0, 0, 7, 30, 0, 0, 30, 0, 0, 0, 0)
+    """
+
+  steps = Migrations.steps[..steps_before_late_credits]
+  test_db.run(main.main, steps, inserts: [rows, january], () => {
+    expect admin().get("/months/2026-12").json_at("bills.0.gas_uncredited") == "5.00"
+    expect admin().get("/bills").json_at("items.1.gas_uncredited") == "7.00"
+  })
+}

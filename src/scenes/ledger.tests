@@ -51,6 +51,7 @@ pub data Bill {
   litres_credited: Volume,
   litres_lost: Volume,
   gas_carried_forward: Volume,
+  gas_uncredited: Volume,
   helium_charge: Money,
   recovery_credit: Money,
 }
@@ -205,6 +206,7 @@ pub fn Ledger.close(
       litres_credited,
       litres_lost: used - litres_credited,
       gas_carried_forward,
+      gas_uncredited: all_gas - litres_credited - gas_carried_forward,
       helium_charge: cost(used, lost_price),
       recovery_credit: cost(litres_credited, lost_price - recovered_price),
     })

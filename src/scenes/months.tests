@@ -30,7 +30,8 @@ test "a group pays from the level at handover, less its leftover and its gas" {
         + `"terms":{"recovered_price":4.00,"lost_price":30.00,"plant_loss_litres":0.01},`
         + `"group_id":1,"litres_taken":101.00,"litres_returned":21.00,"gas_recovered":70.00,`
         + `"gas_brought_forward":0.00,"litres_credited":70.00,"litres_lost":10.00,`
-        + `"gas_carried_forward":0.00,"helium_charge":2400.00,"recovery_credit":1820.00,`
+        + `"gas_carried_forward":0.00,"gas_uncredited":0.00,`
+        + `"helium_charge":2400.00,"recovery_credit":1820.00,`
         + `"plant_loss_share":0.20,"total":580.20}]`
   })
 }
