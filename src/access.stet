@@ -241,7 +241,7 @@ ClosedMonths is tables.Shared { name = "closed_month" }
 
 pub fn closed_months(_: Technician) -> Rows<ClosedMonths> { month_details() }
 
-// For showing the prices of a bill that the caller can see.
+// For showing the prices of a bill that the caller can see, and finding which months are open.
 pub fn month_details() -> Rows<ClosedMonths> { ClosedMonths.rows().read_only() }
 
 pub type Bills {}

@@ -1,6 +1,7 @@
 // Works out a month's bills. It only looks at the values that it's given.
 import json { Json }
 import sql { Row }
+import time { YearMonth }
 import ./units { Level, Litres, Money, Price, Volume }
 
 // What the manager decides when closing a month.
@@ -9,6 +10,17 @@ pub data Terms { recovered_price: Price, lost_price: Price, plant_loss_litres: L
 
 pub Terms is Json
 pub Terms is Row
+
+// Litres that a closed month billed as lost, and that haven't been credited since.
+pub data Loss {
+  group_id: Int,
+  month: YearMonth,
+  litres_left: Litres,
+  litres_credited: Litres,  // Of that month's use, on time and late.
+  credit_per_litre: Price,  // At that month's prices.
+} where litres_left > 0
+
+pub Loss is Row
 
 // One group's month. Its deliveries are those that came back in that month.
 pub data Usage {

@@ -2,7 +2,7 @@
 import error
 import time { Date, YearMonth }
 import server/db { Tx }
-import ./access { Technician }
+import ./access
 
 pub fn today() -> Date { time.date(Clock.now()) }
 
@@ -14,13 +14,13 @@ pub fn day_of_event(given: Date?) -> Date {
 }
 
 // Every earlier month counts as closed too.
-pub fn last_closed_month(edit tx: Tx, staff: Technician) -> YearMonth? {
-  tx.one<YearMonth>("select month from {access.closed_months(staff)} order by month desc limit 1")
+pub fn last_closed_month(edit tx: Tx) -> YearMonth? {
+  tx.one<YearMonth>("select month from {access.month_details()} order by month desc limit 1")
 }
 
 // Call this before changing anything that a day's bills depend on.
-pub fn check_open(edit tx: Tx, staff: Technician, day: Date) {
-  if last_closed_month(edit tx, staff) is some(last) and day <= last.last_day() {
+pub fn check_open(edit tx: Tx, day: Date) {
+  if last_closed_month(edit tx) is some(last) and day <= last.last_day() {
     fail error.conflict("That day's month has been closed.", code: "month_closed")
   }
 }

@@ -89,7 +89,7 @@ fn hand_over(staff: Technician, edit tx: Tx, id: Int, new: Handover) -> Created<
   }
 
   day = calendar.day_of_event(new.handed_on)
-  calendar.check_open(edit tx, staff, day)
+  calendar.check_open(edit tx, day)
   due_on = new.due_on else day.plus_days(usual_loan_days) else panic("it's before the year 9999")
   error.check(due_on >= day, "A flask can't be due before its handover.", code: "due_too_soon")
   flasks.check_in_order(flask, day)
@@ -129,7 +129,7 @@ fn take_back(staff: Technician, edit tx: Tx, id: Int, new: Return) -> Delivery {
   check_leftover(delivery.litres_out, new.litres)
 
   day = calendar.day_of_event(new.returned_on)
-  calendar.check_open(edit tx, staff, day)
+  calendar.check_open(edit tx, day)
   flasks.record_level(edit tx, staff, flask, new.litres, day, delivery.id)
   returned = Delivery { ..delivery, litres_back: new.litres, returned_on: day }
   tx.save(access.deliveries(staff), delivery, returned)
@@ -144,7 +144,7 @@ Correction is Json { null_is_none = false }
 fn correct(staff: Technician, edit tx: Tx, id: Int, new: Correction) -> Delivery {
   before = error.found(tx.find<Delivery>(access.deliveries(staff), id))
   if before.returned_on is some(day) {
-    calendar.check_open(edit tx, staff, day)
+    calendar.check_open(edit tx, day)
   } else if new.litres_back is not none {
     fail error.conflict("The flask hasn't come back yet.", code: "flask_out")
   }
@@ -209,7 +209,7 @@ fn undo_handover(staff: Technician, edit tx: Tx, id: Int) {
     fail error.conflict("The flask has come back.", code: "already_returned")
   }
 
-  calendar.check_open(edit tx, staff, delivery.handed_on)
+  calendar.check_open(edit tx, delivery.handed_on)
   last = measurement_before(edit tx, staff, delivery)
     else Measurement { litres: delivery.litres_out, day: delivery.handed_on, delivery_id: none }
   flasks.set_level(edit tx, staff, delivery.flask_id, last)

@@ -11,6 +11,7 @@ import server/db { Db, Tx }
 import server/http
 import ./access { Bearer, Role }
 import ./accounts
+import ./creditable
 import ./database
 import ./deliveries
 import ./flasks
@@ -29,6 +30,7 @@ fn add_routes(edit router: http.Router<Bearer>) {
   deliveries.add_routes(edit router)
   recoveries.add_routes(edit router)
   months.add_routes(edit router)
+  creditable.add_routes(edit router)
   router.health("/healthz", () => true)
 }
 

@@ -85,7 +85,7 @@ fn close_month(
 }
 
 fn draw_up(edit tx: Tx, staff: Technician, month: YearMonth, terms: Terms) -> Statement {
-  last_closed = calendar.last_closed_month(edit tx, staff)
+  last_closed = calendar.last_closed_month(edit tx)
   if last_closed is some(last) and month <= last {
     fail error.conflict("That month or a later one has been closed.", code: "month_closed")
   }

@@ -34,7 +34,7 @@ data NewRecovery is Json { group_id: Int, litres: Amount, recovered_on: Date? }
 fn record_recovery(staff: Technician, edit tx: Tx, new: NewRecovery) -> Created<Recovery> {
   groups.check_exists(edit tx, User.of_staff(staff), new.group_id)
   day = calendar.day_of_event(new.recovered_on)
-  calendar.check_open(edit tx, staff, day)
+  calendar.check_open(edit tx, day)
   Created(row.required(tx.execute_one<Recovery>("""
     insert into {access.recoveries(staff)} (group_id, litres, recovered_on)
     values ({new.group_id}, {new.litres}, {day}) returning *
@@ -43,6 +43,6 @@ fn record_recovery(staff: Technician, edit tx: Tx, new: NewRecovery) -> Created<
 
 fn delete_recovery(staff: Technician, edit tx: Tx, id: Int) {
   recovery = error.found(tx.find<Recovery>(access.recoveries(staff), id))
-  calendar.check_open(edit tx, staff, recovery.recovered_on)
+  calendar.check_open(edit tx, recovery.recovered_on)
   tx.delete(access.recoveries(staff), recovery)
 }

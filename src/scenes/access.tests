@@ -10,6 +10,7 @@ import ./lab {
   add_flask, add_group, add_member, add_technician, admin, close, deliver, fill, hand_over, order,
   recover, take_back, with_server,
 }
+import ./past
 
 with scenarios, keys.Keys, keys.KeyChecks = lab.fake_keys()
 
@@ -29,7 +30,7 @@ fn set_up_group(name: Str) -> Customer {
   _ = (hand_over(spare, order_id, 1), take_back(spare, 1))
 
   // Each group has a bill, from a past month of its own.
-  month = "{2000 + group_id}-01"
+  month = "2001-0{2 * group_id - 1}"
   gas = json.object().put("group_id", group_id).put("litres", 7).put("recovered_on", "{month}-15")
   _ = (admin().post("/recoveries", gas.finish()), close(month))
   _ = admin().get("/months/2027-03/preview?recovered_price=4&lost_price=30&plant_loss_litres=1")
@@ -54,7 +55,7 @@ fn set_up_group(name: Str) -> Customer {
   }
 }
 
-// Adds what the access test needs in order to judge the order routes.
+// Adds what the access test needs in order to judge the order routes and /creditable.
 fn set_up_with_stock(name: Str) -> Customer {
   group = set_up_group(name)
 
@@ -67,6 +68,12 @@ fn set_up_with_stock(name: Str) -> Customer {
   // The groups share one store. With enough in it for all of the test's orders, none is left short
   // by the other group's, and any difference in a reply is a leak.
   for i in 0..8 { _ = add_flask("stock {named}.{i}", 100) }
+
+  // Each group loses helium in the month after its first bill.
+  group_id = group.people[0].get("/groups").int_at("items.0.id")
+  month = "2001-0{2 * group_id}"
+  past.use_up(group_id, month, 9)
+  _ = close(month)
   group
 }
 
@@ -122,7 +129,7 @@ test "another group can't tell how much we order, take, recover or pay" {
     expect close("2027-03").status() == 201
     for id in 1..=hidden.int_at("id") { _ = bo.get("/orders/{id}") }
     _ = bo.post("/orders/{hidden.int_at("id")}/cancel", "")
-    for list in ["/orders", "/deliveries", "/recoveries", "/bills"] {
+    for list in ["/orders", "/deliveries", "/recoveries", "/bills", "/creditable"] {
       worlds.also_get(["{list}?group_id=1", "{list}?limit=1"])
     }
 
