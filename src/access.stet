@@ -254,6 +254,22 @@ pub fn visible_bills(user: User) -> Rows<Bills> {
   }
 }
 
-pub fn for_closing(_: Manager) -> (Writable<ClosedMonths, Everyone>, Writable<Bills, Everyone>) {
-  (ClosedMonths.rows(), Bills.rows())
+pub type LateCredits {}
+LateCredits is tables.Shared { name = "late_credit" }
+
+pub fn visible_late_credits(user: User) -> Rows<LateCredits> {
+  match user.reach {
+    :all_groups => LateCredits.rows().read_only()
+    :one_group(id) => LateCredits.rows().where("group_id = {id}").read_only()
+  }
+}
+
+pub fn for_closing(
+  _: Manager,
+) -> (
+  Writable<ClosedMonths, Everyone>,
+  Writable<Bills, Everyone>,
+  Writable<LateCredits, Everyone>,
+) {
+  (ClosedMonths.rows(), Bills.rows(), LateCredits.rows())
 }

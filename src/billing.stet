@@ -2,6 +2,7 @@
 import json { Json }
 import sql { Row }
 import time { YearMonth }
+import server/row_ids
 import ./units { Level, Litres, Money, Price, Volume }
 
 // What the manager decides when closing a month.
@@ -32,11 +33,18 @@ pub data Usage {
   // What the flasks that the group had at the month's end held before their handovers. The level
   // at a handover can still be corrected, but not to more than this.
   most_still_out: Litres,
+  losses: List<Loss> = [],  // Those that this month can credit, oldest first.
 } where litres_returned <= litres_taken
 
-pub Usage is Row
+pub Usage is Row { skip losses }
 
 fn Usage.litres_used(self) -> Litres { @litres_taken - @litres_returned }
+
+// What one bill credits of an earlier month's loss.
+pub data LateCredit { month: YearMonth, litres: Litres, amount: Money }
+
+pub LateCredit is Json
+pub LateCredit is Row { month as "lost_in" }
 
 pub data Bill {
   group_id: Int,
@@ -50,12 +58,15 @@ pub data Bill {
   gas_uncredited: Litres,
   helium_charge: Money,    // For all that was used, at the price of lost helium.
   recovery_credit: Money,  // Brings the credited litres down to the price of recovered helium.
+  late_credits: List<LateCredit> = [],
+  late_credit: Money,
   plant_loss_share: Money,
-  total: Money,
+  total: Money,  // It's negative if the lab owes the group.
 }
 
 pub Bill is Json
-pub Bill is Row
+pub Bill is Row { skip late_credits }                 // They have a table of their own.
+pub Bill is row_ids.Searchable { skip late_credits }  // They have no text, and are never deleted.
 
 pub data Settlement { plant_loss_cost: Money, total: Money, bills: List<Bill> }
 
@@ -69,7 +80,8 @@ spec fn charges_for_use(bill: Bill, usage: Usage, terms: Terms) -> Bool {
   bill.group_id == usage.group_id
     and bill.litres_credited + bill.litres_lost == usage.litres_taken - usage.litres_returned
     and is_cost(bill.helium_charge, usage.litres_taken - usage.litres_returned, terms.lost_price)
-    and bill.total == bill.helium_charge - bill.recovery_credit + bill.plant_loss_share
+    and bill.total
+      == bill.helium_charge - bill.recovery_credit - bill.late_credit + bill.plant_loss_share
 }
 
 // The credit is for all of the group's gas, up to what it took and didn't return.
@@ -83,10 +95,12 @@ spec fn credits_recovery(bill: Bill, usage: Usage, terms: Terms) -> Bool {
     )
 }
 
+spec fn late_units(bill: Bill) -> Int { bill.late_credits.sum(credit => credit.litres.units) }
+
 // All of the gas that isn't credited is carried forward, up to the most that's still out.
 spec fn carries_spare_gas(bill: Bill, usage: Usage) -> Bool {
   spare = usage.gas_recovered + usage.gas_brought_forward - bill.litres_credited
-  bill.gas_carried_forward == min(spare, usage.most_still_out)
+  bill.gas_carried_forward.units == min(spare.units - late_units(bill), usage.most_still_out.units)
 }
 
 // The bill shows the totals that it was worked out from, so that the group can check it.
@@ -97,10 +111,10 @@ spec fn shows_usage(bill: Bill, usage: Usage) -> Bool {
     and bill.gas_brought_forward == usage.gas_brought_forward
 }
 
-// Gas is never made up, mislaid or counted twice, and the lab never ends up paying a group.
+// Gas is never made up, mislaid or counted twice, and a month's own use never pays a group.
 spec fn does_no_harm(bill: Bill, usage: Usage) -> Bool {
-  bill.litres_credited + bill.gas_carried_forward + bill.gas_uncredited
-      == usage.gas_recovered + usage.gas_brought_forward
+  (bill.litres_credited + bill.gas_carried_forward + bill.gas_uncredited).units + late_units(bill)
+      == (usage.gas_recovered + usage.gas_brought_forward).units
     and bill.gas_carried_forward <= usage.most_still_out
     and 0 <= bill.recovery_credit <= bill.helium_charge
 }
@@ -169,11 +183,13 @@ fn bill(usage: Usage, terms: Terms, plant_loss_share: Money) -> Bill {
   used = usage.litres_used()
   gas = usage.gas_recovered + usage.gas_brought_forward
   credited = min(gas, used)
+  (late_credits, spare) = credit_late(gas - credited, usage.losses)
 
   // Spare gas may have come from the flasks that are still out, so it waits for their bill.
-  carried = min(gas - credited, usage.most_still_out)
+  carried = min(spare, usage.most_still_out)
   helium_charge = cost(used, terms.lost_price)
   recovery_credit = cost(credited, terms.lost_price - terms.recovered_price)
+  late_credit = late_credits.sum(credit => credit.amount)
 
   Bill {
     group_id: usage.group_id,
@@ -184,12 +200,32 @@ fn bill(usage: Usage, terms: Terms, plant_loss_share: Money) -> Bill {
     litres_credited: credited,
     litres_lost: used - credited,
     gas_carried_forward: carried,
-    gas_uncredited: gas - credited - carried,
+    gas_uncredited: spare - carried,
     helium_charge,
     recovery_credit,
+    late_credits,
+    late_credit,
     plant_loss_share,
-    total: helium_charge - recovery_credit + plant_loss_share,
+    total: helium_charge - recovery_credit - late_credit + plant_loss_share,
   }
+}
+
+// Spends gas on each loss in turn. Also returns the gas that's left.
+fn credit_late(gas: Litres, losses: [Loss]) -> (List<LateCredit>, Litres) {
+  var credits = List<LateCredit>(), spare: Litres = gas
+  for loss in losses {
+    if spare == 0 { break }
+    litres = min(spare, loss.litres_left)
+    credits.push(LateCredit { month: loss.month, litres, amount: loss.credit_for(litres) })
+    spare -= litres
+  }
+
+  (credits, spare)
+}
+
+// All of a month's credited litres are priced together, so that rounding doesn't build up.
+fn Loss.credit_for(self, litres: Litres) -> Money {
+  cost(@litres_credited + litres, @credit_per_litre) - cost(@litres_credited, @credit_per_litre)
 }
 
 // Of two bills that differ only in the group's gas, the one with more gas is never higher. Each
@@ -226,7 +262,8 @@ pub proof fn recovering_raises_no_bill(usages: [Usage], better: [Usage], terms: 
 }
 
 // A group loses no credit because a month ended while its flasks were out. If it then brings those
-// flasks back, the two bills credit as much as one bill for both months would have.
+// flasks back, the two bills credit as much as one bill for both months would have, from the gas
+// that the first didn't credit late.
 pub proof fn waiting_loses_no_credit(
   first: Usage,
   next: Usage,
@@ -238,8 +275,9 @@ pub proof fn waiting_loses_no_credit(
   require next.litres_taken <= first.most_still_out, credits_recovery(bills.1, next, terms.1)
 
   spec used = first.litres_taken - first.litres_returned + next.litres_taken - next.litres_returned
-  claim bills.0.litres_credited + bills.1.litres_credited
-    == min(first.gas_recovered + first.gas_brought_forward, used)
+  spec gas = first.gas_recovered + first.gas_brought_forward
+  claim (bills.0.litres_credited + bills.1.litres_credited).units
+    == min(gas.units - late_units(bills.0), used.units)
 }
 
 fn cost(litres: Litres, price: Price) -> Money {

@@ -19,14 +19,18 @@ pub fn add_routes(edit router: http.Router<Bearer>) {
 const months_to_credit = 3
 
 // Returns the losses that closing `month` could credit.
-fn losses(user: User, month: YearMonth) -> sql.Rows<Loss> {
+pub fn losses(user: User, month: YearMonth) -> sql.Rows<Loss> {
   oldest = month.plus_months(-months_to_credit)  // None if that's before the calendar begins.
   """
-    select group_id, bill.month, litres_lost as litres_left, litres_credited,
+    select group_id, bill.month, litres_lost - late.litres as litres_left,
+      litres_credited + late.litres as litres_credited,
       lost_price - recovered_price as credit_per_litre
     from {access.visible_bills(user)}
     join {access.month_details()} on closed_month.month = bill.month
-    where bill.month >= coalesce({oldest}, '') and litres_lost > 0
+    cross join lateral (
+      select coalesce(sum(litres), 0) as litres from {access.visible_late_credits(user)}
+      where lost_in = bill.month and late_credit.group_id = bill.group_id) late
+    where bill.month >= coalesce({oldest}, '') and litres_lost > late.litres
     """
 }
 

@@ -290,5 +290,26 @@ pub Migrations is db.Schema {
       "add_bill_gas_uncredited",
       "alter table bill add column gas_uncredited numeric(18, 2) check (gas_uncredited >= 0)",
     ),
+    // A late credit is on the bill of `month`, and is for litres that the bill of `lost_in` lost.
+    db.step(
+      "create_late_credit",
+      """
+        alter table bill
+          add column late_credit numeric(18, 2) not null default 0,
+          drop constraint lines_add_up,
+          add constraint lines_add_up
+            check (total = helium_charge - recovery_credit - late_credit + plant_loss_share);
+        create table late_credit (
+          month text collate "C" not null,
+          group_id bigint not null,
+          lost_in text collate "C" not null,
+          litres numeric(18, 2) not null check (litres > 0),
+          amount numeric(18, 2) not null check (amount >= 0),
+          primary key (month, group_id, lost_in),
+          foreign key (month, group_id) references bill,
+          foreign key (lost_in, group_id) references bill);
+        create index late_credit_by_loss on late_credit (lost_in, group_id)
+        """,
+    ),
   ]
 }

@@ -9,8 +9,9 @@ import server/http { Created }
 import server/row_ids { Id }
 import server/verbs { Verbs }
 import ./access { Bearer, Flasks, Manager, Technician, User }
-import ./billing { Bill, Terms, Usage }
+import ./billing { Bill, LateCredit, Loss, Terms, Usage }
 import ./calendar
+import ./creditable
 import ./inputs { Paging }
 import ./units { Money }
 
@@ -55,7 +56,8 @@ fn show_month(staff: Technician, edit tx: Tx, month: YearMonth) -> Statement {
   )
 
   rows = saved_bills(User.of_staff(staff))
-  bills = tx.all<Bill>("select * from {rows} where month = {month} order by group_id")
+  saved = tx.all<PricedBill>("select * from {rows} where month = {month} order by group_id")
+  bills = saved.map(each => each.whole_bill())
   Statement { summary: format.Flat(summary), bills, overdue: overdue(edit tx, staff, month) }
 }
 
@@ -66,6 +68,7 @@ fn preview_month(manager: Manager, edit tx: Tx, month: YearMonth, asked: Preview
 
 data Preview is http.Query { terms: format.Flat<Terms> }
 data MonthlyBill is Row { month: YearMonth, bill: Bill }
+data BilledCredit is Row { month: YearMonth, group_id: Int, credit: LateCredit }
 
 fn close_month(
   manager: Manager,
@@ -78,9 +81,14 @@ fn close_month(
   }
 
   statement = draw_up(edit tx, manager.staff, month, terms)
-  (months, bills) = access.for_closing(manager)
+  (months, bills, late_credits) = access.for_closing(manager)
   tx.insert(months, statement.summary.value)
   _ = tx.insert_all(bills, statement.bills.map(bill => MonthlyBill { month, bill }))
+  credits = statement.bills.flat_map(bill => {
+    bill.late_credits.map(credit => BilledCredit { month, group_id: bill.group_id, credit })
+  })
+
+  _ = tx.insert_all(late_credits, credits)
   Created(statement)
 }
 
@@ -139,7 +147,7 @@ fn usages(
   last_closed: YearMonth?,
 ) -> List<Usage> {
   (first, last) = (month.first_day(), month.last_day())
-  tx.all<Usage>("""
+  totals = tx.all<Usage>("""
     select group_id, sum(taken) as litres_taken, sum(returned) as litres_returned,
       sum(gas) as gas_recovered, sum(brought) as gas_brought_forward,
       sum(still_out) as most_still_out
@@ -159,6 +167,10 @@ fn usages(
       join {access.flasks(staff)} on flask.id = delivery.flask_id) entry
     group by group_id having sum(taken + gas + brought) > 0 order by group_id
     """)
+
+  rows = creditable.losses(User.of_staff(staff), month)
+  losses = tx.all<Loss>("select * from {rows} order by month").group_by(loss => loss.group_id)
+  totals.map(usage => Usage { ..usage, losses: losses.get(usage.group_id) else [] })
 }
 
 fn out_at_end_of(staff: Technician, day: Date) -> sql.Rows<access.Deliveries> {
@@ -179,18 +191,33 @@ fn overdue(edit tx: Tx, staff: Technician, month: YearMonth) -> List<Overdue> {
 }
 
 data Filter is http.Query { group_id: Int? = none, month: YearMonth? = none }
-data PricedBill is Row { month: YearMonth, terms: Terms, bill: Bill }
 data BillView is Json { month: YearMonth, terms: Terms, bill: format.Flat<Bill> }
+
+data PricedBill is Row {
+  month: YearMonth,
+  terms: Terms,
+  bill: Bill,
+  late_credits: json.AsText<List<LateCredit>>,
+}
+
+fn PricedBill.whole_bill(self) -> Bill { Bill { ..@bill, late_credits: @late_credits.value } }
 
 // An older build didn't save gas_uncredited, so that's worked out from its bill's other figures.
 fn saved_bills(user: User) -> sql.Rows<PricedBill> {
   """
     select bill.month, recovered_price, lost_price, plant_loss_litres, group_id, litres_taken,
       litres_returned, gas_recovered, gas_brought_forward, litres_credited, litres_lost,
-      gas_carried_forward, helium_charge, recovery_credit, plant_loss_share, bill.total,
+      gas_carried_forward, helium_charge, recovery_credit, bill.late_credit, plant_loss_share,
+      bill.total,
       coalesce(
         gas_uncredited,
-        gas_recovered + gas_brought_forward - litres_credited - gas_carried_forward) as gas_uncredited
+        gas_recovered + gas_brought_forward - litres_credited - gas_carried_forward) as gas_uncredited,
+      coalesce((
+        select json_agg(
+          json_build_object('month', lost_in, 'litres', litres, 'amount', amount) order by lost_in)
+        from {access.visible_late_credits(user)}
+        where late_credit.month = bill.month and late_credit.group_id = bill.group_id
+      ), '[]') as late_credits
     from {access.visible_bills(user)}
     join {access.month_details()} on closed_month.month = bill.month
     """
@@ -202,7 +229,7 @@ fn list_bills(user: User, edit tx: Tx, filter: Filter, paging: Paging) -> Page<B
   if filter.month is some(month) { rows = rows.where("month = {month}") }
   page = tx.page<PricedBill>(rows, "month, group_id", paging.page())
   items = page.items.map(each => {
-    BillView { month: each.month, terms: each.terms, bill: format.Flat(each.bill) }
+    BillView { month: each.month, terms: each.terms, bill: format.Flat(each.whole_bill()) }
   })
 
   Page { items, next: page.next }

@@ -504,7 +504,8 @@ fn check_totals(statement: Statement, plant_loss_cost: Money) {
   for bill in statement.bills {
     (lines, share) = (bill.lines.value, bill.plant_loss_share)
     expect (share.units * all_used - plant_loss_cost.units * used(lines)).abs() < max(all_used, 1)
-    expect share >= 0 and bill.total == lines.helium_charge - lines.recovery_credit + share
+    credit = lines.recovery_credit + lines.late_credit
+    expect share >= 0 and bill.total == lines.helium_charge - credit + share
   }
 
   expect statement.bills.sum(bill => bill.plant_loss_share) == plant_loss_cost

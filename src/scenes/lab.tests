@@ -8,7 +8,7 @@ import server/scenarios { Reply, TestClient, as_user, kill, start, wait }
 import server/test_db
 import ../database
 import ../main
-import ../units { Volume }
+import ../units { Money, Volume }
 
 const admin_token: Str = "the admin's token for tests"
 
@@ -107,9 +107,9 @@ pub fn deliver(group_id: Int, label: Str, litres: Volume) -> Int {
   flask_id
 }
 
-// Recovered helium costs 4 a litre, and lost helium 30.
-pub fn close(month: Str, plant_loss: Volume = 0) -> Reply {
-  terms = json.object().put("recovered_price", 4).put("lost_price", 30)
+// The prices are for a litre of recovered helium, and of lost.
+pub fn close(month: Str, plant_loss: Volume = 0, prices: (Money, Money) = (4, 30)) -> Reply {
+  terms = json.object().put("recovered_price", prices.0).put("lost_price", prices.1)
   admin().post("/months/{month}/close", terms.put("plant_loss_litres", plant_loss).finish())
 }
 

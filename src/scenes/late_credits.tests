@@ -49,3 +49,30 @@ test "lost litres are listed by month and group, until the third month after is 
     expect creditable(tess) == [all[1], all[2]]
   })
 }
+
+test "late gas is credited on the new bill, at the prices of the month that lost it" {
+  with_groups(() => {
+    use_up(a, "2026-01", 100)
+    recover(a, "2026-01", 20)
+    january = close("2026-01")
+    expect january.json_at("total") == "2480.00"
+    expect admin().get("/creditable").json_at("items")
+      == `[{"group_id":1,"month":"2026-01","litres":80.00,"credit_per_litre":26.00,`
+        + `"until":"2026-04-30"}]`
+
+    recover(a, "2026-02", 75)
+    credits = `[{"month":"2026-01","litres":75.00,"amount":1950.00}]`
+    preview =
+      admin().get("/months/2026-02/preview?recovered_price=5&lost_price=40&plant_loss_litres=0")
+    expect preview.json_at("bills.0.late_credits") == credits
+    expect preview.json_at("bills.0.total") == "-1950.00" and preview.json_at("total") == "-1950.00"
+    expect creditable(admin()) == ["1 2026-01 80.00"]
+
+    expect close("2026-02", prices: (5, 40)).body == preview.body
+    expect admin().get("/months/2026-02").body == preview.body
+    lines = preview.json_at("bills.0")
+    expect add_member("ann", a).get("/bills").json_at("items.1").ends_with(lines.trim_prefix("\{"))
+    expect creditable(admin()) == ["1 2026-01 5.00"]
+    expect admin().get("/months/2026-01").body == january.body
+  })
+}

@@ -41,6 +41,8 @@ pub data Measurement { flask_id: Int, litres: Volume, day: Date, loan_id: Int? }
 
 pub data Gas { id: Int, group_id: Int, litres: Volume, recovered_on: Date }
 
+pub data LateCredit { month: YearMonth, litres: Volume, amount: Money }
+
 // A bill, without its share of the plant loss.
 pub data Bill {
   group_id: Int,
@@ -54,9 +56,30 @@ pub data Bill {
   gas_uncredited: Volume,
   helium_charge: Money,
   recovery_credit: Money,
+  late_credits: List<LateCredit>,
+  late_credit: Money,
 }
 
 pub Bill is Json
+
+// What a group used in a closed month, and all that has been credited for it so far.
+pub data Account {
+  group_id: Int,
+  month: YearMonth,
+  used: Volume,
+  saving: Money,  // For one litre.
+  litres_credited: Volume = 0,
+  money_credited: Money = 0,
+}
+
+// Returns the litres and the money that this gas earns.
+fn Account.credit(edit self, gas: Volume) -> (Volume, Money) {
+  litres = min(gas, @used - @litres_credited)
+  @litres_credited += litres
+  amount = cost(@litres_credited, @saving) - @money_credited
+  @money_credited += amount
+  (litres, amount)
+}
 
 pub data Ledger {
   flasks: List<Flask> = [],
@@ -68,6 +91,7 @@ pub data Ledger {
   billed_loans: Set<Int> = Set(),
   billed_gas: Set<Int> = Set(),
   spare_gas: Map<Int, Volume> = Map(),
+  accounts: List<Account> = [],  // Oldest first.
   last_closed: YearMonth? = none,
 }
 
@@ -189,14 +213,27 @@ pub fn Ledger.close(
     litres_returned = loans.sum(loan => loan.litres_back else panic("it's back"))
     gas_recovered = gas.sum(each => each.litres)
     (used, all_gas) = (litres_taken - litres_returned, gas_recovered + gas_brought_forward)
-    litres_credited = min(all_gas, used)
+    var account = Account { group_id, month, used, saving: lost_price - recovered_price }
+    (litres_credited, recovery_credit) = account.credit(all_gas)
+    var spare = all_gas - litres_credited, late_credits = List<LateCredit>()
+    for edit earlier in @accounts {
+      if earlier.group_id != group_id or earlier.month.months_until(month) > 3 { continue }
+      (litres, amount) = earlier.credit(spare)
+      if litres > 0 {
+        late_credits.push(LateCredit { month: earlier.month, litres, amount })
+      }
+
+      spare -= litres
+    }
+
     still_out = @out_after(end).filter(loan => loan.group_id == group_id)
     most_still_out = still_out.sum(loan => @level_before(loan))
-    gas_carried_forward = min(all_gas - litres_credited, most_still_out)
+    gas_carried_forward = min(spare, most_still_out)
 
     @billed_loans.extend(loans.map(loan => loan.id))
     @billed_gas.extend(gas.map(each => each.id))
     @spare_gas[group_id] = gas_carried_forward
+    @accounts.push(account)
     bills.push(Bill {
       group_id,
       litres_taken,
@@ -206,9 +243,11 @@ pub fn Ledger.close(
       litres_credited,
       litres_lost: used - litres_credited,
       gas_carried_forward,
-      gas_uncredited: all_gas - litres_credited - gas_carried_forward,
+      gas_uncredited: spare - gas_carried_forward,
       helium_charge: cost(used, lost_price),
-      recovery_credit: cost(litres_credited, lost_price - recovered_price),
+      recovery_credit,
+      late_credit: late_credits.sum(credit => credit.amount),
+      late_credits,
     })
   }
 

@@ -31,7 +31,7 @@ test "a group pays from the level at handover, less its leftover and its gas" {
         + `"group_id":1,"litres_taken":101.00,"litres_returned":21.00,"gas_recovered":70.00,`
         + `"gas_brought_forward":0.00,"litres_credited":70.00,"litres_lost":10.00,`
         + `"gas_carried_forward":0.00,"gas_uncredited":0.00,`
-        + `"helium_charge":2400.00,"recovery_credit":1820.00,`
+        + `"helium_charge":2400.00,"recovery_credit":1820.00,"late_credits":[],"late_credit":0.00,`
         + `"plant_loss_share":0.20,"total":580.20}]`
   })
 }
