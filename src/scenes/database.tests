@@ -297,3 +297,39 @@ test "an older build's bill shows the gas that it neither credited nor carried f
     expect admin().get("/bills").json_at("items.1.gas_uncredited") == "7.00"
   })
 }
+
+test "an older build's spare gas stays uncredited, and new gas can credit its losses" {
+  january: Sql = """
+    insert into research_group (name) values ('Optics');
+    insert into flask (label, capacity, boil_off_per_day, litres, measured_on)
+    values ('A', 100, 0, 0, '2027-01-27');
+    with placed as (
+      insert into helium_order (group_id, litres, needed_on, delivered)
+      values (1, 100, '2027-01-01', 100))
+    insert into delivery
+      (flask_id, order_id, group_id, litres_out, handed_on, due_on, litres_back, returned_on)
+    values (1, 1, 1, 100, '2027-01-01', '2027-01-15', 0, '2027-01-27');
+    insert into recovery (group_id, litres, recovered_on)
+    values (1, 20, '2027-01-28'), (1, 75, '2027-02-28');
+    with closed as (insert into closed_month values ('2027-01', 4, 30, 0, 0, 2480))
+    insert into bill values ('2027-01', 1, 100, 0, 20, 0, 20, 80, 0, 3000, 520, 0, 2480)
+    """
+
+  february: Sql = """
+    with closed as (insert into closed_month values ('2027-02', 4, 30, 0, 0, 0))
+    insert into bill values ('2027-02', 1, 0, 0, 75, 0, 0, 0, 0, 0, 0, 0, 0)
+    """
+
+  steps = Migrations.steps[..steps_before_late_credits]
+  test_db.run(main.main, steps, inserts: [january, february], () => {
+    before = admin().get("/months/2027-02")
+    names = ["total", "late_credits", "late_credit", "gas_uncredited"]
+    expect names.map(name => before.json_at("bills.0.{name}")) == ["0.00", "[]", "0.00", "75.00"]
+    expect admin().get("/creditable").json_at("items.0.litres") == "80.00"
+
+    _ = recover(1, 10)
+    skip_days(31)
+    expect close("2027-03").json_at("total") == "-260.00"
+    expect admin().get("/months/2027-02").body == before.body
+  })
+}

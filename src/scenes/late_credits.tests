@@ -1,8 +1,9 @@
-// Gas that comes back after its flask. These scenes happen in 2026, whose months are all over.
+// Gas that comes back after its flask. These scenes use months that are over as they begin.
 import keys
-import server/scenarios { TestClient }
+import tasks
+import server/scenarios { Reply, TestClient }
 import ./lab { add_group, add_member, add_technician, admin, close, with_server }
-import ./past { recover, use_up }
+import ./past { lend, recover, take_back, use_up }
 
 with scenarios, keys.Keys, keys.KeyChecks = lab.fake_keys()
 
@@ -20,9 +21,23 @@ fn with_groups(scene: fn()) {
 fn creditable(client: TestClient, query: Str = "") -> List<Text> {
   page = client.get("/creditable{query}")
   List.filled_by(page.int_at("items.size"), i => {
-    item = "items.{i}"
-    "{page.int_at("{item}.group_id")} {page.text_at("{item}.month")} {page.json_at("{item}.litres")}"
+    at = "items.{i}"
+    "{page.int_at("{at}.group_id")} {page.text_at("{at}.month")} {page.json_at("{at}.litres")}"
   })
+}
+
+// Returns each late credit on the statement's first bill, as "month litres amount".
+fn late_credits(statement: Reply) -> List<Text> {
+  List.filled_by(statement.int_at("bills.0.late_credits.size"), i => {
+    at = "bills.0.late_credits.{i}"
+    (litres, amount) = (statement.json_at("{at}.litres"), statement.json_at("{at}.amount"))
+    "{statement.text_at("{at}.month")} {litres} {amount}"
+  })
+}
+
+// Returns some figures from the statement's first bill.
+fn figures(statement: Reply, names: [Str]) -> List<Text> {
+  names.map(name => statement.json_at("bills.0.{name}"))
 }
 
 test "lost litres are listed by month and group, until the third month after is closed" {
@@ -74,5 +89,120 @@ test "late gas is credited on the new bill, at the prices of the month that lost
     expect add_member("ann", a).get("/bills").json_at("items.1").ends_with(lines.trim_prefix("\{"))
     expect creditable(admin()) == ["1 2026-01 5.00"]
     expect admin().get("/months/2026-01").body == january.body
+  })
+}
+
+test "gas goes to the month's own use, and then to the oldest loss" {
+  with_groups(() => {
+    use_up(a, "2026-01", 50)
+    use_up(a, "2026-02", 50)
+    _ = (close("2026-01"), close("2026-02", prices: (5, 40)))
+    use_up(a, "2026-03", 40)
+    recover(a, "2026-03", 110)
+    march = close("2026-03")
+    expect late_credits(march) == ["2026-01 50.00 1300.00", "2026-02 20.00 700.00"]
+    expect figures(march, ["litres_credited", "late_credit", "total"])
+      == ["40.00", "2000.00", "-1840.00"]
+
+    recover(a, "2026-04", 50)
+    april = close("2026-04")
+    expect late_credits(april) == ["2026-02 30.00 1050.00"]
+    expect figures(april, ["gas_uncredited", "total"]) == ["20.00", "-1050.00"]
+    expect creditable(admin()) == []
+  })
+}
+
+test "skipped months count toward the three, even across a year's end" {
+  with_groups(() => {
+    use_up(a, "2026-10", 100)
+    _ = close("2026-10")
+    expect admin().get("/creditable").text_at("items.0.until") == "2027-01-31"
+    recover(a, "2027-01", 10)
+    expect close("2027-01").json_at("total") == "-260.00" and creditable(admin()) == []
+
+    recover(a, "2027-02", 10)
+    february = close("2027-02")
+    expect late_credits(february) == []
+    expect figures(february, ["gas_uncredited", "total"]) == ["10.00", "0.00"]
+  })
+}
+
+test "a closing that skips all three months credits nothing late" {
+  with_groups(() => {
+    use_up(a, "2026-01", 100)
+    _ = close("2026-01")
+    recover(a, "2026-05", 10)
+    expect creditable(admin()) == ["1 2026-01 100.00"]
+    expect figures(close("2026-05"), ["gas_uncredited", "total"]) == ["10.00", "0.00"]
+  })
+}
+
+test "gas is credited late before any is carried forward" {
+  with_groups(() => {
+    use_up(a, "2026-01", 30)
+    _ = close("2026-01")
+    kept = lend(a, "2026-02", 100)
+    recover(a, "2026-02", 150)
+    february = close("2026-02")
+    expect late_credits(february) == ["2026-01 30.00 780.00"]
+    expect figures(february, ["gas_carried_forward", "gas_uncredited"]) == ["100.00", "20.00"]
+
+    take_back(kept, "2026-03", 40)
+    march = close("2026-03")
+    expect late_credits(march) == []
+    expect figures(march, ["litres_credited", "gas_uncredited", "total"])
+      == ["60.00", "40.00", "240.00"]
+  })
+}
+
+test "rounding doesn't build up over several late credits" {
+  with_groups(() => {
+    use_up(a, "2026-01", 0.03)
+    expect close("2026-01", prices: (0, 0.5)).json_at("total") == "0.02"
+    for (month, amount) in [("2026-02", "0.01"), ("2026-03", "0.00"), ("2026-04", "0.01")] {
+      recover(a, month, 0.01)
+      expect late_credits(close(month)) == ["2026-01 0.01 {amount}"]
+    }
+  })
+}
+
+test "a group's gas credits only its own losses, and leaves the plant loss as it was" {
+  with_groups(() => {
+    (ann, bo) = (add_member("ann", a), add_member("bo", b))
+    use_up(a, "2026-01", 100)
+    _ = close("2026-01")
+    use_up(a, "2026-02", 10)
+    recover(a, "2026-02", 60)
+    use_up(b, "2026-02", 20)
+    recover(b, "2026-02", 30)
+
+    february = close("2026-02", plant_loss: 1)
+    expect figures(february, ["late_credit", "plant_loss_share", "total"])
+      == ["1300.00", "10.00", "-1250.00"]
+    names = ["late_credits", "gas_uncredited", "plant_loss_share", "total"]
+    expect names.map(name => february.json_at("bills.1.{name}"))
+      == ["[]", "10.00", "20.00", "100.00"]
+    expect february.json_at("total") == "-1150.00"
+    expect creditable(ann) == ["1 2026-01 50.00"]
+    expect creditable(bo) == [] and creditable(bo, "?group_id={a}") == []
+  })
+}
+
+test "closings that race or are sent again credit a loss once" {
+  with_groups(() => {
+    use_up(a, "2026-01", 100)
+    _ = close("2026-01")
+    recover(a, "2026-02", 70)
+    recover(a, "2026-03", 70)
+    keyed = admin().with_header("idempotency-key", "February")
+    terms = `{"recovered_price":4,"lost_price":30,"plant_loss_litres":0}`
+    (february, _) = simulate(only: [], () => {
+      tasks.all(() => keyed.post("/months/2026-02/close", terms), () => close("2026-03"))
+    })
+
+    expect late_credits(february) == ["2026-01 70.00 1820.00"]
+    expect keyed.post("/months/2026-02/close", terms).body == february.body
+    _ = close("2026-03")  // It was refused if it came first.
+    expect late_credits(admin().get("/months/2026-03")) == ["2026-01 30.00 780.00"]
   })
 }
