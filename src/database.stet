@@ -311,5 +311,39 @@ pub Migrations is db.Schema {
         create index late_credit_by_loss on late_credit (lost_in, group_id)
         """,
     ),
+    // A bill that has no gas_uncredited is an older build's, and has no late credits.
+    db_rules.always(
+      "late_credits_add_up",
+      "bill",
+      """
+        bill.late_credit = (
+          select coalesce(sum(amount), 0) from late_credit
+          where month = bill.month and group_id = bill.group_id)
+        and coalesce(
+          gas_recovered + gas_brought_forward - litres_credited - gas_carried_forward - gas_uncredited,
+          0) = (
+          select coalesce(sum(litres), 0) from late_credit
+          where month = bill.month and group_id = bill.group_id)
+        """,
+    ),
+    db_rules.on_insert(
+      "late_credit_matches_loss",
+      "late_credit",
+      """
+        new.lost_in < new.month
+        and new.month <= to_char(to_date(new.lost_in, 'YYYY-MM') + interval '3 months', 'YYYY-MM')
+        and exists (
+          select 1 from bill join closed_month on closed_month.month = bill.month
+          where bill.month = new.lost_in and bill.group_id = new.group_id and (
+            select
+              bill.litres_credited + sum(late.litres) <= bill.litres_taken - bill.litres_returned
+              and bill.recovery_credit + sum(late.amount) = round(
+                (bill.litres_credited + sum(late.litres))
+                  * (closed_month.lost_price - closed_month.recovered_price), 2)
+            from late_credit late where late.lost_in = bill.month and late.group_id = bill.group_id))
+        """,
+    ),
+    db_rules.on_update("late_credit_is_final", "late_credit", "false"),
+    db_rules.on_delete("late_credit_is_kept", "late_credit", "false"),
   ]
 }

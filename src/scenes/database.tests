@@ -11,6 +11,7 @@ import ./lab {
   add_group, admin, close, deliver, labels, measured, recover, skip_days, take_back, undo,
   with_server, with_token,
 }
+import ./past
 
 with scenarios, keys.Keys, keys.KeyChecks = lab.fake_keys()
 
@@ -139,6 +140,74 @@ test "the database refuses a closing whose bills don't agree with the records" {
     expect refusal([may, "insert into bill values ('2027-05', 3, 0, 0, 0, 7, 0,0,0, 0,0,0,0)"])
       .contains("closing_bills_everyone")
     expect refusal([april] + bills) == ""
+  })
+}
+
+test "the database refuses a late credit that doesn't agree with its bill or its loss" {
+  with_server(() => {
+    _ = add_group("Optics")
+    for month in ["2026-01", "2026-02"] {
+      past.use_up(1, month, 10)
+      _ = close(month)
+    }
+
+    past.recover(1, "2026-03", 1)
+    _ = close("2026-03")
+    past.recover(1, "2026-05", 11)
+
+    broken: List<(Str, Sql)> = [
+      ("late_credit_is_final", "update late_credit set lost_in = '2026-02'"),
+      ("late_credits_add_up", "delete from late_credit"),
+      ("late_credits_add_up", "insert into late_credit values ('2026-03', 1, '2026-02', 1, 26)"),
+    ]
+
+    for (rule, statement) in broken { expect refusal([statement]).contains(rule) }
+    expect refusal([
+      "delete from late_credit",
+      "insert into late_credit values ('2026-03', 1, '2026-02', 1, 26)",
+    ]).contains("late_credit_is_kept")
+
+    // A bill's last columns are its total, its uncredited gas and its late credit.
+    for_one_litre: List<Sql> = [
+      "insert into closed_month values ('2026-05', 4, 30, 0, 0, -26)",
+      "insert into bill values ('2026-05', 1, 0, 0, 11, 0, 0,0,0, 0,0,0, -26, 10, 26)",
+    ]
+
+    right: Sql = "insert into late_credit values ('2026-05', 1, '2026-02', 1, 26)"
+    too_late: Sql = "insert into late_credit values ('2026-05', 1, '2026-01', 1, 26)"
+    more_than_lost: List<Sql> = [
+      "insert into closed_month values ('2026-05', 4, 30, 0, 0, -286)",
+      "insert into bill values ('2026-05', 1, 0, 0, 11, 0, 0,0,0, 0,0,0, -286, 0, 286)",
+      "insert into late_credit values ('2026-05', 1, '2026-02', 11, 286)",
+    ]
+
+    at_new_prices: List<Sql> = [
+      "insert into closed_month values ('2026-05', 5, 40, 0, 0, -35)",
+      "insert into bill values ('2026-05', 1, 0, 0, 11, 0, 0,0,0, 0,0,0, -35, 10, 35)",
+      "insert into late_credit values ('2026-05', 1, '2026-02', 1, 35)",
+    ]
+
+    for closing in [for_one_litre + [too_late], more_than_lost, at_new_prices] {
+      expect refusal(closing).contains("late_credit_matches_loss")
+    }
+
+    wrong_bills: List<(Str, Sql)> = [
+      (
+        "late_credits_add_up",
+        "insert into bill values ('2026-05', 1, 0,0,11,0, 0,0,0, 0,0,0, -26, 11, 26)",
+      ),
+      (
+        "late_credits_add_up",
+        "insert into bill values ('2026-05', 1, 0,0,11,0, 0,0,0, 1,0,0, -26, 10, 27)",
+      ),
+      ("lines_add_up", "insert into bill values ('2026-05', 1, 0,0,11,0, 0,0,0, 0,0,0, 0, 10, 26)"),
+    ]
+
+    for (rule, bill) in wrong_bills {
+      expect refusal([for_one_litre[0], bill, right]).contains(rule)
+    }
+
+    expect refusal(for_one_litre + [right]) == ""
   })
 }
 
