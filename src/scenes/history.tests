@@ -5,7 +5,7 @@ import time { Date, YearMonth }
 import server/scenarios { Reply, move_clock, wait }
 import ../units { Money, Volume }
 import ./lab { add_group, admin, with_server }
-import ./ledger { Bill, Flask, Gas, Ledger, Loan, Order, group_ids }
+import ./ledger { Bill, Creditable, Flask, Gas, Ledger, Loan, Order, group_ids }
 import ./set_aside { Holding, ShownOrder }
 
 pub type Group = Int where 1 <= it <= 3
@@ -54,6 +54,10 @@ pub type Case =
   | flask_refilled
   | gas_brought_forward
   | gas_beyond_use
+  | credited_late
+  | credited_in_third_month
+  | loss_credited_in_part
+  | loss_expired
   | plant_loss_shared
   | flask_overdue
   | dated_into_open_month
@@ -98,6 +102,7 @@ pub fn play(actions: [Action]) -> Set<Case> {
     for action in actions {
       run.act(action)
       run.check_levels()
+      run.check_creditable()
       run.check_orders(action)
     }
 
@@ -105,6 +110,7 @@ pub fn play(actions: [Action]) -> Set<Case> {
     pass_days(31)
     while run.oldest_open_month() < today().year_month() { run.act(:close_oldest(1.01)) }
     run.check_billed_once()
+    for id in group_ids { check_credited_once(id) }
     for (month, body) in run.statements { expect admin().get("/months/{month}").body == body }
   })
 
@@ -485,9 +491,22 @@ fn Run.close(edit self, month: YearMonth, plant_loss: Volume) {
 
   for bill in bills {
     if bill.litres_credited > bill.gas_recovered { @reached.add(:gas_brought_forward) }
-    if bill.gas_recovered > bill.litres_credited + bill.gas_carried_forward {
-      @reached.add(:gas_beyond_use)
+    if bill.gas_uncredited > bill.gas_brought_forward { @reached.add(:gas_beyond_use) }
+
+    for credit in bill.late_credits {
+      @reached.add(:credited_late)
+      if credit.month.months_until(month) == 3 { @reached.add(:credited_in_third_month) }
+      if @ledger.creditable()
+          .any(left => left.group_id == bill.group_id and left.month == credit.month) {
+        @reached.add(:loss_credited_in_part)
+      }
     }
+  }
+
+  if @ledger.accounts.any(
+    each => each.litres_credited < each.used and each.month.months_until(month) >= 3
+  ) {
+    @reached.add(:loss_expired)
   }
 
   if statement.bills.count(bill => bill.plant_loss_share > 0) > 1 {
@@ -523,5 +542,32 @@ fn Run.check_billed_once(self) {
     expect bills.sum(bill => bill.litres_returned) == loans.sum(loan => loan.litres_back else 0)
     expect bills.sum(bill => bill.gas_recovered) == gas
     expect bills.sum(bill => bill.litres_credited) <= gas
+  }
+}
+
+fn Run.check_creditable(self) {
+  expect json.decode<Page<Creditable>>(admin().get("/creditable").body).items
+    == @ledger.creditable()
+}
+
+data Prices { recovered_price: Money, lost_price: Money }
+data PricedBill is Json { month: YearMonth, terms: Prices, lines: format.Flat<Bill> }
+
+// Checks a group's credits as it could itself, from its bills alone.
+fn check_credited_once(group_id: Int) {
+  priced = json.decode<Page<PricedBill>>(admin().get("/bills?group_id={group_id}").body).items
+  bills = priced.map(each => each.lines.value)
+  late = bills.flat_map(bill => bill.late_credits)
+  expect bills.sum(bill => bill.gas_recovered)
+    == bills.sum(bill => bill.litres_credited + bill.gas_uncredited)
+      + late.sum(credit => credit.litres)
+      + (bills.last()?.gas_carried_forward else 0)
+
+  for each in priced {
+    (bill, its_late) = (each.lines.value, late.filter(credit => credit.month == each.month))
+    litres = bill.litres_credited + its_late.sum(credit => credit.litres)
+    money = bill.recovery_credit + its_late.sum(credit => credit.amount)
+    expect litres.units <= used(bill) and money <= bill.helium_charge
+    expect money == ledger.cost(litres, each.terms.lost_price - each.terms.recovered_price)
   }
 }

@@ -1,7 +1,9 @@
 // Gas that comes back after its flask. These scenes use months that are over as they begin.
+import json
 import keys
 import tasks
 import server/scenarios { Reply, TestClient }
+import ../units { Money, Volume }
 import ./lab { add_group, add_member, add_technician, admin, close, with_server }
 import ./past { lend, recover, take_back, use_up }
 
@@ -204,5 +206,46 @@ test "closings that race or are sent again credit a loss once" {
     expect keyed.post("/months/2026-02/close", terms).body == february.body
     _ = close("2026-03")  // It was refused if it came first.
     expect late_credits(admin().get("/months/2026-03")) == ["2026-01 30.00 780.00"]
+  })
+}
+
+// A month's flask comes back empty, in the next month if it `stays_out`.
+data Month { lent: UpTo100, stays_out: Bool, gas: UpTo100, credit_per_litre: Saving }
+
+type UpTo100 = Volume where 0 <= it <= 100
+type Saving = Money where 0 < it <= 50
+type Months = List<Month> where 2 <= it.size <= 6
+
+// Both groups do the same, apart from B's extra gas in one month.
+test "recovering more raises neither that bill nor the sum of the bills" (
+  months: Months,
+  extra: UpTo100,
+  when: u8,
+) {
+  set_time_limit(5m)
+  with_groups(() => {
+    var still_out = List<Int>(), paid = Map<Int, Money>()
+    for at, each in months {
+      month = "2026-0{at + 1}"
+      for flask_id in replace(edit still_out, []) { take_back(flask_id, month, 0) }
+      for group_id in [a, b] {
+        if each.lent > 0 {
+          flask_id = lend(group_id, month, each.lent)
+          if each.stays_out { still_out.push(flask_id) } else { take_back(flask_id, month, 0) }
+        }
+
+        has_extra = group_id == b and at == Int(when) % months.size
+        gas: Volume = if has_extra { each.gas + extra } else { each.gas }
+        if gas > 0 { recover(group_id, month, gas) }
+      }
+
+      closed = close(month, prices: (4, each.credit_per_litre + 4))
+      for bill in json.parse(closed.body).at("bills").items() {
+        paid.get_or_insert(bill.at("group_id").int(), 0) += bill.at("total").decode<Money>()
+      }
+
+      // The sums are equal until the extra gas, so this covers that month's bill too.
+      expect (paid.get(b) else 0) <= (paid.get(a) else 0)
+    }
   })
 }

@@ -191,6 +191,21 @@ pub fn Ledger.overdue(self, month: YearMonth) -> List<Loan> {
   @out_after(month.last_day()).filter(loan => loan.due_on <= month.last_day())
 }
 
+pub data Creditable { group_id: Int, month: YearMonth, litres: Volume, credit_per_litre: Money }
+pub Creditable is Json
+
+pub fn Ledger.creditable(self) -> List<Creditable> {
+  last = @last_closed else return []
+  @accounts
+    .filter(each => each.litres_credited < each.used and each.month.months_until(last) < 3)
+    .map(each => Creditable {
+      group_id: each.group_id,
+      month: each.month,
+      litres: each.used - each.litres_credited,
+      credit_per_litre: each.saving,
+    })
+}
+
 pub fn cost(litres: Volume, price: Money) -> Money {
   Money.units((litres.units * price.units + 50) / 100)
 }

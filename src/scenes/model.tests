@@ -93,7 +93,7 @@ test "a long history agrees with the ledger" (seed: Seed) {
 
 test "a few long histories reach each of the hard cases" {
   set_time_limit(5m)
-  var reached = Set<Case>()
+  var reached = play(slow_cryostat())
   for seed in 0..4 { reached.add_all(play(long_history(u64(seed)))) }
   expect Case.all.filter(case => not reached.has(case)) == []
 }
@@ -101,6 +101,14 @@ test "a few long histories reach each of the hard cases" {
 // Hands a new, full flask to a group. Of up to six records, a Pick of 59 is the newest.
 fn delivery(group: history.Group, litres: history.Litres) -> List<Action> {
   [:add_flask(litres, 1), :order(group, litres, 0), :hand_over(59, 0, :below_forecast(0), false, 0)]
+}
+
+// A group loses helium for three months before any gas comes back, which chance alone seldom gives.
+fn slow_cryostat() -> List<Action> {
+  month: List<Action> = [:wait(16), :wait(16), :close_last_month(2)]
+  losing = delivery(1, 33.33) + [Action.take_back(0, 0, 0)] + month
+  recovering = [Action.recover(1, 41.07, 0)] + month
+  [losing, losing, losing, recovering, recovering, recovering].flat_map(actions => actions)
 }
 
 test "gas is carried over several months, and credited once" {
