@@ -1,6 +1,8 @@
 #!/usr/bin/env python3
 """Runs a busy month through two copies of the built server, which share one database.
 
+All the gas that it lost comes back in the next month.
+
 LAB_GROUPS and LAB_FLASKS set the lab's size. Each group places as many orders as it may.
 """
 import datetime
@@ -20,7 +22,8 @@ TOKEN = "a token that's only for this script"
 PORTS = [int(os.environ["PORT"]) + i for i in range(2)]
 
 today = datetime.datetime.now(datetime.timezone.utc).date()
-month_end = today.replace(day=1) - datetime.timedelta(days=1)
+next_month_end = today.replace(day=1) - datetime.timedelta(days=1)
+month_end = next_month_end.replace(day=1) - datetime.timedelta(days=1)
 month_start = month_end.replace(day=1)
 
 
@@ -117,6 +120,21 @@ def run_month():
     assert {flask["delivery_id"] for flask in closed["overdue"]} == {d["id"] for d in handed[-10:]}
 
 
+def recover_late():
+    losses = all_pages("/creditable")
+    readings = [loss["group_id"] for loss in losses for _ in range(int(loss["litres"] / 100000) + 1)]
+    at_once("late recoveries", len(readings), lambda i: call(i, "/recoveries", {
+        "group_id": readings[i], "litres": 100000, "recovered_on": next_month_end,
+    }))
+
+    terms = {"recovered_price": 1, "lost_price": 2, "plant_loss_litres": 0}
+    path = f"/months/{next_month_end:%Y-%m}/close"
+    [closed] = at_once("closing", 1, lambda i: call(i, path, terms))
+    assert closed["total"] == -10000 * sum(loss["litres"] for loss in losses) < 0
+    assert sum(bill["total"] for bill in all_pages("/bills")) == 100000 * 10000, "the plant loss"
+    assert all_pages("/creditable") == []
+
+
 servers = []
 try:
     for port in PORTS:
@@ -126,6 +144,7 @@ try:
     for port in PORTS:
         wait_until_up(port)
     run_month()
+    recover_late()
 finally:
     for server in servers:
         server.terminate()
