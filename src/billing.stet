@@ -95,6 +95,36 @@ spec fn credits_recovery(bill: Bill, usage: Usage, terms: Terms) -> Bool {
     )
 }
 
+// In cents, with half a cent rounding up.
+spec fn worth(litre_units: Int, price: Price) -> Int { (litre_units * price.units + 50) / 100 }
+
+spec fn is_credit_for(credit: LateCredit, loss: Loss) -> Bool {
+  (before, price) = (loss.litres_credited.units, loss.credit_per_litre)
+  credit.month == loss.month
+    and 0 < credit.litres <= loss.litres_left
+    and credit.amount.units == worth(before + credit.litres.units, price) - worth(before, price)
+}
+
+spec fn units_left(losses: [Loss]) -> Int { losses.sum(loss => loss.litres_left.units) }
+
+// Each loss gets all the gas that it can, after those before it.
+spec fn spends_in_order(credits: [LateCredit], gas: Volume, losses: [Loss]) -> Bool {
+  credits.size <= losses.size
+    and (credits.size == losses.size or gas.units <= units_left(losses[..credits.size]))
+    and every i in 0..credits.size {
+      is_credit_for(credits[i], losses[i])
+        and credits[i].litres.units
+          == min(losses[i].litres_left.units, gas.units - units_left(losses[..i]))
+    }
+}
+
+// The gas that the month's own use doesn't need goes to the earlier losses.
+spec fn credits_losses(bill: Bill, usage: Usage) -> Bool {
+  spare = usage.gas_recovered + usage.gas_brought_forward - bill.litres_credited
+  spends_in_order(bill.late_credits, spare, usage.losses)
+    and bill.late_credit.units == bill.late_credits.sum(credit => credit.amount.units)
+}
+
 spec fn late_units(bill: Bill) -> Int { bill.late_credits.sum(credit => credit.litres.units) }
 
 // All of the gas that isn't credited is carried forward, up to the most that's still out.
@@ -135,6 +165,7 @@ pub fn settle(usages: [Usage], terms: Terms) -> Settlement? {
     month.bills.size == usages.size and every i in 0..usages.size {
       charges_for_use(month.bills[i], usages[i], terms)
         and credits_recovery(month.bills[i], usages[i], terms)
+        and credits_losses(month.bills[i], usages[i])
         and carries_spare_gas(month.bills[i], usages[i])
         and shows_usage(month.bills[i], usages[i])
         and does_no_harm(month.bills[i], usages[i])
@@ -177,7 +208,7 @@ fn share_by_use(amount: Money, usages: [Usage]) -> List<Money>? {
 
 fn bill(usage: Usage, terms: Terms, plant_loss_share: Money) -> Bill {
   claim charges_for_use(result, usage, terms), credits_recovery(result, usage, terms)
-  claim carries_spare_gas(result, usage), shows_usage(result, usage)
+  claim credits_losses(result, usage), carries_spare_gas(result, usage), shows_usage(result, usage)
   claim does_no_harm(result, usage), result.plant_loss_share == plant_loss_share
 
   used = usage.litres_used()
@@ -212,8 +243,15 @@ fn bill(usage: Usage, terms: Terms, plant_loss_share: Money) -> Bill {
 
 // Spends gas on each loss in turn. Also returns the gas that's left.
 fn credit_late(gas: Litres, losses: [Loss]) -> (List<LateCredit>, Litres) {
+  claim spends_in_order(result.0, gas, losses)
+  claim result.0.sum(credit => credit.litres.units) + result.1.units == gas.units
+
   var credits = List<LateCredit>(), spare: Litres = gas
-  for loss in losses {
+  for at, loss in losses {
+    invariant credits.size == at, spare.units == max(gas.units - units_left(losses[..at]), 0)
+    invariant spends_in_order(credits, gas, losses[..at])
+    invariant credits.sum(credit => credit.litres.units) + spare.units == gas.units
+
     if spare == 0 { break }
     litres = min(spare, loss.litres_left)
     credits.push(LateCredit { month: loss.month, litres, amount: loss.credit_for(litres) })
@@ -229,13 +267,14 @@ fn Loss.credit_for(self, litres: Litres) -> Money {
 }
 
 // Of two bills that differ only in the group's gas, the one with more gas is never higher. Each
-// whole litre more that's credited makes it lower.
+// whole litre more that's credited on time makes it lower.
 pub proof fn recovering_pays(usage: Usage, more_gas: Litres, terms: Terms, bills: (Bill, Bill)) {
   spec better = Usage { ..usage, gas_recovered: more_gas }
 
   require more_gas >= usage.gas_recovered, bills.0.plant_loss_share == bills.1.plant_loss_share
   require charges_for_use(bills.0, usage, terms), credits_recovery(bills.0, usage, terms)
   require charges_for_use(bills.1, better, terms), credits_recovery(bills.1, better, terms)
+  require credits_losses(bills.0, usage), credits_losses(bills.1, better)
 
   claim bills.1.total <= bills.0.total
   claim if bills.1.litres_credited >= bills.0.litres_credited + 1 { bills.1.total < bills.0.total }
@@ -243,6 +282,46 @@ pub proof fn recovering_pays(usage: Usage, more_gas: Litres, terms: Terms, bills
   saving = terms.lost_price.units - terms.recovered_price.units
   extra = bills.1.litres_credited.units - bills.0.litres_credited.units
   prove extra * saving >= extra
+
+  gas = usage.gas_recovered + usage.gas_brought_forward - bills.0.litres_credited
+  more = more_gas + usage.gas_brought_forward - bills.1.litres_credited
+  more_gas_earns_no_less(usage.losses, (gas, more), bills.0.late_credits, bills.1.late_credits)
+}
+
+proof fn more_gas_earns_no_less(
+  losses: [Loss],
+  gas: (Volume, Volume),
+  less: [LateCredit],
+  more: [LateCredit],
+) {
+  require gas.0 <= gas.1, spends_in_order(less, gas.0, losses), spends_in_order(more, gas.1, losses)
+
+  claim less.sum(credit => credit.amount.units) <= more.sum(credit => credit.amount.units)
+
+  prove less.size <= more.size
+  prove every i in 0..less.size { less[i].amount <= more[i].amount }
+  prove every i in 0..more.size { more[i].amount >= 0 }
+}
+
+// If what's been `paid` for a month's credited litres is what they'd have earned on time, then
+// that's still so after a late credit, and the credits stay within the month's use and its charge.
+pub proof fn late_is_as_good_as_on_time(
+  usage: Usage,
+  terms: Terms,
+  old_bill: Bill,
+  loss: Loss,
+  paid: Money,
+  credit: LateCredit,
+) {
+  spec used = usage.litres_taken - usage.litres_returned
+  spec saving = terms.lost_price - terms.recovered_price
+
+  require charges_for_use(old_bill, usage, terms), is_credit_for(credit, loss)
+  require loss.litres_credited + loss.litres_left == used, loss.credit_per_litre == saving
+  require is_cost(paid, loss.litres_credited, saving)
+
+  claim is_cost(paid + credit.amount, loss.litres_credited + credit.litres, saving)
+  claim loss.litres_credited + credit.litres <= used, paid + credit.amount <= old_bill.helium_charge
 }
 
 // The same for a whole month, with its shares of the plant loss. A group's bill is never higher for
@@ -258,6 +337,11 @@ pub proof fn recovering_raises_no_bill(usages: [Usage], better: [Usage], terms: 
   claim if settle(usages, terms) returns some(before)
       and settle(better, terms) returns some(after) {
     after.bills[at].total <= before.bills[at].total
+  }
+
+  if settle(usages, terms) returns some(before) and settle(better, terms) returns some(after) {
+    bills = (before.bills[at], after.bills[at])
+    recovering_pays(usages[at], better[at].gas_recovered, terms, bills)
   }
 }
 
