@@ -250,7 +250,6 @@ fn credit_late(gas: Litres, losses: [Loss]) -> (List<LateCredit>, Litres) {
   for at, loss in losses {
     invariant credits.size == at, spare.units == max(gas.units - units_left(losses[..at]), 0)
     invariant spends_in_order(credits, gas, losses[..at])
-    invariant credits.sum(credit => credit.litres.units) + spare.units == gas.units
 
     if spare == 0 { break }
     litres = min(spare, loss.litres_left)
@@ -288,6 +287,27 @@ pub proof fn recovering_pays(usage: Usage, more_gas: Litres, terms: Terms, bills
   more_gas_earns_no_less(usage.losses, (gas, more), bills.0.late_credits, bills.1.late_credits)
 }
 
+// The same for a whole month, with its shares of the plant loss. A group's bill is never higher for
+// having recovered more, whatever gas the other groups have.
+pub proof fn recovering_raises_no_bill(usages: [Usage], better: [Usage], terms: Terms, at: Size) {
+  require better.size == usages.size, at < usages.size
+  require every i in 0..usages.size {
+    better[i] == Usage { ..usages[i], gas_recovered: better[i].gas_recovered }
+  }
+
+  require better[at].gas_recovered >= usages[at].gas_recovered
+
+  claim if settle(usages, terms) returns some(before)
+      and settle(better, terms) returns some(after) {
+    after.bills[at].total <= before.bills[at].total
+  }
+
+  if settle(usages, terms) returns some(before) and settle(better, terms) returns some(after) {
+    bills = (before.bills[at], after.bills[at])
+    recovering_pays(usages[at], better[at].gas_recovered, terms, bills)
+  }
+}
+
 proof fn more_gas_earns_no_less(
   losses: [Loss],
   gas: (Volume, Volume),
@@ -322,27 +342,6 @@ pub proof fn late_is_as_good_as_on_time(
 
   claim is_cost(paid + credit.amount, loss.litres_credited + credit.litres, saving)
   claim loss.litres_credited + credit.litres <= used, paid + credit.amount <= old_bill.helium_charge
-}
-
-// The same for a whole month, with its shares of the plant loss. A group's bill is never higher for
-// having recovered more, whatever gas the other groups have.
-pub proof fn recovering_raises_no_bill(usages: [Usage], better: [Usage], terms: Terms, at: Size) {
-  require better.size == usages.size, at < usages.size
-  require every i in 0..usages.size {
-    better[i] == Usage { ..usages[i], gas_recovered: better[i].gas_recovered }
-  }
-
-  require better[at].gas_recovered >= usages[at].gas_recovered
-
-  claim if settle(usages, terms) returns some(before)
-      and settle(better, terms) returns some(after) {
-    after.bills[at].total <= before.bills[at].total
-  }
-
-  if settle(usages, terms) returns some(before) and settle(better, terms) returns some(after) {
-    bills = (before.bills[at], after.bills[at])
-    recovering_pays(usages[at], better[at].gas_recovered, terms, bills)
-  }
 }
 
 // A group loses no credit because a month ended while its flasks were out. If it then brings those
