@@ -32,6 +32,7 @@ Send a token as `Authorization: Bearer …`. `ADMIN_TOKEN` is the first manager'
 | member | `GET /deliveries` | `group_id?`, `flask_id?`, `status?` (out, overdue, returned) |
 | member | `GET /recoveries` | `group_id?` |
 | member | `GET /bills` | `group_id?`, `month?` |
+| member | `GET /creditable` | `group_id?`. The lost `litres` that late gas can still earn `credit_per_litre` for, if it's dated by `until` |
 | member | `GET /groups` | |
 | technician | `POST /flasks` | `label`, `capacity`, `boil_off_per_day`, `litres?`, `measured_on?` |
 | technician | `GET /flasks`, `GET /flasks/:id`, `GET /flasks/:id/fills` | |
@@ -56,8 +57,24 @@ Litres and money have two decimal places. Days look like 2027-03-01, and months 
     litres credited  = recovered gas, up to the litres used
     helium_charge    = litres used × lost_price
     recovery_credit  = litres credited × (lost_price - recovered_price)
+    late_credit      = the sum of the amounts in late_credits
     plant_loss_share = plant_loss_litres × lost_price, divided by the litres that each group used
-    total            = helium_charge - recovery_credit + plant_loss_share
+    total            = helium_charge - recovery_credit - late_credit + plant_loss_share
+
+A negative total is what the lab owes the group, and isn't carried to the next bill. A group's gas, recovered and brought forward together, goes in this order:
+1. To the month's own use (`litres_credited`).
+2. To the litres that it was billed as lost in the three calendar months before, and that haven't been credited since, oldest first (`late_credits`).
+3. Forward, for its flasks that are still out (`gas_carried_forward`).
+4. The rest earns nothing (`gas_uncredited`).
+
+### Checking a late credit by hand
+Take an entry of `late_credits`, and find the bill for its `month` in `GET /bills`.
+1. From that old bill's `terms`, take `lost_price` less `recovered_price`. That's what a litre earns.
+2. Add up its `litres_credited`, the `litres` of any earlier late credits for that month, and this entry's `litres`.
+3. Multiply the two, and round to the cent. Half a cent rounds up.
+4. Take off the old bill's `recovery_credit`, and the `amount` of those earlier late credits. What's left is this entry's `amount`.
+
+Say that you used 100 litres in January and recovered 20, at prices of 4 and 30, for a `recovery_credit` of 520.00. Then 75 spare litres in February earn (20 + 75) × 26 - 520.00 = 1,950.00, whatever February's prices are. The last 5 can be credited until April's closing, and earn (20 + 75 + 5) × 26 - 520.00 - 1,950.00 = 130.00.
 
 ## Where it takes the technician's word
 A group pays from the level at handover, which is refused if it's above the forecast for that day. The service can't read a flask itself, so a wrong entry can still bill a group for evaporation in these ways:
@@ -71,11 +88,14 @@ Leftovers and gas are taken on trust too, but a leftover can't be above its hand
 ## What's proved, and what's tested
 The proofs are about values. They stop at the SQL that reads and saves those values, and say nothing about a call that panics.
 
-**Proved,** given each group's totals for the month (src/billing.stet):
+**Proved,** given each group's totals for the month, and the earlier losses that it can credit, oldest first (src/billing.stet):
 - A bill shows those totals. Its helium charge is for the litres that the group took and didn't return, to the nearest cent.
 - All of its gas is credited up to those litres, and no more, and the credit never exceeds the charge.
-- All the rest of its gas is carried forward, up to the most that it can have out. If the next month has only those flasks, taken at no more than that, and no new gas, the two bills credit as many litres as one bill would have.
-- More gas never raises a group's bill, whatever gas the others have. With the same share of the plant loss, each further litre that's credited lowers it.
+- Its spare gas goes to each of those losses in turn, up to the litres that are left of it.
+- If a month's credits so far come to what their litres would have earned on time, they still do after a late credit, to the cent. They stay within that month's use and its helium charge.
+- All the rest of its gas is carried forward, up to the most that it can have out. If the next month has only those flasks, taken at no more than that, and no new gas, the two bills credit as many litres of their own use as one bill would have, from the gas that the first didn't credit late.
+- Each litre of a bill's gas is credited, credited late, carried forward or shown as uncredited, and only one of those.
+- More gas never raises a group's bill for that month, whatever gas the others have. With the same share of the plant loss, each further litre that's credited on time lowers it.
 - The shares of the plant loss add up to its cost, and the bills to the month's total. Each share is less than a cent from its exact part.
 - A month has bills to give if any group used helium, or if there's no plant loss.
 
@@ -91,7 +111,9 @@ The proofs are about values. They stop at the SQL that reads and saves those val
 - A flask is set aside for one order at most, is out with one group at most, and is never both. It leaves no fuller than the level that its delivery says it last had, and comes back no fuller than it left.
 - A bill's litres taken, litres returned and gas are those of its group's records for the month, and its gas brought forward is what the last bill carried. A closing leaves out no return, no gas record and no carried gas.
 - No bill credits more than was used, and a month's bills add up.
-- A closed month's row, bills, returned deliveries and gas can't be changed, deleted or added to, and no handover can be dated in it.
+- A bill's late credits add up to its `late_credit`, and to the gas that its other lines leave.
+- A late credit is for the same group's bill of the three months before. With it, that month's credits are within its use, and come to what their litres would have earned on time.
+- A closed month's row, bills, late credits, returned deliveries and gas can't be changed, deleted or added to, and no handover can be dated in it.
 - A delivery can only be deleted while its flask is out and its handover's month is open. An order counts just the litres of the deliveries that it has.
 
 **Only tested,** by generated histories that are compared with a plain ledger (src/scenes/model.tests). In them flasks boil off, are refilled and go out again, orders are collected and cancelled, deliveries are corrected or undone, gas is deleted, events are dated back, and months are closed late or skipped. One test checks that the histories really reach such cases.
@@ -100,16 +122,19 @@ The proofs are about values. They stop at the SQL that reads and saves those val
 - That the plan is given the right flasks, orders and days, is saved, and is made again after each change and as days pass. Each order's flasks and shortfall are checked after every action.
 - That an order gets no flask once it has been handed 98% of its litres, and is planned for again if it drops below.
 - That an undone handover is in no list or bill, carries no gas forward, and gives its flask and its order back what they had.
+- That a closing is given every loss that it can credit, oldest first, and that `/creditable` lists those that are left.
 - Each flask's level, the most that's still out at a month's end, and the overdue list.
 - That a valid request is accepted, and that a closed month reads the same later.
 
 **Only tested,** in other ways:
 - Roles, and keeping groups apart. The access test tries every route as another group. Another test changes what one group orders, takes, recovers and pays, and expects another to be sent the same replies. Both leave out what groups share, which NOTES.md lists.
 - That a handover that's corrected after a closing gives the same bills as if it had been right.
+- That recovering more never raises the sum of a group's bills, over up to six months with changing prices that are each closed.
+- What an older build's bills show, and that their losses can be credited.
 - That an order that's more than 7 days off chooses as if it had been promised nothing, and that an older build's plan is made again as the server starts.
 - Which flask is chosen when several would do, and who gets a spare cent.
 - What an undo restores for a delivery from an older build.
 - That each route refuses a token that was revoked or replaced while the request was arriving.
 - Requests that race or are retried.
 
-test/busy_lab.py runs a month through two copies of the built server. Each change to a flask or an order plans for all open orders again, which took about 20 ms with 1,000 flasks and 6,000 open orders. Orders that are more than a week off choose again each time, so a new order that moved 1,000 of them to other flasks took about 40 ms.
+test/busy_lab.py runs a month and its late gas through two copies of the built server. Each change to a flask or an order plans for all open orders again, which took about 20 ms with 1,000 flasks and 6,000 open orders. Orders that are more than a week off choose again each time, so a new order that moved 1,000 of them to other flasks took about 40 ms. A closing that gave each of 2,000 groups three late credits took under a second.
