@@ -1,9 +1,7 @@
 # Notes
 
 ## Open questions
-Each has the answer that the service gives today.
-
-1. **Should gas that an older build carried forward be credited late?** It is, like any gas that's brought forward. But only an older build carried gas past lost litres, and for that gas it matters whether a quiet month is closed or skipped. Closing it spends the gas on the old loss at the old prices, and skipping it keeps the gas for the flask's own bill. A month with any gas can't be skipped, so if prices then rise, a little more gas can raise the sum of a group's bills. Rule 3 therefore compares bills from the same closings. To avoid the case, don't skip the first month after the upgrade.
+None.
 
 ## Rules that must always hold
 1. We never pay for helium that evaporated before the flask was handed to us.
@@ -19,6 +17,8 @@ Each has the answer that the service gives today.
 11. An undone handover costs no group anything, and changes no closed month.
 12. Nothing is credited twice. Each litre of our gas is credited once, carried forward or shown as uncredited.
 13. A month's credits come to the same, to the cent, as if every litre that they credit had been on time.
+14. Our list of deliveries shows a flask as overdue exactly when it's still out and its due day, as last set, has passed.
+15. Changing a due day changes no flask's level, no order, and no amount that we pay.
 
 ## Other rules
 - A covered order keeps its flasks against other orders, even a newer one for an earlier day, only when its day is at most 7 days from today. One that's further off chooses afresh whenever the plan is made, as a short order does. Once its day is that near, it keeps the flasks that it was last shown, if they cover it.
@@ -38,6 +38,8 @@ Each has the answer that the service gives today.
 - A fill records a level, so it also serves to correct one, or with 0 to take a flask out of use. A flask that's out can't be filled.
 - A flask that's lost is returned with 0.
 - A flask is overdue after its due day, which is 14 days from the handover unless the technician gives another.
+- A due day can be changed any number of times while the flask is out, even if its handover's month is closed. It can be any day from the handover's on (`due_too_soon`), including a past one. If it's sent with a correction and either is refused, neither is made.
+- Once a flask is back, a request with `due_on` gets `already_returned`, whatever the day is, and even if the delivery has been billed.
 - A day ends at midnight UTC, and so does a month.
 - An event's day is today unless it's given. It can't be in the future or before the flask's last measurement. A handover, a return or gas can't be dated in a closed month.
 - A flask that's out at a month's end is paid for in the month in which it comes back. Gas that's left after the month's own use and its late credits is carried forward, up to what the flasks that it still has held when they were last measured before their handovers. That's the most that a handover can be corrected to.
@@ -48,11 +50,12 @@ Each has the answer that the service gives today.
 - A bill's total and a month's can be negative, which means that the lab owes it. That isn't carried to the next bill.
 - `/creditable` goes by the last closed month, and not by today. So an item stays after its `until` has passed, for as long as gas can still be dated back to that day.
 - A bill from an older build has no late credits, and its `gas_uncredited` is the gas that it neither credited nor carried forward. That gas stays uncredited, but the bill's lost litres can be credited late.
+- Gas that an older build carried forward is credited late like any other. Don't skip the first month after the upgrade from a build without late credits. Such a build carried gas past lost litres: closing a quiet month spends that gas on the old loss at the old prices, and skipping it keeps the gas for the flask's own bill. A month with any gas can't be skipped, so if prices then rise, a little more gas can raise the sum of a group's bills. Rule 3 therefore compares bills from the same closings.
 - A month can be closed once it's over, and can't be reopened. Months close in order, but one with no returns and no gas can be skipped, and then counts as closed.
 - Prices are given at each closing, and `lost_price` has to be above `recovered_price`.
 - The plant loss is the litres that the liquefier and the recovery plant lost, which the manager enters when closing a month. They're charged at the price of lost helium, and divided by how much each group used. The service adds nothing for flasks that boil off in the store, and the manager has to leave that out of the figure too.
 - A month in which no group used helium can't have a plant loss to pay for. Close it with 0, and add the loss to the next.
 - A group gets a bill if it returned a flask, recovered gas or brought gas forward. Half a cent rounds up. Spare cents of the plant loss go to the largest remainders, and then to the oldest group.
-- A month's overdue list has the flasks that were due by its last day and not back by the end of it. Being overdue costs nothing.
+- A month's overdue list has the flasks that were due by its last day and not back by the end of it. It goes by the due days as they stood at its closing, so a later change adds no flask to a closed month's list, takes none off and alters no day on it. Being overdue costs nothing.
 - A group is never shown another's records, but three things are shared. Its order's flasks and shortfall depend on what others have ordered. Ids are numbered across the lab, so their gaps count the others' records. And its share of the plant loss gives away how much the others used in all, which with two groups is the other's use.
 - A flask, an order, a gas record and a plant loss have at most 100,000 litres, and a litre costs at most 10,000. A group that has 200 open orders can't place another.
