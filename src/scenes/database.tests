@@ -402,3 +402,36 @@ test "an older build's spare gas stays uncredited, and new gas can credit its lo
     expect admin().get("/months/2027-02").body == before.body
   })
 }
+
+test "gas that an older build carried forward is credited late like any other" {
+  // The group lost 100 litres in January. February's gas was carried forward for another flask.
+  january: Sql = """
+    insert into research_group (name) values ('Optics');
+    insert into flask (label, capacity, boil_off_per_day, litres, measured_on)
+    values ('A', 100, 0, 0, '2027-01-27'), ('B', 100, 0, 100, '2027-02-01');
+    with placed as (
+      insert into helium_order (group_id, litres, needed_on, delivered)
+      values (1, 200, '2027-01-01', 200))
+    insert into delivery
+      (flask_id, order_id, group_id, litres_out, handed_on, due_on, litres_back, returned_on)
+    values (1, 1, 1, 100, '2027-01-01', '2027-01-15', 0, '2027-01-27'),
+      (2, 1, 1, 100, '2027-02-01', '2027-02-15', null, null);
+    insert into recovery (group_id, litres, recovered_on) values (1, 75, '2027-02-28');
+    with closed as (insert into closed_month values ('2027-01', 4, 30, 0, 0, 3000))
+    insert into bill values ('2027-01', 1, 100, 0, 0, 0, 0, 100, 0, 3000, 0, 0, 3000)
+    """
+
+  february: Sql = """
+    with closed as (insert into closed_month values ('2027-02', 4, 30, 0, 0, 0))
+    insert into bill values ('2027-02', 1, 0, 0, 75, 0, 0, 0, 75, 0, 0, 0, 0)
+    """
+
+  steps = Migrations.steps[..steps_before_late_credits]
+  test_db.run(main.main, steps, inserts: [january, february], () => {
+    skip_days(31)
+    march = close("2027-03")
+    expect march.json_at("bills.0.gas_carried_forward") == "0.00"
+    expect march.json_at("bills.0.late_credits")
+      == `[{"month":"2027-01","litres":75.00,"amount":1950.00}]`
+  })
+}
