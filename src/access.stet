@@ -264,12 +264,18 @@ pub fn visible_late_credits(user: User) -> Rows<LateCredits> {
   }
 }
 
+pub type DueAtClosing {}
+DueAtClosing is tables.Shared { name = "due_at_closing" }
+
+pub fn due_at_closing(_: Technician) -> Rows<DueAtClosing> { DueAtClosing.rows().read_only() }
+
 pub fn for_closing(
   _: Manager,
 ) -> (
   Writable<ClosedMonths, Everyone>,
   Writable<Bills, Everyone>,
   Writable<LateCredits, Everyone>,
+  Writable<DueAtClosing, Everyone>,
 ) {
-  (ClosedMonths.rows(), Bills.rows(), LateCredits.rows())
+  (ClosedMonths.rows(), Bills.rows(), LateCredits.rows(), DueAtClosing.rows())
 }

@@ -345,5 +345,54 @@ pub Migrations is db.Schema {
     ),
     db_rules.on_update("late_credit_is_final", "late_credit", "false"),
     db_rules.on_delete("late_credit_is_kept", "late_credit", "false"),
+    // Each delivery that was out at a closed month's end, and its due day at the closing. Those
+    // that weren't overdue have a row too, so that none can be added to the overdue list later.
+    db.step(
+      "create_due_at_closing",
+      """
+        create table due_at_closing (
+          month text collate "C" not null references closed_month,
+          delivery_id bigint not null references delivery,
+          due_on date not null,
+          primary key (month, delivery_id));
+        create index due_at_closing_by_delivery on due_at_closing (delivery_id)
+        """,
+    ),
+    // This comes before the fill, so that an older build can't close a month that the fill misses.
+    db_rules.on_insert(
+      "closing_saves_due_days",
+      "closed_month",
+      """
+        not exists (
+          select 1 from delivery
+          where to_char(handed_on, 'YYYY-MM') <= new.month
+            and (returned_on is null or to_char(returned_on, 'YYYY-MM') > new.month)
+            and not exists (
+              select 1 from due_at_closing where month = new.month and delivery_id = delivery.id))
+        """,
+    ),
+    // No due day could be changed before this step.
+    db.step(
+      "fill_due_at_closing",
+      """
+        insert into due_at_closing
+        select month, id, due_on from closed_month join delivery
+          on to_char(handed_on, 'YYYY-MM') <= month
+          and (returned_on is null or to_char(returned_on, 'YYYY-MM') > month)
+        """,
+    ),
+    db_rules.on_insert(
+      "due_at_closing_matches_delivery",
+      "due_at_closing",
+      """
+        exists (
+          select 1 from delivery
+          where id = new.delivery_id and due_on = new.due_on
+            and to_char(handed_on, 'YYYY-MM') <= new.month
+            and (returned_on is null or to_char(returned_on, 'YYYY-MM') > new.month))
+        """,
+    ),
+    db_rules.on_update("due_at_closing_is_final", "due_at_closing", "false"),
+    db_rules.on_delete("due_at_closing_is_kept", "due_at_closing", "false"),
   ]
 }

@@ -1,4 +1,5 @@
-// Closing a month saves its bills, which never change afterward.
+// Closing a month saves its bills and the due days of the flasks that were out, which never change
+// afterward.
 import error
 import format
 import json { Json }
@@ -69,6 +70,7 @@ fn preview_month(manager: Manager, edit tx: Tx, month: YearMonth, asked: Preview
 data Preview is http.Query { terms: format.Flat<Terms> }
 data MonthlyBill is Row { month: YearMonth, bill: Bill }
 data BilledCredit is Row { month: YearMonth, group_id: Int, credit: LateCredit }
+data DueDay is Row { month: YearMonth, delivery_id: Int, due_on: Date }
 
 fn close_month(
   manager: Manager,
@@ -81,7 +83,7 @@ fn close_month(
   }
 
   statement = draw_up(edit tx, manager.staff, month, terms)
-  (months, bills, late_credits) = access.for_closing(manager)
+  (months, bills, late_credits, due_at_closing) = access.for_closing(manager)
   tx.insert(months, statement.summary.value)
   _ = tx.insert_all(bills, statement.bills.map(bill => MonthlyBill { month, bill }))
   credits = statement.bills.flat_map(bill => {
@@ -89,6 +91,12 @@ fn close_month(
   })
 
   _ = tx.insert_all(late_credits, credits)
+  due_days = tx.all<DueDay>("""
+    select {month}::text as month, id as delivery_id, due_on
+    from {out_at_end_of(manager.staff, month.last_day())}
+    """)
+
+  _ = tx.insert_all(due_at_closing, due_days)
   Created(statement)
 }
 
@@ -179,14 +187,18 @@ fn out_at_end_of(staff: Technician, day: Date) -> sql.Rows<access.Deliveries> {
     .where("handed_on <= {day} and (returned_on is null or returned_on > {day})")
 }
 
-// Nothing can be dated in a closed month, so this list stays as it was at the closing.
+// An open month goes by each delivery's present due day, and a closed one by the day that its
+// closing saved. Nothing can be dated in a closed month, so its list stays as it was.
 fn overdue(edit tx: Tx, staff: Technician, month: YearMonth) -> List<Overdue> {
   tx.all<Overdue>("""
     select flask.label, delivery.flask_id, delivery.id as delivery_id, delivery.group_id,
-      delivery.handed_on, delivery.due_on
+      delivery.handed_on, coalesce(due_at_closing.due_on, delivery.due_on) as due_on
     from {out_at_end_of(staff, month.last_day())}
     join {access.flasks(staff)} on flask.id = delivery.flask_id
-    where delivery.due_on <= {month.last_day()} order by delivery.due_on, delivery.id
+    left join {access.due_at_closing(staff)}
+      on due_at_closing.month = {month} and due_at_closing.delivery_id = delivery.id
+    where coalesce(due_at_closing.due_on, delivery.due_on) <= {month.last_day()}
+    order by due_on, delivery.id
     """)
 }
 

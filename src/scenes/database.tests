@@ -8,7 +8,7 @@ import server/test_db
 import ../database { Migrations }
 import ../main
 import ./lab {
-  add_group, admin, close, deliver, labels, measured, recover, skip_days, take_back, undo,
+  add_group, admin, close, deliver, labels, measured, overdue, recover, skip_days, take_back, undo,
   with_server, with_token,
 }
 import ./past
@@ -91,7 +91,7 @@ test "the database keeps a closed month's records as they were billed" {
     _ = take_back(deliver(1, "C", 100), 0)
     deletes: List<Sql> = [
       "delete from delivery where id = 1",
-      "delete from delivery where id = 2",
+      "with unlinked as (delete from due_at_closing) delete from delivery where id = 2",
       "delete from delivery where id = 3",
     ]
 
@@ -115,7 +115,11 @@ test "the database refuses a closing whose bills don't agree with the records" {
 
     // The columns after the group are the litres taken and returned, and the gas recovered and
     // brought forward.
-    april: Sql = "insert into closed_month values ('2027-04', 1, 2, 0, 0, 0)"
+    april: Sql = """
+      with saved as (insert into due_at_closing values ('2027-04', 1, '2027-03-15'))
+      insert into closed_month values ('2027-04', 1, 2, 0, 0, 0)
+      """
+
     bills: List<Sql> = [
       "insert into bill values ('2027-04', 1, 100, 20, 0, 0, 0,0,0, 0,0,0,0)",
       "insert into bill values ('2027-04', 2, 0, 0, 5, 0, 0,0,0, 0,0,0,0)",
@@ -140,6 +144,37 @@ test "the database refuses a closing whose bills don't agree with the records" {
     expect refusal([may, "insert into bill values ('2027-05', 3, 0, 0, 0, 7, 0,0,0, 0,0,0,0)"])
       .contains("closing_bills_everyone")
     expect refusal([april] + bills) == ""
+  })
+}
+
+test "the database has a closing save each due day as it is, and then keeps it" {
+  with_server(() => {
+    // Only the first is out as March ends.
+    _ = (deliver(add_group("Optics"), "A", 100), take_back(deliver(1, "B", 100), 0))
+    skip_days(31)
+    _ = deliver(1, "C", 100)
+    expect close("2027-03").status() == 201
+
+    broken: List<(Str, Sql)> = [
+      ("due_at_closing_is_final", "update due_at_closing set due_on = '2027-04-01'"),
+      ("due_at_closing_is_kept", "delete from due_at_closing"),
+      ("due_at_closing_pkey", "insert into due_at_closing values ('2027-03', 1, '2027-03-15')"),
+      ("matches_delivery", "insert into due_at_closing values ('2027-03', 2, '2027-03-15')"),
+      ("matches_delivery", "insert into due_at_closing values ('2027-03', 3, '2027-04-15')"),
+    ]
+
+    for (rule, statement) in broken { expect refusal([statement]).contains(rule) }
+
+    april: List<Sql> = [
+      "insert into closed_month values ('2027-04', 1, 2, 0, 0, 0)",
+      "insert into due_at_closing values ('2027-04', 1, '2027-03-15')",
+    ]
+
+    wrong: Sql = "insert into due_at_closing values ('2027-04', 3, '2027-04-16')"
+    right: Sql = "insert into due_at_closing values ('2027-04', 3, '2027-04-15')"
+    expect refusal(april).contains("closing_saves_due_days")
+    expect refusal(april + [wrong]).contains("due_at_closing_matches_delivery")
+    expect refusal(april + [right]) == ""
   })
 }
 
@@ -433,5 +468,41 @@ test "gas that an older build carried forward is credited late like any other" {
     expect march.json_at("bills.0.gas_carried_forward") == "0.00"
     expect march.json_at("bills.0.late_credits")
       == `[{"month":"2027-01","litres":75.00,"amount":1950.00}]`
+  })
+}
+
+// These steps are the last ones before closings saved due days.
+const steps_before_saved_due_days = 37
+
+test "a month that an older build closed keeps its overdue list" {
+  // Flask 1 is still out. 2 came back on January's last day, and 3 on the day after. 4 wasn't due
+  // until February, and 5 went out in February.
+  rows: Sql = """
+    insert into research_group (name) values ('Optics');
+    insert into flask (label, capacity, boil_off_per_day, litres, measured_on)
+    select id::text, 10, 0, 10, '2027-02-01' from generate_series(1, 5) id;
+    with placed as (
+      insert into helium_order (group_id, litres, needed_on, delivered)
+      values (1, 50, '2027-01-01', 50))
+    insert into delivery
+      (flask_id, order_id, group_id, litres_out, handed_on, due_on, litres_back, returned_on)
+    values (1, 1, 1, 10, '2027-01-01', '2027-01-31', null, null),
+      (2, 1, 1, 10, '2027-01-01', '2027-01-15', 10, '2027-01-31'),
+      (3, 1, 1, 10, '2027-01-01', '2027-01-15', 10, '2027-02-01'),
+      (4, 1, 1, 10, '2027-01-31', '2027-02-01', null, null),
+      (5, 1, 1, 10, '2027-02-01', '2027-02-15', null, null)
+    """
+
+  january: Sql = """
+    with closed as (insert into closed_month values ('2027-01', 4, 30, 0, 0, 0))
+    insert into bill values ('2027-01', 1, 10, 10, 0, 0, 0, 0, 0, 0, 0, 0, 0)
+    """
+
+  steps = Migrations.steps[..steps_before_saved_due_days]
+  test_db.run(main.main, steps, inserts: [rows, january], () => {
+    before = admin().get("/months/2027-01")
+    expect overdue(before) == ["3 due 2027-01-15", "1 due 2027-01-31"]
+    saved = test_db.rows("select delivery_id from due_at_closing order by delivery_id")
+    expect saved.map(row => row[0] else "none") == ["1", "3", "4"]
   })
 }

@@ -116,3 +116,10 @@ pub fn close(month: Str, plant_loss: Volume = 0, prices: (Money, Money) = (4, 30
 pub fn preview(month: Str) -> Reply {
   admin().get("/months/{month}/preview?recovered_price=4&lost_price=30&plant_loss_litres=0")
 }
+
+// Returns the overdue flasks of a month or a preview, as in "A due 2027-03-15".
+pub fn overdue(month: Reply) -> List<Text> {
+  List.filled_by(month.int_at("overdue.size"), i => {
+    "{month.text_at("overdue.{i}.label")} due {month.text_at("overdue.{i}.due_on")}"
+  })
+}
