@@ -40,7 +40,7 @@ Send a token as `Authorization: Bearer …`. `ADMIN_TOKEN` is the first manager'
 | technician | `POST /flasks/:id/fills` | `litres` after the fill, `filled_on?` |
 | technician | `POST /flasks/:id/handover` | `order_id`, `litres` as measured now, `handed_on?`, `due_on?`, `reassign?`, and `remeasured?` to allow more than the forecast |
 | technician | `POST /flasks/:id/return` | `litres` left, `returned_on?` |
-| technician | `PATCH /deliveries/:id` | `litres_out?`, `litres_back?`, until it's billed |
+| technician | `PATCH /deliveries/:id` | `litres_out?`, `litres_back?`, until it's billed, and `due_on?`, until the flask comes back |
 | technician | `DELETE /deliveries/:id` | Undoes a handover, until the flask comes back or the handover's month is closed |
 | technician | `POST /recoveries`, `DELETE /recoveries/:id` | `group_id`, `litres`, `recovered_on?` |
 | technician | `GET /months`, `GET /months/:month` | Closed months. One month comes with its `bills` and `overdue` flasks |

@@ -206,9 +206,7 @@ pub type Deliveries {}
 
 Deliveries is tables.Shared {
   name = "delivery"
-  fixed = [
-    "flask_id", "order_id", "group_id", "handed_on", "due_on", "measured_before_on", "leftover_of",
-  ]
+  fixed = ["flask_id", "order_id", "group_id", "handed_on", "measured_before_on", "leftover_of"]
 }
 
 pub fn deliveries(_: Technician) -> Writable<Deliveries, Everyone> { Deliveries.rows() }

@@ -227,7 +227,6 @@ pub Migrations is db.Schema {
       "delivery",
       "not exists (select 1 from closed_month where month >= to_char(new.handed_on, 'YYYY-MM'))",
     ),
-    // A closed month's overdue list is read from the columns that can't change.
     db_rules.on_update(
       "billed_delivery_is_final",
       "delivery",
@@ -394,5 +393,24 @@ pub Migrations is db.Schema {
     ),
     db_rules.on_update("due_at_closing_is_final", "due_at_closing", "false"),
     db_rules.on_delete("due_at_closing_is_kept", "due_at_closing", "false"),
+    // These two take the place of billed_delivery_is_final, which also fixed every due day.
+    db_rules.on_update(
+      "billed_delivery_is_fixed",
+      "delivery",
+      """
+        new.flask_id = old.flask_id and new.group_id = old.group_id
+        and new.handed_on = old.handed_on
+        and not exists (
+          select 1 from closed_month
+          where month >= to_char(least(old.returned_on, new.returned_on), 'YYYY-MM'))
+        """,
+    ),
+    db_rules.on_update(
+      "due_day_only_changes_while_out",
+      "delivery",
+      "new.due_on = old.due_on or old.returned_on is null",
+    ),
+    // An older build would show a changed due day in a closed month, so it mustn't start.
+    db_rules.drop("billed_delivery_is_final").block_rollback(),
   ]
 }

@@ -91,7 +91,7 @@ fn hand_over(staff: Technician, edit tx: Tx, id: Int, new: Handover) -> Created<
   day = calendar.day_of_event(new.handed_on)
   calendar.check_open(edit tx, day)
   due_on = new.due_on else day.plus_days(usual_loan_days) else panic("it's before the year 9999")
-  error.check(due_on >= day, "A flask can't be due before its handover.", code: "due_too_soon")
+  check_due_day(day, due_on)
   flasks.check_in_order(flask, day)
 
   forecast = flask.reading.litres_on(day)
@@ -137,12 +137,18 @@ fn take_back(staff: Technician, edit tx: Tx, id: Int, new: Return) -> Delivery {
   returned
 }
 
-data Correction { litres_out: Amount?, litres_back: Level? }
+data Correction { litres_out: Amount?, litres_back: Level?, due_on: Date? }
 Correction is Json { null_is_none = false }
 
-// Mends a level that was entered wrongly, until the delivery has been billed.
+// Mends a level that was entered wrongly, until the delivery has been billed, or changes the due
+// day, until the flask is back.
 fn correct(staff: Technician, edit tx: Tx, id: Int, new: Correction) -> Delivery {
   before = error.found(tx.find<Delivery>(access.deliveries(staff), id))
+  if new.due_on is some(due_on) {
+    check_still_out(before)
+    check_due_day(before.handed_on, due_on)
+  }
+
   if before.returned_on is some(day) {
     calendar.check_open(edit tx, day)
   } else if new.litres_back is not none {
@@ -153,6 +159,13 @@ fn correct(staff: Technician, edit tx: Tx, id: Int, new: Correction) -> Delivery
     ..before,
     litres_out: new.litres_out else before.litres_out,
     litres_back: new.litres_back else before.litres_back,
+    due_on: new.due_on else before.due_on,
+  }
+
+  // A due day alone mustn't change any order, and a new plan could give one other flasks.
+  if new.due_on is not none and new.litres_out is none {
+    tx.save(access.deliveries(staff), before, after)
+    return after
   }
 
   flask = flasks.find(edit tx, staff, before.flask_id)
@@ -205,10 +218,7 @@ fn pass_leftover_on(edit tx: Tx, staff: Technician, id: Int, litres_back: Level)
 // Leaves things as if the handover had never been recorded.
 fn undo_handover(staff: Technician, edit tx: Tx, id: Int) {
   delivery = error.found(tx.find<Delivery>(access.deliveries(staff), id))
-  if delivery.returned_on is not none {
-    fail error.conflict("The flask has come back.", code: "already_returned")
-  }
-
+  check_still_out(delivery)
   calendar.check_open(edit tx, delivery.handed_on)
   last = measurement_before(edit tx, staff, delivery)
     else Measurement { litres: delivery.litres_out, day: delivery.handed_on, delivery_id: none }
@@ -255,5 +265,19 @@ fn count_toward_order(edit tx: Tx, staff: Technician, order_id: Int, litres: Vol
 fn check_leftover(litres_out: Amount, litres_back: Level) {
   if litres_back > litres_out {
     fail error.conflict("A flask can't come back fuller than it left.", code: "level_rose")
+  }
+}
+
+fn check_due_day(handed_on: Date, due_on: Date) {
+  error.check(
+    due_on >= handed_on,
+    "A flask can't be due before its handover.",
+    code: "due_too_soon",
+  )
+}
+
+fn check_still_out(delivery: Delivery) {
+  if delivery.returned_on is not none {
+    fail error.conflict("The flask has come back.", code: "already_returned")
   }
 }

@@ -8,7 +8,7 @@ import server/two_worlds
 import ../units { Volume }
 import ./lab {
   add_flask, add_group, add_member, add_technician, admin, close, deliver, fill, hand_over, order,
-  recover, take_back, with_server,
+  recover, set_due, take_back, with_server,
 }
 import ./past
 
@@ -21,7 +21,8 @@ fn set_up_group(name: Str) -> Customer {
   returned = take_back(deliver(group_id, "returned {group_id}", 20), 1)
   _ = admin().patch("/deliveries/{returned.int_at("id")}", `{"litres_out":20,"litres_back":0}`)
   _ = admin().post("/accounts", `{"name":"deputy","role":"manager"}`)
-  _ = (deliver(group_id, "out {group_id}", 20), recover(group_id, 5), recover(group_id, 6))
+  out = admin().get("/flasks/{deliver(group_id, "out {group_id}", 20)}").int_at("delivery_id")
+  _ = (set_due(out, "2027-03-20"), recover(group_id, 5), recover(group_id, 6))
   _ = fill(add_flask("reserved {group_id}", 0), 50)
   order_id = order(member, 40, "2027-03-02").int_at("id")
 

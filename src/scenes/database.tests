@@ -8,8 +8,8 @@ import server/test_db
 import ../database { Migrations }
 import ../main
 import ./lab {
-  add_group, admin, close, deliver, labels, measured, overdue, recover, skip_days, take_back, undo,
-  with_server, with_token,
+  add_group, admin, close, deliver, labels, measured, overdue, recover, set_due, skip_days,
+  take_back, undo, with_server, with_token,
 }
 import ./past
 
@@ -66,11 +66,12 @@ test "the database keeps a closed month's records as they were billed" {
     expect close("2027-03").status() == 201
 
     broken: List<(Str, Sql)> = [
-      ("billed_delivery_is_final", "update delivery set litres_back = 1 where id = 1"),
-      ("billed_delivery_is_final", "update delivery set returned_on = '2027-04-01' where id = 1"),
-      ("billed_delivery_is_final", "update delivery set due_on = '2027-04-01' where id = 2"),
+      ("billed_delivery_is_fixed", "update delivery set litres_back = 1 where id = 1"),
+      ("billed_delivery_is_fixed", "update delivery set returned_on = '2027-04-01' where id = 1"),
+      ("billed_delivery_is_fixed", "update delivery set due_on = '2027-04-01' where id = 1"),
+      ("billed_delivery_is_fixed", "update delivery set handed_on = '2027-03-02' where id = 2"),
       (
-        "billed_delivery_is_final",
+        "billed_delivery_is_fixed",
         "update delivery set returned_on = '2027-03-31', litres_back = 0 where id = 2",
       ),
       ("gas_in_open_month", "insert into recovery values (9, 1, 5, '2027-03-31')"),
@@ -89,6 +90,9 @@ test "the database keeps a closed month's records as they were billed" {
 
     // The first was billed, the second is still out from March, and the third came back in April.
     _ = take_back(deliver(1, "C", 100), 0)
+    expect refusal(["update delivery set due_on = '2027-04-02' where id = 3"])
+      .contains("due_day_only_changes_while_out")
+
     deletes: List<Sql> = [
       "delete from delivery where id = 1",
       "with unlinked as (delete from due_at_closing) delete from delivery where id = 2",
@@ -504,5 +508,8 @@ test "a month that an older build closed keeps its overdue list" {
     expect overdue(before) == ["3 due 2027-01-15", "1 due 2027-01-31"]
     saved = test_db.rows("select delivery_id from due_at_closing order by delivery_id")
     expect saved.map(row => row[0] else "none") == ["1", "3", "4"]
+
+    expect set_due(1, "2027-03-09").status() == 200 and set_due(4, "2027-01-31").status() == 200
+    expect admin().get("/months/2027-01").body == before.body
   })
 }

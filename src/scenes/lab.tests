@@ -85,6 +85,10 @@ pub fn take_back(flask_id: Int, litres: Volume) -> Reply {
   admin().post("/flasks/{flask_id}/return", json.object().put("litres", litres).finish())
 }
 
+pub fn set_due(delivery_id: Int, day: Str) -> Reply {
+  admin().patch("/deliveries/{delivery_id}", json.object().put("due_on", day).finish())
+}
+
 pub fn undo(delivery_id: Int) -> Reply { admin().delete("/deliveries/{delivery_id}") }
 
 // Returns a flask's last measurement, as in "40.00 on 2027-03-01".
