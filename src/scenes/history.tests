@@ -13,6 +13,7 @@ pub type Litres = Volume where 0 < it <= 100
 pub type Little = Volume where 0 <= it <= 2
 pub type Percent = Int where 0 <= it <= 100
 pub type Days = Int where 0 <= it <= 20
+pub type DaysOff = Int where -40 <= it <= 40
 
 // Chooses among the records that suit an action. If there are none, the action is skipped.
 pub type Pick = Int where 0 <= it < 60
@@ -36,6 +37,9 @@ pub type Action =
   | correct_earlier(loan: Pick, left: Percent)
   // This corrects a handover so that its order has just 98% of its litres, or just under.
   | correct_to_nearly_all(loan: Pick, is_under: Bool)
+  // This changes the due day of a flask that's still out, and the next tries any.
+  | set_due(loan: Pick, from_today: DaysOff)
+  | set_any_due(loan: Pick, from_today: DaysOff)
   // This undoes a handover whose flask is still out, and the next tries any.
   | undo(Pick)
   | undo_any(Pick)
@@ -86,6 +90,11 @@ pub type Case =
   | undo_reopened_order
   | undo_refused_once_returned
   | undo_refused_in_closed_month
+  | overdue_flask_given_longer
+  | due_day_moved_out_of_closed_month
+  | due_day_moved_into_closed_month
+  | due_day_refused_once_returned
+  | due_day_refused_before_handover
 
 type Run {
   ledger: Ledger = Ledger {},
@@ -102,6 +111,7 @@ pub fn play(actions: [Action]) -> Set<Case> {
     for action in actions {
       run.act(action)
       run.check_levels()
+      run.check_overdue()
       run.check_creditable()
       run.check_orders(action)
     }
@@ -111,7 +121,7 @@ pub fn play(actions: [Action]) -> Set<Case> {
     while run.oldest_open_month() < today().year_month() { run.act(:close_oldest(1.01)) }
     run.check_billed_once()
     for id in group_ids { check_credited_once(id) }
-    for (month, body) in run.statements { expect admin().get("/months/{month}").body == body }
+    run.check_closed_months()
   })
 
   run.reached
@@ -164,6 +174,12 @@ fn Run.act(edit self, action: Action) {
       litres = loan.litres_out + total - @ledger.delivered(order)
       if litres > 0 { @correct(loan, litres, none) }
     }
+    :set_due(loan, days) => {
+      @set_due(pick(@ledger.open_loans(), loan) else return, plus(today(), days))
+    }
+    :set_any_due(loan, days) => {
+      @set_due(pick_recent(@ledger.loans, loan) else return, plus(today(), days))
+    }
     :undo(loan) => @undo(pick(@ledger.open_loans(), loan) else return)
     :undo_any(loan) => @undo(pick_recent(@ledger.loans, loan) else return)
     :recover(group, litres, ago) => @recover(group, litres, days_ago(ago))
@@ -201,7 +217,8 @@ fn Run.is_accepted(edit self, reply: Reply, objections: [Objection]) -> Bool {
     return true
   }
 
-  expect reply.status() == 409 and codes.has(reply.text_at("code"))
+  named = reply.text_at("code")
+  expect codes.has(named) and reply.status() == if named == "due_too_soon" { 400 } else { 409 }
   if codes == ["month_closed"] { @reached.add(:refused_in_closed_month) }
   if codes == ["above_forecast"] { @reached.add(:handover_above_forecast) }
   if codes == ["earlier_month_open"] { @reached.add(:closing_out_of_turn) }
@@ -364,6 +381,42 @@ fn Run.correct(edit self, loan: Loan, litres_out: Volume?, litres_back: Volume?)
 
 data Correction is Json { litres_out: Volume?, litres_back: Volume? }
 
+fn Run.set_due(edit self, loan: Loan, due_on: Date) {
+  orders = admin().get("/orders").body
+  reply = lab.set_due(loan.id, "{due_on}")
+  expect admin().get("/orders").body == orders
+
+  is_back = loan.returned_on is not none
+  objections: List<Objection> = [
+    ("already_returned", is_back),
+    ("due_too_soon", not is_back and due_on < loan.handed_on),
+  ]
+
+  if not @is_accepted(reply, objections) {
+    @reached.add(
+      if is_back { :due_day_refused_once_returned } else { :due_day_refused_before_handover }
+    )
+
+    return
+  }
+
+  changed = Loan { ..loan, due_on }
+  expect json.decode<Loan>(reply.body) == changed
+  @ledger.replace_loan(changed)
+  @check_closed_months()
+  if loan.due_on < today() <= due_on { @reached.add(:overdue_flask_given_longer) }
+  match (@ledger.is_closed(loan.due_on), @ledger.is_closed(due_on)) {
+    (true, false) => @reached.add(:due_day_moved_out_of_closed_month)
+    (false, true) => @reached.add(:due_day_moved_into_closed_month)
+    else => {}
+  }
+}
+
+fn Run.check_overdue(self) {
+  expect json.decode<Page<Loan>>(admin().get("/deliveries?status=overdue").body).items
+    == @ledger.open_loans().filter(loan => loan.due_on < today())
+}
+
 fn Run.undo(edit self, loan: Loan) {
   reply = admin().delete("/deliveries/{loan.id}")
   is_back = loan.returned_on is not none
@@ -445,7 +498,7 @@ fn Run.delete_gas(edit self, gas: Gas) {
 // ## Months
 
 data FullBill is Json { lines: format.Flat<Bill>, plant_loss_share: Money, total: Money }
-data Overdue is Json { delivery_id: Int }
+data Overdue is Json { delivery_id: Int, due_on: Date }
 data Statement is Json { total: Money, bills: List<FullBill>, overdue: List<Overdue> }
 data Page<T> { items: List<T> }
 
@@ -482,8 +535,8 @@ fn Run.close(edit self, month: YearMonth, plant_loss: Volume) {
   bills = @ledger.close(month, recovered_price, lost_price)
   expect statement.bills.map(bill => bill.lines.value) == bills
   check_totals(statement, ledger.cost(loss, lost_price))
-  expect statement.overdue.map(flask => flask.delivery_id).sorted()
-    == @ledger.overdue(month).map(loan => loan.id)
+  expect statement.overdue.map(flask => (flask.delivery_id, flask.due_on)).sorted()
+    == @ledger.overdue(month).map(loan => (loan.id, loan.due_on))
 
   if Set.of(loans.map(loan => loan.flask_id)).size < loans.size {
     @reached.add(:flask_used_twice_in_a_month)
@@ -514,6 +567,10 @@ fn Run.close(edit self, month: YearMonth, plant_loss: Volume) {
   }
 
   if not statement.overdue.is_empty() { @reached.add(:flask_overdue) }
+}
+
+fn Run.check_closed_months(self) {
+  for (month, body) in @statements { expect admin().get("/months/{month}").body == body }
 }
 
 fn used(bill: Bill) -> Int { (bill.litres_taken - bill.litres_returned).units }

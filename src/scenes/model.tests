@@ -53,6 +53,8 @@ fn rare_actions(step: Int) -> List<Action> {
   turn = step / 10
   too_high: List<Entered> = [:above_forecast(0.01), :from_tag, :above_tag]
   match step % 10 {
+    1 => [:set_due(turn, turn * 11 % 41)]
+    2 => [if turn % 3 == 0 { :set_any_due(turn, 0) } else { :set_due(turn, -(turn * 7 % 41)) }]
     4 => [:hand_over(turn, 0, too_high[turn % 3], turn % 2 == 0, 0)]
     5 => [if turn % 3 == 0 { :undo_any(turn) } else { :undo(turn) }]
     7 => [:correct_to_nearly_all(turn, false), :correct_to_nearly_all(turn, true)]
