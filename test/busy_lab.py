@@ -102,6 +102,11 @@ def run_month():
     assert levels() == before and all_pages("/deliveries") == []
 
     handed = at_once("handovers", FLASKS, lambda i: hand_over(i, month_start))
+
+    def set_due(i, day):
+        return call(i, f"/deliveries/{handed[i]['id']}", {"due_on": day}, method="PATCH")
+
+    at_once("due days", FLASKS, lambda i: set_due(i, month_end))
     returned = at_once("returns", FLASKS - 10, lambda i: call(i, f"/flasks/{flasks[i]}/return", {
         "litres": i, "returned_on": month_end,
     }))
@@ -118,6 +123,11 @@ def run_month():
     assert sum(bill["total"] for bill in all_pages("/bills")) == closed["total"]
     assert closed["total"] == (lost + 100000) * 10000
     assert {flask["delivery_id"] for flask in closed["overdue"]} == {d["id"] for d in handed[-10:]}
+    assert {flask["due_on"] for flask in closed["overdue"]} == {str(month_end)}
+
+    at_once("extensions", 10, lambda i: set_due(FLASKS - 1 - i, datetime.date.max))
+    assert call(0, "/deliveries?status=overdue")["items"] == []
+    assert call(1, f"/months/{month_end:%Y-%m}") == closed
 
 
 def recover_late():
