@@ -143,6 +143,17 @@ Correction is Json { null_is_none = false }
 // Mends a level that was entered wrongly, until the delivery has been billed, or changes the due
 // day, until the flask is back.
 fn correct(staff: Technician, edit tx: Tx, id: Int, new: Correction) -> Delivery {
+  claim if succeeds and new.due_on is some(day) {
+    result.due_on == day and day >= result.handed_on and result.returned_on is none
+  }
+
+  // A due day alone changes no flask's level and no order.
+  claim if new.due_on is not none and new.litres_out is none {
+    flasks.set_level never called
+      and count_toward_order never called
+      and reservations.replan never called
+  }
+
   before = error.found(tx.find<Delivery>(access.deliveries(staff), id))
   if new.due_on is some(due_on) {
     check_still_out(before)
