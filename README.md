@@ -7,7 +7,7 @@ An HTTP service on Postgres for a cryogenics lab. Physics groups order liquid he
     export ADMIN_TOKEN=$(openssl rand -hex 16)
     kit/bin/with-database tmp/main &
 
-That serves http://127.0.0.1:8080 on a development database, and needs Postgres 14 or later to be installed. For your own database, set `DATABASE_URL` and run the program directly. It creates its tables, and several copies can share them. `HOST` and `PORT` say where it listens, and `HOSTS` lists the names that it answers to.
+That serves http://127.0.0.1:8080 on a development database, and needs Postgres 14 or later to be installed. For your own database, set `DATABASE_URL` and run the program directly. It creates its tables, and several copies can share them. `HOST` and `PORT` say where it listens, and `HOSTS` lists the names that it answers to. To upgrade, stop the old build first. One from before due days could be changed would show the new days in closed months, so it won't start on the database again.
 
 This takes one flask from its order to a preview of the bill, which comes to 640.00:
 
@@ -51,6 +51,8 @@ Send a token as `Authorization: Bearer …`. `ADMIN_TOKEN` is the first manager'
 | anyone | `GET /healthz` | |
 
 Litres and money have two decimal places. Days look like 2027-03-01, and months like 2027-03. A list gives up to 100 `items`, and a `next` to pass as `after`. A refusal has an `error`, and often a `code`. A write that's sent again with the same `Idempotency-Key` header is done once, apart from issuing a token.
+
+To let a group keep a flask for longer, or to ask for it sooner, send `{"due_on": "2027-03-29"}` to `PATCH /deliveries/:id`. It can be any day from the handover's on. Lists, previews and closings then go by the new day, and a month that's already closed keeps the overdue list that it had.
 
 ## A bill
     litres used      = taken at handover - returned as liquid
@@ -107,6 +109,10 @@ The proofs are about values. They stop at the SQL that reads and saves those val
 - An order that's short loses no useful flask to one for a later day, or to a newer one for the same day, unless that one was promised it and is at most 7 days off.
 - An open order's shortfall is exactly what its deliveries and the litres that it shows for its flasks leave uncovered.
 
+**Proved,** of `PATCH /deliveries/:id` (src/deliveries.stet):
+- If it accepts a `due_on`, the delivery that it replies with has that day, is still out, and wasn't handed over after it.
+- A due day that's sent alone never reaches the code that sets a flask's level, counts an order's litres or makes the plan. That it changes no bill is only tested.
+
 **Checked by the database at each commit** (src/database.stet):
 - A flask is set aside for one order at most, is out with one group at most, and is never both. It leaves no fuller than the level that its delivery says it last had, and comes back no fuller than it left.
 - A bill's litres taken, litres returned and gas are those of its group's records for the month, and its gas brought forward is what the last bill carried. A closing leaves out no return, no gas record and no carried gas.
@@ -114,9 +120,10 @@ The proofs are about values. They stop at the SQL that reads and saves those val
 - A bill's late credits add up to its `late_credit`, and to the gas that its other lines leave.
 - A late credit is for the same group's bill of the three months before. With it, that month's credits are within its use, and come to what their litres would have earned on time.
 - A closed month's row, bills, late credits, returned deliveries and gas can't be changed, deleted or added to, and no handover can be dated in it.
+- A closing saves the due day of each flask that was out at the month's end, and those can't be changed, deleted or added to. A delivery's own due day only changes while its flask is out, and is never before its handover.
 - A delivery can only be deleted while its flask is out and its handover's month is open. An order counts just the litres of the deliveries that it has.
 
-**Only tested,** by generated histories that are compared with a plain ledger (src/scenes/model.tests). In them flasks boil off, are refilled and go out again, orders are collected and cancelled, deliveries are corrected or undone, gas is deleted, events are dated back, and months are closed late or skipped. One test checks that the histories really reach such cases.
+**Only tested,** by generated histories that are compared with a plain ledger (src/scenes/model.tests). In them flasks boil off, are refilled and go out again, orders are collected and cancelled, deliveries are corrected or undone, due days are changed, gas is deleted, events are dated back, and months are closed late or skipped. One test checks that the histories really reach such cases.
 - That a delivery starts from the level at handover, so that earlier evaporation is left out. That level is refused if it's above the forecast and wasn't remeasured. Another test draws flasks that wait in the store and come back untouched, and expects them to cost nothing.
 - That no correction makes a flask's level rise without a fill.
 - That the plan is given the right flasks, orders and days, is saved, and is made again after each change and as days pass. Each order's flasks and shortfall are checked after every action.
@@ -124,17 +131,18 @@ The proofs are about values. They stop at the SQL that reads and saves those val
 - That an undone handover is in no list or bill, carries no gas forward, and gives its flask and its order back what they had.
 - That a closing is given every loss that it can credit, oldest first, and that `/creditable` lists those that are left.
 - Each flask's level, the most that's still out at a month's end, and the overdue list.
-- That a valid request is accepted, and that a closed month reads the same later.
+- That `/deliveries` lists a flask as overdue exactly when it's out and its due day, as last set, has passed.
+- That a valid request is accepted, and that a closed month reads the same later, even after a due day is changed.
 
 **Only tested,** in other ways:
 - Roles, and keeping groups apart. The access test tries every route as another group. Another test changes what one group orders, takes, recovers and pays, and expects another to be sent the same replies. Both leave out what groups share, which NOTES.md lists.
 - That a handover that's corrected after a closing gives the same bills as if it had been right.
 - That recovering more never raises the sum of a group's bills, over up to six months with changing prices that are each closed.
-- What an older build's bills show, and that their losses can be credited.
+- What an older build's bills show, that their losses and the gas that they carried forward can be credited late, and that its months keep their overdue lists.
 - That an order that's more than 7 days off chooses as if it had been promised nothing, and that an older build's plan is made again as the server starts.
 - Which flask is chosen when several would do, and who gets a spare cent.
 - What an undo restores for a delivery from an older build.
 - That each route refuses a token that was revoked or replaced while the request was arriving.
 - Requests that race or are retried.
 
-test/busy_lab.py runs a month and its late gas through two copies of the built server. Each change to a flask or an order plans for all open orders again, which took about 20 ms with 1,000 flasks and 6,000 open orders. Orders that are more than a week off choose again each time, so a new order that moved 1,000 of them to other flasks took about 40 ms. A closing that gave each of 2,000 groups three late credits took under a second.
+test/busy_lab.py runs a month and its late gas through two copies of the built server. Each change to a flask or an order plans for all open orders again, which took about 20 ms with 1,000 flasks and 6,000 open orders. Orders that are more than a week off choose again each time, so a new order that moved 1,000 of them to other flasks took about 40 ms. A closing that gave each of 2,000 groups three late credits took under a second, and one that saved the due days of 1,800 flasks took 0.1 s.
