@@ -88,30 +88,31 @@ A group pays from the level at handover, which is refused if it's above the fore
 Leftovers and gas are taken on trust too, but a leftover can't be above its handover.
 
 ## What's proved, and what's tested
-The proofs are about values. They stop at the SQL that reads and saves those values, and say nothing about a call that panics.
+The proofs cover the calculations. They don't cover the SQL that reads and saves the figures, or a call that panics. So it's only tested that a group never pays for evaporation before its handover.
 
-**Proved,** given each group's totals for the month, and the earlier losses that it can credit, oldest first (src/billing.stet):
+**Proved of the bills** (src/billing.stet). These start from each group's totals for the month, and a list of its earlier losses that can still be credited. Adding up the totals and finding the losses, oldest first, aren't proved.
 - A bill shows those totals. Its helium charge is for the litres that the group took and didn't return, to the nearest cent.
-- All of its gas is credited up to those litres, and no more, and the credit never exceeds the charge.
-- Its spare gas goes to each of those losses in turn, up to the litres that are left of it.
-- If a month's credits so far come to what their litres would have earned on time, they still do after a late credit, to the cent. They stay within that month's use and its helium charge.
-- All the rest of its gas is carried forward, up to the most that it can have out. If the next month has only those flasks, taken at no more than that, and no new gas, the two bills credit as many litres of their own use as one bill would have, from the gas that the first didn't credit late.
+- The group's gas is credited against those litres first, and never for more of them than it used. That credit never exceeds the charge.
+- Spare gas goes to each earlier loss in turn, up to the litres that are left of it.
+- A late credit brings the earlier month's credits to what they'd have been on time, to the cent, provided that they were right before. They never exceed that month's use or its helium charge.
+- The rest of the gas is carried forward, up to the most that the group's unreturned flasks can have held.
+- That limit costs the group no credited litres if its next bill has just those flasks and no new gas. The money can still differ, since each month has its own prices and earlier losses get the gas first.
 - Each litre of a bill's gas is credited, credited late, carried forward or shown as uncredited, and only one of those.
 - More gas never raises a group's bill for that month, whatever gas the others have. With the same share of the plant loss, each further litre that's credited on time lowers it.
 - The shares of the plant loss add up to its cost, and the bills to the month's total. Each share is less than a cent from its exact part.
-- A month has bills to give if any group used helium, or if there's no plant loss.
+- The bills can be worked out whenever some group used helium, or there's no plant loss.
 
-**Proved,** given the flasks in the store and the open orders that have been handed less than 98% of their litres, each listed once, where an order whose day has passed counts as today's (src/choosing.stet, src/evaporation.stet, src/orders.stet):
-- A flask's expected level falls by its daily boil-off until it's empty, and never rises.
+**Proved of choosing flasks** (src/choosing.stet, src/evaporation.stet, src/orders.stet). A plan starts from the flasks in the store, and the open orders that have been handed less than 98% of their litres. An order whose day has passed counts as today's. An order is *promised* its flasks if the last plan covered it in full. Listing each flask and order once, and remembering promises from one plan to the next, are only tested.
+- A flask's forecast falls by its daily boil-off until it's empty, and never rises.
 - A plan leaves out no order, chooses only flasks that are in the store, chooses none twice, and chooses none that will be empty on the day.
-- An order's flasks will hold enough on its day, unless no idle flask would help. It gets no flask that it can do without. It can be short though swapping flasks with another order would cover both.
-- An order that's at most 7 days off stays covered by the flasks that it was promised, for as long as they hold enough.
-- An order that's short loses no useful flask to one for a later day, or to a newer one for the same day, unless that one was promised it and is at most 7 days off.
-- An open order's shortfall is exactly what its deliveries and the litres that it shows for its flasks leave uncovered.
+- An order's flasks are forecast to hold enough on its day, unless no idle flask would help. It gets no flask that it can do without. It can be short though swapping flasks with another order would cover both.
+- A new plan keeps an order covered by its promised flasks, if it's at most 7 days off and they still hold enough. If they fall short by any amount, it can lose them all. A technician can also take one with `reassign`.
+- If an order is short, no flask that would help it goes to an order for a later day, or to a newer one for the same day. The exception is a flask that's promised to an order at most 7 days off.
+- An open order's shortfall is exactly what it lacks after its deliveries and the litres shown for its flasks. That those litres are the forecasts for its day is only tested.
 
-**Proved,** of `PATCH /deliveries/:id` (src/deliveries.stet):
-- If it accepts a `due_on`, the delivery that it replies with has that day, is still out, and wasn't handed over after it.
-- A due day that's sent alone never reaches the code that sets a flask's level, counts an order's litres or makes the plan. That it changes no bill is only tested.
+**Proved of changing a due day** (src/deliveries.stet). Saving the day, and using it in the overdue lists, aren't proved.
+- A new day is only accepted for a flask that's still out, and is never before its handover. The reply shows that day.
+- Changing only the day skips the steps that set a flask's level, count an order's litres and choose flasks. That it changes nothing in any other way, including the bills, is only tested.
 
 **Checked by the database at each commit** (src/database.stet):
 - A flask is set aside for one order at most, is out with one group at most, and is never both. It leaves no fuller than the level that its delivery says it last had, and comes back no fuller than it left.
