@@ -19,6 +19,7 @@ None.
 13. A month's credits come to the same, to the cent, as if every litre that they credit had been on time.
 14. Our list of deliveries shows a flask as overdue exactly when it's still out and its due day, as last set, has passed.
 15. Changing a due day changes no flask's level, no order, and no amount that we pay.
+16. A write that's sent again under its key within 30 days is done once, apart from issuing a token.
 
 ## Other rules
 - A covered order keeps its flasks against other orders, even a newer one for an earlier day, only when its day is at most 7 days from today. One that's further off chooses afresh whenever the plan is made, as a short order does. Once its day is that near, it keeps the flasks that it was last shown, if they cover it.
@@ -58,4 +59,5 @@ None.
 - A group gets a bill if it returned a flask, recovered gas or brought gas forward. Half a cent rounds up. Spare cents of the plant loss go to the largest remainders, and then to the oldest group.
 - A month's overdue list has the flasks that were due by its last day and not back by the end of it. It goes by the due days as they stood at its closing, so a later change adds no flask to a closed month's list, takes none off and alters no day on it. Being overdue costs nothing.
 - A group is never shown another's records, but three things are shared. Its order's flasks and shortfall depend on what others have ordered. Ids are numbered across the lab, so their gaps count the others' records. And its share of the plant loss gives away how much the others used in all, which with two groups is the other's use.
+- An idempotency key belongs to the account that sent it, whichever token that has. A repeat doesn't extend its 30 days, and a refused request doesn't use it up.
 - A flask, an order, a gas record and a plant loss have at most 100,000 litres, and a litre costs at most 10,000. A group that has 200 open orders can't place another.

@@ -50,7 +50,9 @@ Send a token as `Authorization: Bearer …`. `ADMIN_TOKEN` is the first manager'
 | manager | `POST /accounts/:id/token`, `DELETE /accounts/:id/token` | Issues a token in place of the last, or revokes it. The admin's can only be changed by setting `ADMIN_TOKEN` |
 | anyone | `GET /healthz` | |
 
-Litres and money have two decimal places. Days look like 2027-03-01, and months like 2027-03. A list gives up to 100 `items`, and a `next` to pass as `after`. A refusal has an `error`, and often a `code`. A write that's sent again with the same `Idempotency-Key` header is done once, apart from issuing a token.
+Litres and money have two decimal places. Days look like 2027-03-01, and months like 2027-03. A list gives up to 100 `items`, and a `next` to pass as `after`. A refusal has an `error`, and often a `code`.
+
+A write that's sent again with the same `Idempotency-Key` header within 30 days of its first use is done once, and gets the first reply, apart from issuing a token. Another request under that key gets 409 `key_reused`. After the 30 days, the write is done again. A key that an older build saved lasts 24 hours.
 
 To let a group keep a flask for longer, or to ask for it sooner, send `{"due_on": "2027-03-29"}` to `PATCH /deliveries/:id`. It can be any day from the handover's on. Lists, previews and closings then go by the new day, and a month that's already closed keeps the overdue list that it had.
 

@@ -412,5 +412,20 @@ pub Migrations is db.Schema {
     ),
     // An older build would show a changed due day in a closed month, so it mustn't start.
     db_rules.drop("billed_delivery_is_final").block_rollback(),
+    // `router.change` saves each idempotency key for 24 hours, and has no setting for that. This
+    // makes it 30 days, for every route. scenes/repeats.tests fails if the library stops going by
+    // until_ms.
+    db.step(
+      "keep_keys_for_30_days",
+      """
+        create function keep_key_for_30_days() returns trigger language plpgsql as $$
+          begin
+            new.until_ms := floor(extract(epoch from new.at + interval '720 hours') * 1000);
+            return new;
+          end $$;
+        create trigger keep_key_for_30_days before insert on acted_once
+          for each row execute function keep_key_for_30_days()
+        """,
+    ),
   ]
 }

@@ -1,9 +1,8 @@
 // No route should be able to send these writes. The database refuses them anyway.
-import error
 import keys
 import sql
 import server/db
-import server/scenarios
+import server/scenarios { move_clock }
 import server/test_db
 import ../database { Migrations }
 import ../main
@@ -511,5 +510,31 @@ test "a month that an older build closed keeps its overdue list" {
 
     expect set_due(1, "2027-03-09").status() == 200 and set_due(4, "2027-01-31").status() == 200
     expect admin().get("/months/2027-01").body == before.body
+  })
+}
+
+// These steps are the last ones before keys were kept for 30 days.
+const steps_before_30_day_keys = 46
+
+test "a key that an older build saved keeps its 24 hours" {
+  // That build saved this row for the request below. It's an hour old as the scene begins.
+  rows: Sql = """
+    insert into research_group (name) values ('Optics');
+    insert into recovery (group_id, litres, recovered_on) values (1, 40, '2027-01-08');
+    insert into acted_once (who, status, rank, key, sum, response) values ('1', 201, 2,
+      repeat(chr(10), 2) || '5bf081ae5b025cb4b24ee6e3ced23f285120cefdf2cc5bcf0772051b843659fa',
+      decode('41b36f32cc2435b6f9777dfbea2feec2d832cf30536226d5823724e95dd350bc', 'hex'),
+      decode('
+        6b6570743119289ad6973a411c515c997cf95c89fb5bcca24d3d933506cdef918db218a2097c8e01167d
+        b1e331d99a5db73e62844579c70e6bf0d378969a8006d6834a16aaa49cd3fdb0d11a89fb8109462c9179
+        8bbdb179161f3b5c7ecc87e1c594a3702cae90bd3bc8872cd5a7b7ed9a4fdf1d9d89317dc793260d', 'hex'))
+    """
+
+  test_db.run(main.main, Migrations.steps[..steps_before_30_day_keys], inserts: [rows], () => {
+    meter = admin().with_header("idempotency-key", "meter-1")
+    for (delay, id) in [(22h, 1), (2h, 2)] {
+      move_clock(delay)
+      expect meter.post("/recoveries", `{"group_id":1,"litres":40}`).int_at("id") == id
+    }
   })
 }

@@ -3,7 +3,7 @@ import keys
 import server/scenarios { Reply, TestClient, move_clock, served_routes }
 import ./lab {
   add_group, add_member, add_technician, admin, deliver, hand_over, order, preview, skip_days,
-  take_back, with_server,
+  take_back, with_server, with_token,
 }
 
 with scenarios, keys.Keys, keys.KeyChecks = lab.fake_keys()
@@ -39,6 +39,29 @@ test "a return that's sent again days later doesn't end the next group's deliver
     move_clock(24h * 3)
     expect under("back-1", admin()).post("/flasks/{a}/return", `{"litres":40}`).body == first.body
     expect bo.get("/deliveries?status=out").int_at("items.size") == 1
+  })
+}
+
+test "a key is new again 30 days after its first use, and then lasts for 30 more" {
+  with_server(() => {
+    meter = under("meter-1", admin())
+    _ = add_group("Optics")
+    for (delay, id) in [(0s, 1), (719h, 1), (1h + 1m, 2), (719h, 2)] {
+      move_clock(delay)
+      expect meter.post("/recoveries", gas).int_at("id") == id
+    }
+  })
+}
+
+test "a key is its account's own, and a late repeat needs a token that still works" {
+  with_server(() => {
+    (_, tess) = (add_group("Optics"), under("k", add_technician("tess")))
+    expect tess.post("/recoveries", gas).int_at("id") == 1
+    move_clock(24h * 29)
+    expect under("k", admin()).post("/recoveries", gas).int_at("id") == 2
+    renewed = with_token("tess", admin().post("/accounts/2/token", "").text_at("token"))
+    expect tess.post("/recoveries", gas).status() == 401
+    expect under("k", renewed).post("/recoveries", gas).int_at("id") == 1
   })
 }
 
