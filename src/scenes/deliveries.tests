@@ -288,3 +288,39 @@ test "whatever level is entered, a flask that comes back untouched costs nothing
     expect really_held == 0  // Only an empty flask can't go out.
   })
 }
+
+// Flask 1 loses a litre a day. It came back from Optics at 80 litres 20 days ago, and goes to
+// Magnets today at 60, as delivery 2.
+fn with_leftover_passed_on(is_filled_first: Bool = false, scene: fn()) {
+  with_server(() => {
+    (_, bo) = (add_group("Optics"), add_member("bo", add_group("Magnets")))
+    move_clock(24h * 10)
+    a = deliver(1, "A", 100)
+    move_clock(24h * 5)
+    _ = take_back(a, 80)
+    move_clock(24h * 20)
+    if is_filled_first { _ = fill(a, 60) }
+    expect hand_over(a, order(bo, 60, "2027-04-05").int_at("id"), 60).status() == 201
+    scene()
+  })
+}
+
+test "a lower leftover can't leave the next handover above its forecast" {
+  with_leftover_passed_on(() => {
+    state = ["/flasks", "/orders", "/deliveries"]
+    before = state.map(path => admin().get(path).body)
+    for (litres, forecast) in [("60", "40.00"), ("79.99", "59.99")] {
+      refusal = admin().patch("/deliveries/1", `{"litres_back":` + litres + `}`)
+      expect refusal.status() == 409 and refusal.text_at("code") == "above_forecast"
+      expect refusal.contains("delivery 2") and refusal.contains(forecast)
+    }
+
+    expect admin().patch("/deliveries/1", `{"litres_back":59}`).text_at("code") == "level_rose"
+    expect state.map(path => admin().get(path).body) == before
+
+    expect admin().patch("/deliveries/2", `{"litres_out":40}`).status() == 200
+    expect admin().patch("/deliveries/1", `{"litres_back":60}`).status() == 200
+    _ = (take_back(1, 40), close("2027-03"))
+    expect preview("2027-04").json_at("bills.0.total") == "0.00"
+  })
+}
