@@ -324,3 +324,35 @@ test "a lower leftover can't leave the next handover above its forecast" {
     expect preview("2027-04").json_at("bills.0.total") == "0.00"
   })
 }
+
+test "whatever a leftover is lowered to, the next group pays nothing for an untouched flask" (
+  leftover: UpTo100,
+  boil_off: UpTo5,
+  in_store: FewDays,
+  late: FewDays,
+) {
+  set_time_limit(5m)
+  with_server(() => {
+    (_, bo) = (add_group("Optics"), add_member("bo", add_group("Magnets")))
+    a = deliver(1, "A", 100)
+    _ = (take_back(a, 100), order(bo, 1, "2027-03-01"))
+    _ = admin().patch("/flasks/{a}", json.object().put("boil_off_per_day", boil_off).finish())
+    move_clock(24h * in_store)
+    entered: Volume = 100 - boil_off * in_store
+    really_held: Volume = max(leftover - boil_off * in_store, 0)
+    _ = (hand_over(a, 2, entered), take_back(a, really_held))
+    move_clock(24h * late)
+
+    // The technician lowers the handover until the leftover is accepted.
+    for litres in [entered, min(entered, really_held + 0.01), really_held] {
+      _ = admin().patch("/deliveries/2", json.object().put("litres_out", litres).finish())
+      correction = json.object().put("litres_back", leftover).finish()
+      if admin().patch("/deliveries/1", correction).status() != 200 { continue }
+
+      expect preview("2027-03").json_at("bills.1.total") == "0.00"
+      return
+    }
+
+    expect really_held == 0  // No handover can be corrected to nothing.
+  })
+}

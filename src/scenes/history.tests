@@ -73,6 +73,7 @@ pub type Case =
   | corrected_upward
   | correction_above_earlier_level
   | correction_below_next_handover
+  | correction_put_next_above_forecast
   | correction_refused_once_billed
   | closing_out_of_turn
   | gas_carried_over_skipped_month
@@ -220,7 +221,6 @@ fn Run.is_accepted(edit self, reply: Reply, objections: [Objection]) -> Bool {
   named = reply.text_at("code")
   expect codes.has(named) and reply.status() == if named == "due_too_soon" { 400 } else { 409 }
   if codes == ["month_closed"] { @reached.add(:refused_in_closed_month) }
-  if codes == ["above_forecast"] { @reached.add(:handover_above_forecast) }
   if codes == ["earlier_month_open"] { @reached.add(:closing_out_of_turn) }
   false
 }
@@ -303,7 +303,10 @@ fn Run.hand_over(
     ("above_forecast", forecast < litres <= flask.litres and not remeasured),
   ]
 
-  if not @is_accepted(reply, objections) { return }
+  if not @is_accepted(reply, objections) {
+    if reply.text_at("code") == "above_forecast" { @reached.add(:handover_above_forecast) }
+    return
+  }
 
   id = reply.int_at("id")
   @ledger.measure(flask.id, litres, day, id)
@@ -349,10 +352,15 @@ fn Run.correct(edit self, loan: Loan, litres_out: Volume?, litres_back: Volume?)
   level = corrected.litres_back else corrected.litres_out
   var if_accepted = copy @ledger
   if_accepted.replace_loan(corrected)
+  is_lowered = (corrected.litres_back else 0) < (loan.litres_back else 0)
+  overcharges_next = is_lowered
+    and if_accepted.is_next_above_forecast(corrected)
+    and not if_accepted.has_level_that_rose()
   objections: List<Objection> = [
     ("month_closed", is_billed),
     ("flask_out", litres_back is not none and loan.returned_on is none),
     ("level_rose", if_accepted.has_level_that_rose()),
+    ("above_forecast", overcharges_next),
   ]
 
   if is_billed { @reached.add(:correction_refused_once_billed) }
@@ -364,6 +372,7 @@ fn Run.correct(edit self, loan: Loan, litres_out: Volume?, litres_back: Volume?)
     @reached.add(:correction_below_next_handover)
   }
 
+  if not is_billed and overcharges_next { @reached.add(:correction_put_next_above_forecast) }
   if not @is_accepted(reply, objections) { return }
 
   @ledger.replace_loan(corrected)

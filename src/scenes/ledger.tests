@@ -155,6 +155,16 @@ pub fn Ledger.has_level_that_rose(self) -> Bool {
   })
 }
 
+// Whether the flask next went out, with no fill between, at more than this loan's leftover would
+// have boiled down to.
+pub fn Ledger.is_next_above_forecast(self, loan: Loan) -> Bool {
+  (some(litres), some(measured_on)) = (loan.litres_back, loan.returned_on) else return false
+  at = @measurements.find_last_where(each => each.loan_id == loan.id) else panic("it came back")
+  after = @measurements[at + 1..].first_where(each => each.flask_id == loan.flask_id)
+  next = @loans.first_where(each => after?.loan_id == each.id) else return false
+  next.litres_out > Flask { ..@flask(loan.flask_id), litres, measured_on }.holds_on(next.handed_on)
+}
+
 pub fn Ledger.replace_loan(edit self, new: Loan) {
   for edit loan in @loans {
     if loan.id == new.id { loan = new }

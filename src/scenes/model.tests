@@ -96,6 +96,7 @@ test "a long history agrees with the ledger" (seed: Seed) {
 test "a few long histories reach each of the hard cases" {
   set_time_limit(5m)
   var reached = play(slow_cryostat())
+  reached.add_all(play(misread_leftover()))
   for seed in 0..4 { reached.add_all(play(long_history(u64(seed)))) }
   expect Case.all.filter(case => not reached.has(case)) == []
 }
@@ -111,6 +112,13 @@ fn slow_cryostat() -> List<Action> {
   losing = delivery(1, 33.33) + [Action.take_back(0, 0, 0)] + month
   recovering = [Action.recover(1, 41.07, 0)] + month
   [losing, losing, losing, recovering, recovering, recovering].flat_map(actions => actions)
+}
+
+// A leftover is corrected after its flask has waited in the store and gone out again.
+fn misread_leftover() -> List<Action> {
+  passed_on: List<Action> = [:take_back(0, 80, 0), :wait(20), :order(2, 60, 0), :collect(0, 0)]
+  corrections: List<history.Percent> = [60, 79, 59, 90, 80]
+  delivery(1, 100) + passed_on + corrections.map(left => Action.correct_earlier(0, left))
 }
 
 test "gas is carried over several months, and credited once" {
