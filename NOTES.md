@@ -20,6 +20,7 @@ None.
 14. Our list of deliveries shows a flask as overdue exactly when it's still out and its due day, as last set, has passed.
 15. Changing a due day changes no flask's level, no order, and no amount that we pay.
 16. A write that's sent again under its key within 30 days is done once, apart from issuing a token.
+17. Lowering an earlier leftover never leaves us billed from above the forecast, unless a technician vouched for our level.
 
 ## Other rules
 - A covered order keeps its flasks against other orders, even a newer one for an earlier day, only when its day is at most 7 days from today. One that's further off chooses afresh whenever the plan is made, as a short order does. Once its day is that near, it keeps the flasks that it was last shown, if they cover it.
@@ -30,7 +31,8 @@ None.
 - Once an order's handovers reach 98% of its litres, without rounding, no flask is chosen for it, so it isn't "short" in rule 10's sense. It still shows what it lacks as its shortfall, and a technician can still hand it a flask. Below 98%, it's planned for all that it lacks.
 - An order can't be for a past day. One that isn't collected stays open, and its flasks are chosen for today. That's looked at again each hour.
 - A flask that's set aside for one order goes to another only if the technician sends `reassign`, however far off the first order is. The first order then gets other flasks, or is short.
-- A handover above the level that's forecast for its day gets `above_forecast`, unless it says `remeasured`. A correction isn't held to the forecast.
+- A handover above the level that's forecast for its day gets `above_forecast`, unless it says `remeasured`. A correction of a handover isn't held to the forecast.
+- A correction that lowers a leftover gets `above_forecast` if the next handover, with no fill between, would then be above its forecast at the flask's present boil-off rate, even one that was remeasured or corrected. `remeasured` on that correction skips only this check, and `level_rose` comes first. Raising a leftover isn't checked.
 - A handover above the flask's last measured level gets `level_rose` until its fill is recorded, even if it says `remeasured`. Nor can a correction make a level rise without a fill: a handover stays at or below the level before it, and a leftover at or above the next handover. If both were wrong, correct one and then the other. A delivery from a build that didn't record the level before it is only held to the flask's capacity, and so is the gas that waits for it.
 - Correcting a delivery also corrects the flask's level, unless the flask has been filled or handed over since. If the order then lacks helium, it's open again, unless it was cancelled.
 - A handover can be undone until its flask comes back (`already_returned`) or its month is closed (`month_closed`). The delivery is then gone. Its order no longer counts those litres, keeps its age, and is open again if it lacks helium, unless it was cancelled.

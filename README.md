@@ -40,7 +40,7 @@ Send a token as `Authorization: Bearer …`. `ADMIN_TOKEN` is the first manager'
 | technician | `POST /flasks/:id/fills` | `litres` after the fill, `filled_on?` |
 | technician | `POST /flasks/:id/handover` | `order_id`, `litres` as measured now, `handed_on?`, `due_on?`, `reassign?`, and `remeasured?` to allow more than the forecast |
 | technician | `POST /flasks/:id/return` | `litres` left, `returned_on?` |
-| technician | `PATCH /deliveries/:id` | `litres_out?`, `litres_back?`, until it's billed, and `due_on?`, until the flask comes back |
+| technician | `PATCH /deliveries/:id` | `litres_out?`, `litres_back?` and `remeasured?`, until it's billed, and `due_on?`, until the flask comes back |
 | technician | `DELETE /deliveries/:id` | Undoes a handover, until the flask comes back or the handover's month is closed |
 | technician | `POST /recoveries`, `DELETE /recoveries/:id` | `group_id`, `litres`, `recovered_on?` |
 | technician | `GET /months`, `GET /months/:month` | Closed months. One month comes with its `bills` and `overdue` flasks |
@@ -55,6 +55,8 @@ Litres and money have two decimal places. Days look like 2027-03-01, and months 
 A write that's sent again with the same `Idempotency-Key` header within 30 days of its first use is done once, and gets the first reply, apart from issuing a token. Another request under that key gets 409 `key_reused`. After the 30 days, the write is done again. A key that an older build saved lasts 24 hours.
 
 To let a group keep a flask for longer, or to ask for it sooner, send `{"due_on": "2027-03-29"}` to `PATCH /deliveries/:id`. It can be any day from the handover's on. Lists, previews and closings then go by the new day, and a month that's already closed keeps the overdue list that it had.
+
+Lowering a leftover gets 409 `above_forecast` if the flask's next handover, with no fill between, would then be above its forecast. The error names that delivery and its new forecast. Correct that handover first, or send `remeasured: true` with the leftover to vouch for its level.
 
 ## A bill
     litres used      = taken at handover - returned as liquid
@@ -85,7 +87,7 @@ A group pays from the level at handover, which is refused if it's above the fore
 - **A handover with `remeasured: true`, or a correction of any handover,** may be anything up to the flask's last measured level.
 - **The forecast comes from what was entered:** the level and the day of a new flask, a fill or a return, and the boil-off rate. An old level that's entered as today's, a rate that's too low or a handover that's dated too early makes it too high.
 - **A level at or below the forecast** is accepted, though the flask may have boiled off faster.
-- **A handover is checked once, as it's recorded.** It isn't checked again when the rate is changed or the leftover before it is corrected, and older builds didn't check it at all.
+- **A handover is checked as it's recorded, and again when the leftover before it is lowered,** unless that correction says `remeasured: true`. It isn't checked again when the rate is changed. Older builds didn't check a new handover, and one from a build that didn't record the level before it is never checked.
 
 Leftovers and gas are taken on trust too, but a leftover can't be above its handover.
 

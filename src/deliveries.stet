@@ -9,6 +9,7 @@ import server/row
 import server/verbs { Verbs }
 import ./access { Bearer, Technician, User }
 import ./calendar
+import ./evaporation { Reading }
 import ./flasks { Measurement }
 import ./inputs { Paging }
 import ./orders { Order }
@@ -137,7 +138,14 @@ fn take_back(staff: Technician, edit tx: Tx, id: Int, new: Return) -> Delivery {
   returned
 }
 
-data Correction { litres_out: Amount?, litres_back: Level?, due_on: Date? }
+data Correction {
+  litres_out: Amount?,
+  litres_back: Level?,
+  due_on: Date?,
+  // Vouches for the flask's next handover, which a lower leftover may put above its forecast.
+  remeasured: Bool = false,
+}
+
 Correction is Json { null_is_none = false }
 
 // Mends a level that was entered wrongly, until the delivery has been billed, or changes the due
@@ -182,9 +190,17 @@ fn correct(staff: Technician, edit tx: Tx, id: Int, new: Correction) -> Delivery
   flask = flasks.find(edit tx, staff, before.flask_id)
   flasks.check_fits(after.litres_out, flask.capacity)
   check_level_before(edit tx, staff, after)
-  if after.litres_back is some(litres_back) {
+  if (after.litres_back, after.returned_on) is (some(litres_back), some(returned_on)) {
     check_leftover(after.litres_out, litres_back)
-    pass_leftover_on(edit tx, staff, id, litres_back)
+    is_lowered = before.litres_back is some(earlier) and litres_back < earlier
+    leftover = Reading { ..flask.reading, litres: litres_back, measured_on: returned_on }
+    pass_leftover_on(
+      edit tx,
+      staff,
+      id,
+      leftover,
+      checks_forecast: is_lowered and not new.remeasured,
+    )
   }
 
   tx.save(access.deliveries(staff), before, after)
@@ -213,17 +229,31 @@ fn check_level_before(edit tx: Tx, staff: Technician, delivery: Delivery) {
 }
 
 // If the flask went out again without a fill, that delivery started from this one's leftover.
-fn pass_leftover_on(edit tx: Tx, staff: Technician, id: Int, litres_back: Level) {
+fn pass_leftover_on(
+  edit tx: Tx,
+  staff: Technician,
+  id: Int,
+  leftover: Reading,
+  checks_forecast: Bool,
+) {
   deliveries = access.deliveries(staff)
   next = tx.one<Delivery>("select * from {deliveries} where leftover_of = {id}") else return
-  if next.litres_out > litres_back {
+  if next.litres_out > leftover.litres {
     fail error.conflict(
       "The flask then went out with more than that. Correct delivery {next.id} first.",
       code: "level_rose",
     )
   }
 
-  tx.must_change("update {deliveries} set litres_before = {litres_back} where id = {next.id}")
+  forecast = leftover.litres_on(next.handed_on)
+  if checks_forecast and next.litres_out > forecast {
+    fail error.conflict(
+      "That puts delivery {next.id} above its forecast of {forecast} litres. Correct it first, or send remeasured.",
+      code: "above_forecast",
+    )
+  }
+
+  tx.must_change("update {deliveries} set litres_before = {leftover.litres} where id = {next.id}")
 }
 
 // Leaves things as if the handover had never been recorded.

@@ -6,7 +6,7 @@ import server/scenarios { move_clock }
 import ../units { Volume }
 import ./lab {
   add_flask, add_group, add_member, admin, close, deliver, fill, hand_over, labels, order, preview,
-  skip_days, take_back, with_server,
+  skip_days, take_back, undo, with_server,
 }
 
 with scenarios, keys.Keys, keys.KeyChecks = lab.fake_keys()
@@ -322,6 +322,41 @@ test "a lower leftover can't leave the next handover above its forecast" {
     expect admin().patch("/deliveries/1", `{"litres_back":60}`).status() == 200
     _ = (take_back(1, 40), close("2027-03"))
     expect preview("2027-04").json_at("bills.0.total") == "0.00"
+  })
+}
+
+test "remeasured vouches for the next handover, for that correction alone" {
+  with_leftover_passed_on(() => {
+    for (body, outcome) in [
+      (`{"litres_back":59,"remeasured":true}`, "level_rose"),
+      (`{"litres_back":60,"remeasured":false}`, "above_forecast"),
+      (`{"litres_back":60,"remeasured":true}`, "accepted"),
+      (`{"litres_back":60,"litres_out":99}`, "accepted"),
+      (`{"litres_back":70}`, "accepted"),
+      (`{"litres_back":69}`, "above_forecast"),
+    ] {
+      reply = admin().patch("/deliveries/1", body)
+      expect outcome == if reply.status() == 200 { "accepted" } else { reply.text_at("code") }
+    }
+
+    expect admin().get("/deliveries").json_at("items.1.litres_out") == "60.00"
+  })
+}
+
+test "a leftover isn't held to a handover that followed a fill" {
+  with_leftover_passed_on(is_filled_first: true, () => {
+    expect admin().patch("/deliveries/1", `{"litres_back":60}`).status() == 200
+  })
+}
+
+test "the next handover is checked at the present boil-off rate, even if it was remeasured" {
+  with_leftover_passed_on(() => {
+    _ = undo(2)
+    remeasured = `{"order_id":2,"litres":65,"remeasured":true}`
+    expect admin().post("/flasks/1/handover", remeasured).status() == 201
+    expect admin().patch("/deliveries/1", `{"litres_back":75}`).text_at("code") == "above_forecast"
+    _ = admin().patch("/flasks/1", `{"boil_off_per_day":0.5}`)
+    expect admin().patch("/deliveries/1", `{"litres_back":75}`).status() == 200
   })
 }
 

@@ -34,7 +34,7 @@ pub type Action =
   | correct_out(loan: Pick, litres: Litres)
   | correct_back(loan: Pick, left: Percent)
   // This corrects the leftover of an unbilled loan whose flask has been measured again.
-  | correct_earlier(loan: Pick, left: Percent)
+  | correct_earlier(loan: Pick, left: Percent, remeasured: Bool)
   // This corrects a handover so that its order has just 98% of its litres, or just under.
   | correct_to_nearly_all(loan: Pick, is_under: Bool)
   // This changes the due day of a flask that's still out, and the next tries any.
@@ -74,6 +74,7 @@ pub type Case =
   | correction_above_earlier_level
   | correction_below_next_handover
   | correction_put_next_above_forecast
+  | next_handover_vouched_for
   | correction_refused_once_billed
   | closing_out_of_turn
   | gas_carried_over_skipped_month
@@ -163,10 +164,10 @@ fn Run.act(edit self, action: Action) {
       loan = pick_recent(@ledger.loans, at) else return
       @correct(loan, none, part_of(loan.litres_out, left))
     }
-    :correct_earlier(at, left) => {
+    :correct_earlier(at, left, remeasured) => {
       unbilled = @ledger.unbilled_loans(today())
       loan = pick(unbilled.filter(each => @ledger.is_measured_since(each)), at) else return
-      @correct(loan, none, part_of(loan.litres_out, left))
+      @correct(loan, none, part_of(loan.litres_out, left), remeasured)
     }
     :correct_to_nearly_all(at, is_under) => {
       loan = pick_recent(@ledger.loans, at) else return
@@ -339,8 +340,14 @@ fn Run.take_back(edit self, loan: Loan, left: Percent, day: Date) {
   if day.year_month() < today().year_month() { @reached.add(:dated_into_open_month) }
 }
 
-fn Run.correct(edit self, loan: Loan, litres_out: Volume?, litres_back: Volume?) {
-  body = json.encode(Correction { litres_out, litres_back })
+fn Run.correct(
+  edit self,
+  loan: Loan,
+  litres_out: Volume?,
+  litres_back: Volume?,
+  remeasured: Bool = false,
+) {
+  body = json.encode(Correction { litres_out, litres_back, remeasured })
   reply = admin().patch("/deliveries/{loan.id}", body)
   corrected = Loan {
     ..loan,
@@ -360,7 +367,7 @@ fn Run.correct(edit self, loan: Loan, litres_out: Volume?, litres_back: Volume?)
     ("month_closed", is_billed),
     ("flask_out", litres_back is not none and loan.returned_on is none),
     ("level_rose", if_accepted.has_level_that_rose()),
-    ("above_forecast", overcharges_next),
+    ("above_forecast", overcharges_next and not remeasured),
   ]
 
   if is_billed { @reached.add(:correction_refused_once_billed) }
@@ -372,7 +379,12 @@ fn Run.correct(edit self, loan: Loan, litres_out: Volume?, litres_back: Volume?)
     @reached.add(:correction_below_next_handover)
   }
 
-  if not is_billed and overcharges_next { @reached.add(:correction_put_next_above_forecast) }
+  if not is_billed and overcharges_next {
+    @reached.add(
+      if remeasured { :next_handover_vouched_for } else { :correction_put_next_above_forecast }
+    )
+  }
+
   if not @is_accepted(reply, objections) { return }
 
   @ledger.replace_loan(corrected)
@@ -388,7 +400,7 @@ fn Run.correct(edit self, loan: Loan, litres_out: Volume?, litres_back: Volume?)
   )
 }
 
-data Correction is Json { litres_out: Volume?, litres_back: Volume? }
+data Correction is Json { litres_out: Volume?, litres_back: Volume?, remeasured: Bool }
 
 fn Run.set_due(edit self, loan: Loan, due_on: Date) {
   orders = admin().get("/orders").body

@@ -58,7 +58,7 @@ fn rare_actions(step: Int) -> List<Action> {
     4 => [:hand_over(turn, 0, too_high[turn % 3], turn % 2 == 0, 0)]
     5 => [if turn % 3 == 0 { :undo_any(turn) } else { :undo(turn) }]
     7 => [:correct_to_nearly_all(turn, false), :correct_to_nearly_all(turn, true)]
-    9 => [:correct_earlier(turn, step * 7 % 101)]
+    9 => [:correct_earlier(turn, step * 7 % 101, turn % 3 == 0)]
     else => []
   }
 }
@@ -117,8 +117,10 @@ fn slow_cryostat() -> List<Action> {
 // A leftover is corrected after its flask has waited in the store and gone out again.
 fn misread_leftover() -> List<Action> {
   passed_on: List<Action> = [:take_back(0, 80, 0), :wait(20), :order(2, 60, 0), :collect(0, 0)]
-  corrections: List<history.Percent> = [60, 79, 59, 90, 80]
-  delivery(1, 100) + passed_on + corrections.map(left => Action.correct_earlier(0, left))
+  corrections: List<history.Percent> = [60, 79, 59, 90, 80, 70, 75, 74]
+  delivery(1, 100)
+    + passed_on
+    + corrections.map(left => Action.correct_earlier(0, left, left == 70))
 }
 
 test "gas is carried over several months, and credited once" {
