@@ -91,6 +91,8 @@ pub fn set_due(delivery_id: Int, day: Str) -> Reply {
 
 pub fn undo(delivery_id: Int) -> Reply { admin().delete("/deliveries/{delivery_id}") }
 
+pub fn undo_return(delivery_id: Int) -> Reply { admin().delete("/deliveries/{delivery_id}/return") }
+
 // Returns a flask's last measurement, as in "40.00 on 2027-03-01".
 pub fn measured(flask_id: Int) -> Text {
   flask = admin().get("/flasks/{flask_id}")
