@@ -43,6 +43,9 @@ pub type Action =
   // This undoes a handover whose flask is still out, and the next tries any.
   | undo(Pick)
   | undo_any(Pick)
+  | undo_return(Pick)
+  // This enters a return for a flask that's still with its group, and then undoes it.
+  | return_by_mistake(loan: Pick, left: Percent)
   | recover(group: Group, litres: Litres, ago: Days)
   | delete_gas(Pick)
   | wait(Days)
@@ -92,6 +95,10 @@ pub type Case =
   | undo_reopened_order
   | undo_refused_once_returned
   | undo_refused_in_closed_month
+  | return_undone
+  | return_undone_after_a_closing
+  | return_kept_once_billed
+  | return_kept_once_flask_used
   | overdue_flask_given_longer
   | due_day_moved_out_of_closed_month
   | due_day_moved_into_closed_month
@@ -184,6 +191,10 @@ fn Run.act(edit self, action: Action) {
     }
     :undo(loan) => @undo(pick(@ledger.open_loans(), loan) else return)
     :undo_any(loan) => @undo(pick_recent(@ledger.loans, loan) else return)
+    :undo_return(loan) => @undo_return(pick_recent(@ledger.loans, loan) else return)
+    :return_by_mistake(loan, left) => {
+      @return_by_mistake(pick(@ledger.open_loans(), loan) else return, left)
+    }
     :recover(group, litres, ago) => @recover(group, litres, days_ago(ago))
     :delete_gas(gas) => @delete_gas(pick(@ledger.gas, gas) else return)
     :wait(days) => pass_days(days)
@@ -459,13 +470,53 @@ fn Run.undo(edit self, loan: Loan) {
   @reached.add(if is_leftover { :undone_to_leftover } else { :undone_to_fill })
 }
 
+fn Run.undo_return(edit self, loan: Loan) {
+  (is_back, is_billed) = (loan.returned_on is not none, @ledger.billed_loans.has(loan.id))
+  objections: List<Objection> = [
+    ("flask_out", not is_back),
+    ("month_closed", is_billed),
+    ("flask_used_since", not is_billed and @ledger.is_measured_since(loan)),
+  ]
+
+  if not @is_accepted(lab.undo_return(loan.id), objections) {
+    if is_back {
+      @reached.add(if is_billed { :return_kept_once_billed } else { :return_kept_once_flask_used })
+    }
+
+    return
+  }
+
+  @ledger.replace_loan(Loan { ..loan, litres_back: none, returned_on: none })
+  @ledger.measure(loan.flask_id, loan.litres_out, loan.handed_on, loan.id)
+  @reached.add(:return_undone)
+}
+
+// The ledger is told of neither step, so each later list and bill has to be as if they never were.
+fn Run.return_by_mistake(edit self, loan: Loan, left: Percent) {
+  litres = part_of(loan.litres_out, left)
+  expect lab.take_back(loan.flask_id, litres).status() == 200
+
+  // Orders may be promised other flasks while this one seems to be in the store.
+  var mistaken = copy @ledger
+  mistaken.replace_loan(Loan { ..loan, litres_back: litres, returned_on: today() })
+  mistaken.measure(loan.flask_id, litres, today(), loan.id)
+  @holdings = set_aside.check_orders(shown_orders(), mistaken, today(), @holdings)
+
+  expect lab.undo_return(loan.id).status() == 204
+  @check_closed_months()
+  if @ledger.is_closed(loan.handed_on) { @reached.add(:return_undone_after_a_closing) }
+}
+
 fn Run.check_levels(self) {
   expect json.decode<Page<Flask>>(admin().get("/flasks").body).items == @ledger.flasks
 }
 
+fn shown_orders() -> List<ShownOrder> {
+  json.decode<Page<ShownOrder>>(admin().get("/orders").body).items
+}
+
 fn Run.check_orders(edit self, action: Action) {
-  shown = json.decode<Page<ShownOrder>>(admin().get("/orders").body).items
-  now = set_aside.check_orders(shown, @ledger, today(), @holdings)
+  now = set_aside.check_orders(shown_orders(), @ledger, today(), @holdings)
   if @ledger.orders.any(order => @ledger.is_nearly_delivered(order)) {
     @reached.add(:order_nearly_delivered)
   }
