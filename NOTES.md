@@ -21,6 +21,7 @@ None.
 15. Changing a due day changes no flask's level, no order, and no amount that we pay.
 16. A write that's sent again under its key within 30 days is done once, apart from issuing a token.
 17. Lowering an earlier leftover never leaves us billed from above the forecast, unless a technician vouched for our level.
+18. An undone return costs no group anything, and changes no closed month.
 
 ## Other rules
 - A covered order keeps its flasks against other orders, even a newer one for an earlier day, only when its day is at most 7 days from today. One that's further off chooses afresh whenever the plan is made, as a short order does. Once its day is that near, it keeps the flasks that it was last shown, if they cover it.
@@ -38,6 +39,8 @@ None.
 - A handover can be undone until its flask comes back (`already_returned`) or its month is closed (`month_closed`). The delivery is then gone. Its order no longer counts those litres, keeps its age, and is open again if it lacks helium, unless it was cancelled.
 - An undo makes the plan again, and brings back no promises. If an order for Friday was promised a flask that's then handed over by mistake, the undo can give that flask to a short order for tomorrow.
 - An undo puts the flask back in the store with the level and the day of its last measurement before the handover, as corrected since. For a delivery from an older build, that's the flask's last fill or return. The flask keeps the handover's level and day if it had neither, or if nothing shows which came last.
+- Undoing a return is refused if the flask hasn't come back (`flask_out`), then if the return's month is closed (`month_closed`), and then if the flask has been filled or handed over since (`flask_used_since`). An undone handover doesn't count. For a delivery from a build that didn't record the level before it, a fill on the return's day counts as later.
+- After an undone return, the delivery is out again with its due day as last set, and the flask has its handover's day and level, as corrected. The plan is made again.
 - A fill records a level, so it also serves to correct one, or with 0 to take a flask out of use. A flask that's out can't be filled.
 - A flask that's lost is returned with 0.
 - A flask is overdue after its due day, which is 14 days from the handover unless the technician gives another.

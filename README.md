@@ -42,6 +42,7 @@ Send a token as `Authorization: Bearer …`. `ADMIN_TOKEN` is the first manager'
 | technician | `POST /flasks/:id/return` | `litres` left, `returned_on?` |
 | technician | `PATCH /deliveries/:id` | `litres_out?`, `litres_back?` and `remeasured?`, until it's billed, and `due_on?`, until the flask comes back |
 | technician | `DELETE /deliveries/:id` | Undoes a handover, until the flask comes back or the handover's month is closed |
+| technician | `DELETE /deliveries/:id/return` | Undoes a return, until its month is closed or the flask is filled or handed over |
 | technician | `POST /recoveries`, `DELETE /recoveries/:id` | `group_id`, `litres`, `recovered_on?` |
 | technician | `GET /months`, `GET /months/:month` | Closed months. One month comes with its `bills` and `overdue` flasks |
 | manager | `GET /months/:month/preview`, `POST /months/:month/close` | `recovered_price` and `lost_price` for a litre, `plant_loss_litres` |

@@ -20,6 +20,7 @@ pub fn add_routes(edit router: http.Router<Bearer>) {
   router.query("GET /deliveries", list_deliveries)
   router.change("PATCH /deliveries/:id", correct)
   router.change("DELETE /deliveries/:id", undo_handover)
+  router.change("DELETE /deliveries/:id/return", undo_return)
   router.change("POST /flasks/:id/handover", hand_over)
   router.change("POST /flasks/:id/return", take_back)
 }
@@ -171,7 +172,7 @@ fn correct(staff: Technician, edit tx: Tx, id: Int, new: Correction) -> Delivery
   if before.returned_on is some(day) {
     calendar.check_open(edit tx, day)
   } else if new.litres_back is not none {
-    fail error.conflict("The flask hasn't come back yet.", code: "flask_out")
+    fail not_back_yet()
   }
 
   after = Delivery {
@@ -273,10 +274,14 @@ fn undo_handover(staff: Technician, edit tx: Tx, id: Int) {
 // and the oldest recorded nothing.
 data Before is Row { litres_before: Level?, measured_before_on: Date?, leftover_of: Int? }
 
+fn recorded_before(edit tx: Tx, staff: Technician, delivery: Delivery) -> Before {
+  row.required(tx.one<Before>("select * from {access.deliveries(staff)} where id = {delivery.id}"))
+}
+
 // Returns the flask's last measurement before an open delivery, if that can be known.
 fn measurement_before(edit tx: Tx, staff: Technician, delivery: Delivery) -> Measurement? {
   deliveries = access.deliveries(staff)
-  before = row.required(tx.one<Before>("select * from {deliveries} where id = {delivery.id}"))
+  before = recorded_before(edit tx, staff, delivery)
   if (before.litres_before, before.measured_before_on) is (some(litres), some(day)) {
     return Measurement { litres, day, delivery_id: before.leftover_of }
   }
@@ -298,6 +303,35 @@ fn measurement_before(edit tx: Tx, staff: Technician, delivery: Delivery) -> Mea
   none  // It was filled, handed over and returned on one day, and the fill could be first or last.
 }
 
+// Leaves the flask with its group, as if the return had never been recorded.
+fn undo_return(staff: Technician, edit tx: Tx, id: Int) {
+  delivery = error.found(tx.find<Delivery>(access.deliveries(staff), id))
+  day = delivery.returned_on else fail not_back_yet()
+  calendar.check_open(edit tx, day)
+
+  flask = flasks.find(edit tx, staff, delivery.flask_id)
+  if flask.measured_by != id or may_hide_a_fill(edit tx, staff, delivery, day) {
+    fail error.conflict(
+      "The flask has been filled or handed over since, or may have been.",
+      code: "flask_used_since",
+    )
+  }
+
+  still_out = Delivery { ..delivery, litres_back: none, returned_on: none }
+  tx.save(access.deliveries(staff), delivery, still_out)
+  handover = Measurement { litres: delivery.litres_out, day: delivery.handed_on, delivery_id: id }
+  flasks.set_level(edit tx, staff, delivery.flask_id, handover)
+  reservations.replan(edit tx)
+}
+
+// For the oldest build's deliveries, `measured_by` was guessed from levels and days. So nothing
+// shows whether a fill on the return's day came before it or after.
+fn may_hide_a_fill(edit tx: Tx, staff: Technician, delivery: Delivery, returned_on: Date) -> Bool {
+  recorded_before(edit tx, staff, delivery).litres_before is none
+    and flasks.last_fill(edit tx, staff, delivery.flask_id) is some(fill)
+    and fill.day >= returned_on
+}
+
 fn count_toward_order(edit tx: Tx, staff: Technician, order_id: Int, litres: Volume) {
   orders = access.orders(User.of_staff(staff))
   tx.must_change("update {orders} set delivered = delivered + {litres} where id = {order_id}")
@@ -315,6 +349,10 @@ fn check_due_day(handed_on: Date, due_on: Date) {
     "A flask can't be due before its handover.",
     code: "due_too_soon",
   )
+}
+
+fn not_back_yet() -> error.Error {
+  error.conflict("The flask hasn't come back yet.", code: "flask_out")
 }
 
 fn check_still_out(delivery: Delivery) {

@@ -45,6 +45,7 @@ fn set_up_group(name: Str) -> Customer {
       "/months/*",
       "POST /groups",
       "PATCH DELETE /deliveries/:id",
+      "DELETE /deliveries/:id/return",
       "POST DELETE /recoveries/*",
     ],
     refused: [

@@ -8,7 +8,7 @@ import ../database { Migrations }
 import ../main
 import ./lab {
   add_group, admin, close, deliver, labels, measured, overdue, recover, set_due, skip_days,
-  take_back, undo, with_server, with_token,
+  take_back, undo, undo_return, with_server, with_token,
 }
 import ./past
 
@@ -367,6 +367,50 @@ test "undoing an older build's handover finds the flask's last measurement, wher
     for id in returned {
       _ = admin().patch("/deliveries/{id}", `{"litres_back":5}`)
       expect measured(id).starts_with("5.00") == (expected[id - 1] == leftover)
+    }
+  })
+}
+
+test "the oldest build's return is undone only if its records show no later fill" {
+  // Each flask went out at 50, and came back on the 10th.
+  rows: Sql = """
+    insert into research_group (name) values ('Optics');
+    insert into flask (label, capacity, boil_off_per_day, litres, measured_on)
+    select id::text, 99, 0, litres, '2027-02-10'
+    from unnest(array[40, 40, 40, 40, 40, 60, 50]) with ordinality as level (litres, id);
+    insert into fill (flask_id, litres, filled_on)
+    values (2, 50, '2027-02-05'), (3, 50, '2027-02-10'), (4, 40, '2027-02-10'),
+      (5, 40, '2027-02-10'), (6, 60, '2027-02-10'), (7, 50, '2027-02-10');
+    with placed as (
+      insert into helium_order (group_id, litres, needed_on, delivered)
+      values (1, 9, '2027-02-01', 7 * 50))
+    insert into delivery
+      (id, flask_id, order_id, group_id, litres_out, handed_on, due_on, litres_back, returned_on)
+    select id, id, 1, 1, 50, make_date(2027, 2, handed_on), '2027-02-28', litres_back, '2027-02-10'
+    from (values (1, 5, 40), (2, 5, 40), (3, 10, 40), (4, 5, 40), (5, 10, 40), (6, 10, 40),
+      (7, 10, 50)) as earlier (id, handed_on, litres_back)
+    """
+
+  expected = [
+    "undone",            // It was never filled.
+    "undone",            // It was filled on the day that it went out.
+    "flask_used_since",  // All three were on one day. Once corrected, it looks just like the last.
+    "flask_used_since",  // It was filled to its leftover on the day that it came back.
+    "flask_used_since",  // So was this one, which also went out that day.
+    "flask_used_since",  // All three were on one day, and it has the fill's level.
+    "flask_used_since",  // All three were on one day, at one level.
+  ]
+
+  is_corrected_first = each(false, true)
+  test_db.run(main.main, Migrations.steps[..17], inserts: [rows], () => {
+    for at, outcome in expected {
+      if is_corrected_first {
+        expect admin().patch("/deliveries/{at + 1}", `{"litres_back":30}`).status() == 200
+      }
+
+      reply = undo_return(at + 1)
+      found = if reply.status() == 204 { "undone" } else { reply.text_at("code") }
+      expect (at + 1, found) == (at + 1, Text(outcome))
     }
   })
 }

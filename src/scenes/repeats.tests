@@ -79,6 +79,7 @@ const writes: List<(Text, Text, Text)> = [
   ("POST", "/flasks/1/handover", `{"order_id":1,"litres":90}`),
   ("POST", "/flasks/1/return", `{"litres":40}`),
   ("PATCH", "/deliveries/2", `{"litres_back":30}`),
+  ("DELETE", "/deliveries/2/return", ""),
   ("POST", "/orders/1/cancel", ""),
   ("POST", "/recoveries", gas),
   ("DELETE", "/recoveries/1", ""),
