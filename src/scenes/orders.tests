@@ -125,6 +125,36 @@ test "no flask is set aside for an order that has been handed 98% of its litres"
   })
 }
 
+// Returns an order's flasks and its shortfall, as in "A B, short by 0.01".
+fn standing(order_id: Int) -> Text {
+  shortfall = admin().get("/orders/{order_id}").json_at("shortfall")
+  "{labels(order_id).join(" ")}, short by {shortfall}"
+}
+
+test "an order that has a handover keeps its other promised flask, down to 98%" {
+  with_server(() => {
+    (ann, bo) = (add_member("ann", add_group("Optics")), add_member("bo", add_group("Magnets")))
+    for label in ["A", "B"] { _ = add_flask(label, 100, boil_off: 0) }
+    _ = (order(ann, 200, "2027-03-03"), order(bo, 100, "2027-03-02"), hand_over(1, 1, 99.99))
+    expect standing(1) == "B, short by 0.01" and standing(2) == ", short by 100.00"
+    _ = admin().patch("/deliveries/1", `{"litres_out":96}`)
+    expect standing(1) == "B, short by 4.00"
+    _ = admin().patch("/deliveries/1", `{"litres_out":95.99}`)
+    expect standing(1) == ", short by 104.01" and standing(2) == "B, short by 0.00"
+  })
+}
+
+test "it gets no further flask for the gap, even after a restart" {
+  with_server(() => {
+    ann = add_member("ann", add_group("Optics"))
+    for label in ["A", "B", "C"] { _ = add_flask(label, 100, boil_off: 0) }
+    _ = (order(ann, 200, "2027-03-03"), hand_over(1, 1, 99.99))
+    expect standing(1) == "B, short by 0.01"
+    skip_days(5)
+    expect standing(1) == "B, short by 0.01"
+  })
+}
+
 test "the last drop of an order can be cancelled, or handed over" {
   with_server(() => {
     ann = add_member("ann", add_group("Optics"))
