@@ -83,6 +83,8 @@ pub type Case =
   | gas_carried_over_skipped_month
   | order_of_several_flasks
   | promise_kept_from_sooner_order
+  | promise_kept_with_a_gap
+  | promise_ended_by_a_wider_gap
   | far_order_gave_way
   | covered_order_fell_short
   | flasks_changed_by_waiting
@@ -534,6 +536,10 @@ fn Run.check_orders(edit self, action: Action) {
       }
 
       continue
+    }
+
+    if last.is_promised and not last.is_covered() and not held.is_covered() {
+      @reached.add(if held.is_promised { :promise_kept_with_a_gap } else { :promise_ended_by_a_wider_gap })
     }
 
     if last.is_covered() and not held.is_covered() {

@@ -17,6 +17,30 @@ test "the orders and the bills agree with a plain ledger" (actions: Actions) {
   _ = play(opening + actions)
 }
 
+// An order for 100 is promised three flasks that a sooner order wants, and collects the first.
+fn part_collected(ahead: history.Days, below_forecast: history.Little) -> List<Action> {
+  [
+    :add_flask(40, 0),
+    :add_flask(30, 0),
+    :add_flask(30 + Volume(0.25) * ahead, 0.25),
+    :order(1, 100, ahead),
+    :order(2, 100, 0),
+    :collect(0, below_forecast),
+  ]
+}
+
+type AboutAWeek = Int where 0 <= it <= 8
+type FewActions = List<Action> where it.size <= 6
+
+test "a promise lasts as long as it should, whatever follows the first handover" (
+  ahead: AboutAWeek,
+  below_forecast: history.Little,
+  actions: FewActions,
+) {
+  set_time_limit(5m)
+  _ = play(part_collected(ahead, below_forecast) + actions)
+}
+
 // Half are a multiple of 25, which makes for ties and for exact fits.
 fn draw_litres(edit rng: Rng) -> history.Litres {
   Volume.units(if rng.chance(0.5) { 2500 * rng.between(1, 4) } else { rng.between(1, 10_000) })
@@ -99,6 +123,7 @@ test "a few long histories reach each of the hard cases" {
   set_time_limit(5m)
   var reached = play(slow_cryostat())
   reached.add_all(play(misread_leftover()))
+  reached.add_all(play(part_collected(1, 1) + [Action.wait(5), :wait(1)]))
   for seed in 0..4 { reached.add_all(play(long_history(u64(seed)))) }
   expect Case.all.filter(case => not reached.has(case)) == []
 }

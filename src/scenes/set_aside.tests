@@ -17,7 +17,14 @@ pub data ShownFlask { id: Int, expected_litres: Volume }
 pub ShownOrder is Json
 
 // An open order and its flasks, with the ledger's figures for both.
-pub data Holding { order_id: Int, lacking: Volume, day: Date, flasks: List<Flask> }
+pub data Holding {
+  order_id: Int,
+  ordered: Volume,
+  lacking: Volume,
+  day: Date,
+  flasks: List<Flask>,
+  is_promised: Bool = false,
+}
 
 fn Holding.total(self) -> Volume { @flasks.sum(flask => flask.holds_on(@day)) }
 pub fn Holding.is_covered(self) -> Bool { @total() >= @lacking }
@@ -29,12 +36,17 @@ pub fn Holding.goes_before(self, other: Holding) -> Bool {
 
 pub fn Holding.is_far_off(self, today: Date) -> Bool { time.days_between(today, @day) > 7 }
 
-// Whether the order is near, and was covered before this action by flasks that would still do.
+// Whether the order has a handover, and its flasks leave a gap of at most 2%.
+fn Holding.is_nearly_covered(self) -> Bool {
+  @lacking < @ordered and (@lacking - @total()) * 50 <= @ordered
+}
+
+// Whether the order is near, and was promised flasks before this action that would still do.
 fn Holding.has_promise(self, before: [Holding], store: [Flask], today: Date) -> Bool {
   if @is_far_off(today) { return false }
   last = before.first_where(each => each.order_id == @order_id) else return false
-  last.is_covered()
-    and Holding { ..self, flasks: store.filter(flask => last.has(flask.id)) }.is_covered()
+  kept = Holding { ..self, flasks: store.filter(flask => last.has(flask.id)) }
+  last.is_promised and (kept.is_covered() or kept.is_nearly_covered())
 }
 
 // `before` is what this returned for the last action.
@@ -53,7 +65,10 @@ pub fn check_orders(
   for held in holdings {
     if held.has_promise(before, store, today) {
       last = before.first_where(each => each.order_id == held.order_id) else panic("it's promised")
-      expect held.is_covered() and held.flasks.all(flask => last.has(flask.id))
+      useful = store.filter(flask => last.has(flask.id) and flask.holds_on(held.day) > 0)
+      expect held.flasks.all(flask => last.has(flask.id))
+      expect held.is_covered() or held.flasks == useful
+      continue
     }
 
     if held.is_covered() { continue }
@@ -67,7 +82,9 @@ pub fn check_orders(
     }
   }
 
-  holdings
+  holdings.map(held => {
+    Holding { ..held, is_promised: held.is_covered() or held.has_promise(before, store, today) }
+  })
 }
 
 // Returns none if the order isn't to be planned for.
@@ -87,6 +104,7 @@ fn check_order(shown: ShownOrder, books: Ledger, store: [Flask], today: Date) ->
 
   held = Holding {
     order_id: order.id,
+    ordered: order.litres,
     lacking,
     day: max(order.needed_on, today),
     flasks: store.filter(flask => shown.flasks.any(each => each.id == flask.id)),
