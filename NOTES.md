@@ -1,7 +1,7 @@
 # Notes
 
 ## Open questions
-None.
+1. **Should an order keep a promised flask once its handovers alone reach 98%?** An order for 100 is promised two flasks of 99.5, and is handed the first. The rule for promises says that it keeps any flask that it isn't fully covered without. The older rule, and the answer to the second review's question 5, say that it gives up the second. It does give it up, since it would otherwise hold a whole flask from a sooner order for half a litre.
 
 ## Rules that must always hold
 1. We never pay for helium that evaporated before the flask was handed to us.
@@ -25,6 +25,7 @@ None.
 
 ## Other rules
 - A covered order keeps its flasks against other orders, even a newer one for an earlier day, only when its day is at most 7 days from today. One that's further off chooses afresh whenever the plan is made, as a short order does. Once its day is that near, it keeps the flasks that it was last shown, if they cover it.
+- An order that's at most 7 days off and has a handover keeps its other promised flasks, from plan to plan, while they and its handovers reach 98% of its litres, without rounding. It shows the gap as its shortfall and gets no further flask for it, so it isn't "short" in rule 10's sense. It gives up a flask that will be empty, or that it's fully covered without. A promise only begins when a plan covers the order in full, so one that has ended doesn't come back at 98%.
 - The other flasks go to the soonest need, and then to the oldest order. An order whose day has passed counts as needed today, so it goes after an older order for today, however long it has waited.
 - Each order chooses in turn, and flasks aren't swapped to cover more orders. So today's order can take a flask that boils off slowly, and leave next week's short with one that boils off fast.
 - An order gets whole flasks: the emptiest one that's enough, or else the fullest and then the same again for the rest. So a group may get more than it ordered, and pays only for what it doesn't return.

@@ -107,12 +107,12 @@ The proofs cover the calculations. They don't cover the SQL that reads and saves
 - The shares of the plant loss add up to its cost, and the bills to the month's total. Each share is less than a cent from its exact part.
 - The bills can be worked out whenever some group used helium, or there's no plant loss.
 
-**Proved of choosing flasks** (src/choosing.stet, src/evaporation.stet, src/orders.stet). A plan starts from the flasks in the store, and the open orders that have been handed less than 98% of their litres. An order whose day has passed counts as today's. An order is *promised* its flasks if the last plan covered it in full. Listing each flask and order once, and remembering promises from one plan to the next, are only tested.
+**Proved of choosing flasks** (src/choosing.stet, src/evaporation.stet, src/orders.stet). A plan starts from the flasks in the store, and the open orders that have been handed less than 98% of their litres. An order whose day has passed counts as today's. An order is *promised* its flasks if the last plan covered it in full, or kept its promise. Listing each flask and order once, and remembering promises from one plan to the next, are only tested.
 - A flask's forecast falls by its daily boil-off until it's empty, and never rises.
 - A plan leaves out no order, chooses only flasks that are in the store, chooses none twice, and chooses none that will be empty on the day.
-- An order's flasks are forecast to hold enough on its day, unless no idle flask would help. It gets no flask that it can do without. It can be short though swapping flasks with another order would cover both.
-- A new plan keeps an order covered by its promised flasks, if it's at most 7 days off and they still hold enough. If they fall short by any amount, it can lose them all. A technician can also take one with `reassign`.
-- If an order is short, no flask that would help it goes to an order for a later day, or to a newer one for the same day. The exception is a flask that's promised to an order at most 7 days off.
+- An order's flasks are forecast to hold enough on its day, unless no idle flask would help, or it keeps a promise with a gap, as below. It gets no flask that it can do without. It can be short though swapping flasks with another order would cover both.
+- A new plan keeps an order covered by its promised flasks, if it's at most 7 days off and they still hold enough. Once it has a handover, it also keeps their helium, and gets no other flask, while they and its handovers reach 98% of its litres. Below that, or with any gap before a handover, it can lose them all. A technician can also take one with `reassign`.
+- If an order is short and has kept no promise, no flask that would help it goes to an order for a later day, or to a newer one for the same day. The exception is a flask that's promised to an order at most 7 days off.
 - An open order's shortfall is exactly what it lacks after its deliveries and the litres shown for its flasks. That those litres are the forecasts for its day is only tested.
 
 **Proved of changing a due day** (src/deliveries.stet). Saving the day, and using it in the overdue lists, aren't proved.

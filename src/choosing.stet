@@ -2,31 +2,33 @@
 import sql { Row }
 import time { Date }
 import ./evaporation { Reading }
-import ./units { Amount, Level, Volume }
+import ./units { Amount, Level, Litres, Volume }
 
 // A promise only binds when its order's day is at most this far from today.
 const promise_days = 7
 
-// A flask in the store. It's promised to an order if the last plan covered that order with it.
+// A flask in the store. The last plan may have promised it to an order.
 pub data Stock { flask_id: Int, reading: Reading, promised_to: Int? }
 pub Stock is Row
 
-// What an order still lacks, and the day on which its flasks have to hold that.
-pub data Need { order_id: Int, litres: Amount, day: Date }
+// What an order still lacks, the day on which its flasks have to hold that, and what it's been
+// handed.
+pub data Need { order_id: Int, litres: Amount, day: Date, delivered: Litres }
 pub Need is Row
 
-pub data Choice { need: Need, flasks: List<Stock> }
+// Whether a promise of these litres still stands. After a handover, 98% of the order will do.
+fn Need.settles_for(self, promised: Volume) -> Bool {
+  promised >= @litres
+    or (@delivered > 0 and (@delivered + promised) * 100 >= (@delivered + @litres) * 98)
+}
+
+// The next plan is told of the flasks that are promised.
+pub data Choice { need: Need, flasks: List<Stock>, is_promised: Bool }
 
 pub fn litres_in(flasks: [Stock], day: Date) -> Volume {
   claim result.units == will_hold(flasks, day)
 
   flasks.sum(flask => flask.reading.litres_on(day))
-}
-
-pub fn Choice.is_covered(self) -> Bool {
-  claim result == holds_enough(@flasks, @need)
-
-  litres_in(@flasks, @need.day) >= @need.litres
 }
 
 // ## Terms for the claims
@@ -38,6 +40,12 @@ spec fn will_hold(flasks: [Stock], day: Date) -> Int {
 
 spec fn holds_enough(flasks: [Stock], need: Need) -> Bool {
   will_hold(flasks, need.day) >= need.litres.units
+}
+
+// The flasks leave no gap, or the order has a handover and the gap is at most 2% of all its litres.
+spec fn will_do(flasks: [Stock], need: Need) -> Bool {
+  gap = need.litres.units - will_hold(flasks, need.day)
+  gap <= 0 or (need.delivered > 0 and gap * 50 <= need.delivered.units + need.litres.units)
 }
 
 spec fn times_in(flasks: [Stock], id: Int) -> Int { flasks.count(flask => flask.flask_id == id) }
@@ -73,10 +81,10 @@ spec fn all_come_from(choices: [Choice], stock: [Stock]) -> Bool {
   }
 }
 
-// The flask will be empty on the day of each order that's short.
+// The flask will be empty on the day of each order that's short and has no promise.
 spec fn helps_no_short_order(flask: Stock, choices: [Choice]) -> Bool {
   every choice in choices {
-    holds_enough(choice.flasks, choice.need) or flask.reading.litres_on(choice.need.day) == 0
+    choice.is_promised or flask.reading.litres_on(choice.need.day) == 0
   }
 }
 
@@ -85,17 +93,24 @@ spec fn promised_to(stock: [Stock], order_id: Int) -> [Stock] {
 }
 
 spec fn is_promised_enough(stock: [Stock], need: Need) -> Bool {
-  holds_enough(promised_to(stock, need.order_id), need)
+  will_do(promised_to(stock, need.order_id), need)
 }
 
 spec fn is_within_a_week(need: Need, today: Date) -> Bool {
   need.day.day_number() <= today.day_number() + 7
 }
 
-// The order is covered by flasks that it was promised.
+// The order has only flasks that it was promised, and they'll do.
 spec fn is_kept(choice: Choice) -> Bool {
-  holds_enough(choice.flasks, choice.need)
+  will_do(choice.flasks, choice.need)
     and every flask in choice.flasks { flask.promised_to == choice.need.order_id }
+}
+
+// The order is covered, or has all the helium that it was promised.
+spec fn loses_nothing_it_needs(choice: Choice, stock: [Stock]) -> Bool {
+  holds_enough(choice.flasks, choice.need)
+    or will_hold(choice.flasks, choice.need.day)
+      == will_hold(promised_to(stock, choice.need.order_id), choice.need.day)
 }
 
 spec fn names_orders_once(needs: [Need]) -> Bool {
@@ -110,7 +125,7 @@ spec fn goes_before(first: Need, second: Need) -> Bool {
 
 // The other order has a flask that the short one could have used, though it comes later.
 spec fn is_passed_over(short: Choice, other: Choice) -> Bool {
-  not holds_enough(short.flasks, short.need)
+  not short.is_promised
     and goes_before(short.need, other.need)
     and any flask in other.flasks { flask.reading.litres_on(short.need.day) > 0 }
 }
@@ -125,8 +140,8 @@ spec fn has_none_to_spare(flasks: [Stock], need: Need) -> Bool {
 // ## Planning
 
 // Returns a choice for each need. An order for the coming week keeps the flasks that it was
-// promised, for as long as they cover it. The rest go to the soonest need, and then to the oldest
-// order.
+// promised, for as long as it settles for them. The rest go to the soonest need, and then to the
+// oldest order.
 pub fn plan(stock: [Stock], needs: [Need], today: Date) -> List<Choice> {
   // A flask that's in the store once is chosen at most once, and no other flask is chosen.
   claim every id: Int { times_chosen(result, id) <= times_in(stock, id) }
@@ -134,16 +149,25 @@ pub fn plan(stock: [Stock], needs: [Need], today: Date) -> List<Choice> {
   claim every choice in result { has_no_empty_flask(choice) }
   claim all_come_from(result, stock)
 
-  // An order is short only if no idle flask would help.
+  // A covered order is promised its flasks. One with a gap only keeps a promise that it had.
+  claim every choice in result {
+    if holds_enough(choice.flasks, choice.need) {
+      choice.is_promised
+    } else {
+      not choice.is_promised or (is_kept(choice) and is_within_a_week(choice.need, today))
+    }
+  }
+
+  // Any other order is short only if no idle flask would help.
   claim every flask in stock {
     is_chosen(result, flask) or helps_no_short_order(flask, result)
   }
 
-  // An order for the coming week keeps its flasks while they cover it, whatever others there are.
+  // An order for the coming week keeps its flasks while they'll do, whatever others there are.
   claim if names_orders_once(needs) {
     every choice in result {
       if is_within_a_week(choice.need, today) and is_promised_enough(stock, choice.need) {
-        is_kept(choice)
+        is_kept(choice) and choice.is_promised and loses_nothing_it_needs(choice, stock)
       }
     }
   }
@@ -167,7 +191,7 @@ pub fn plan(stock: [Stock], needs: [Need], today: Date) -> List<Choice> {
   kept + share_out(free, waiting.sorted_by(need => (need.day, need.order_id)))
 }
 
-// Returns the choices of the orders whose promises bind and still cover them, and the other needs.
+// Returns the choices of the orders whose promises bind and still stand, and the other needs.
 fn keep_promises(edit free: List<Stock>, needs: [Need], today: Date) -> (List<Choice>, List<Need>) {
   claim every id: Int {
     times_chosen(result.0, id) + times_in(free, id) == times_in(old free, id)
@@ -179,7 +203,7 @@ fn keep_promises(edit free: List<Stock>, needs: [Need], today: Date) -> (List<Ch
 
   claim every choice in result.0 { has_no_empty_flask(choice) }
   claim every choice in result.0 {
-    is_kept(choice) and has_none_to_spare(choice.flasks, choice.need)
+    is_kept(choice) and choice.is_promised and has_none_to_spare(choice.flasks, choice.need)
   }
 
   claim every choice in result.0 { is_within_a_week(choice.need, today) }
@@ -187,6 +211,10 @@ fn keep_promises(edit free: List<Stock>, needs: [Need], today: Date) -> (List<Ch
     every need in result.1 {
       not (is_within_a_week(need, today) and is_promised_enough(old free, need))
     }
+  }
+
+  claim if names_orders_once(needs) {
+    every choice in result.0 { loses_nothing_it_needs(choice, old free) }
   }
 
   claim all_come_from(result.0, old free), every flask in free { (old free).has(flask) }
@@ -200,15 +228,16 @@ fn keep_promises(edit free: List<Stock>, needs: [Need], today: Date) -> (List<Ch
         not (is_within_a_week(one, today) and is_promised_enough(old free, one))
       }
         and every later in at..needs.size {
-          is_promised_enough(free, needs[later]) == is_promised_enough(old free, needs[later])
+          promised_to(free, needs[later].order_id) == promised_to(old free, needs[later].order_id)
         }
+        and every choice in kept { loses_nothing_it_needs(choice, old free) }
     }
 
     invariant all_come_from(kept, old free), every flask in free { (old free).has(flask) }
 
     is_near = need.day.day_number() - today.day_number() <= promise_days
     if is_near and take_promised(edit free, need) is some(flasks) {
-      kept.push(Choice { need, flasks })
+      kept.push(Choice { need, flasks, is_promised: true })
     } else {
       waiting.push(need)
     }
@@ -217,12 +246,12 @@ fn keep_promises(edit free: List<Stock>, needs: [Need], today: Date) -> (List<Ch
   (kept, waiting)
 }
 
-// Moves the order's promised flasks out of the pool, if they still cover it.
+// Moves the order's promised flasks out of the pool, if it settles for them.
 fn take_promised(edit pool: List<Stock>, need: Need) -> List<Stock>? {
   claim (result is not none) == is_promised_enough(old pool, need)
   claim if result is none { pool == old pool }
   claim if result is some(taken) {
-    holds_enough(taken, need) and every flask in taken {
+    will_do(taken, need) and every flask in taken {
       flask.promised_to == need.order_id and flask.reading.litres_on(need.day) > 0
     }
   }
@@ -231,12 +260,16 @@ fn take_promised(edit pool: List<Stock>, need: Need) -> List<Stock>? {
     are_parts_of(old pool, taken, pool) and has_none_to_spare(taken, need)
   }
 
+  claim if result is some(taken) and not holds_enough(taken, need) {
+    will_hold(taken, need.day) == will_hold(promised_to(old pool, need.order_id), need.day)
+  }
+
   claim every other: Int {
     other == need.order_id or promised_to(pool, other) == promised_to(old pool, other)
   }
 
   var promised = pool.filter(flask => flask.promised_to == need.order_id)
-  if litres_in(promised, need.day) < need.litres { return none }
+  if not need.settles_for(litres_in(promised, need.day)) { return none }
 
   pool.retain(flask => flask.promised_to != need.order_id)
   taken = take_flasks(edit promised, need)
@@ -282,6 +315,9 @@ fn share_out(take free: List<Stock>, needs: [Need]) -> List<Choice> {
   }
 
   claim every choice in result { has_none_to_spare(choice.flasks, choice.need) }
+  claim every choice in result {
+    choice.is_promised == holds_enough(choice.flasks, choice.need)
+  }
 
   var choices = List<Choice>()
   for at, need in needs {
@@ -308,15 +344,27 @@ fn share_out(take free: List<Stock>, needs: [Need]) -> List<Choice> {
 
     // A flask that's empty by now is of no use to the later needs either.
     free.retain(flask => flask.reading.litres_on(need.day) > 0)
-    choices.push(Choice { need, flasks: take_flasks(edit free, need) })
+    choices.push(choose_afresh(edit free, need))
   }
 
   choices
 }
 
+// A new choice is only a promise if it covers the order in full.
+fn choose_afresh(edit pool: List<Stock>, need: Need) -> Choice {
+  claim result.need == need, result.is_promised == holds_enough(result.flasks, need)
+  claim result.is_promised or every flask in pool { flask.reading.litres_on(need.day) == 0 }
+  claim has_no_empty_flask(result), has_none_to_spare(result.flasks, need)
+  claim are_parts_of(old pool, result.flasks, pool)
+
+  flasks = take_flasks(edit pool, need)
+  is_promised = litres_in(flasks, need.day) >= need.litres
+  Choice { need, flasks, is_promised }
+}
+
 // Moves flasks out of the pool until they cover the need, or no helium is left for its day.
 fn take_flasks(edit pool: List<Stock>, need: Need) -> List<Stock> {
-  claim if holds_enough(old pool, need) { holds_enough(result, need) }
+  claim holds_enough(result, need) or will_hold(result, need.day) == will_hold(old pool, need.day)
   claim holds_enough(result, need) or every flask in pool { flask.reading.litres_on(need.day) == 0 }
   claim every flask in result { flask.reading.litres_on(need.day) > 0 }
   claim are_parts_of(old pool, result, pool), has_none_to_spare(result, need)

@@ -5,8 +5,8 @@ fn flask(flask_id: Int, litres: Level, boil_off: Level = 1, promised_to: Int? = 
   Stock { flask_id, reading, promised_to }
 }
 
-fn need(order_id: Int, litres: Amount, days_ahead: Int) -> Need {
-  Need { order_id, litres, day: day(days_ahead) }
+fn need(order_id: Int, litres: Amount, days_ahead: Int, delivered: Litres = 0) -> Need {
+  Need { order_id, litres, day: day(days_ahead), delivered }
 }
 
 // Returns the ids of each need's flasks.
@@ -53,13 +53,29 @@ test "a promise for more than a week ahead doesn't bind" {
   expect chosen(stock + [flask(2, 60)], [need(1, 50, 8)]) == [[2]]
 }
 
+test "after a handover, a promise is kept while it reaches 98% of the order, without rounding" {
+  stock: List<Stock> = [flask(1, 100, boil_off: 0, promised_to: 1)]
+  sooner = need(2, 50, 1)
+  expect chosen(stock, [need(1, 104, 7, delivered: 96), sooner]) == [[1], []]
+  expect chosen(stock, [need(1, 104, 7, delivered: 95.99), sooner]) == [[], [1]]
+  expect chosen(stock, [need(1, 104, 8, delivered: 96), sooner]) == [[], [1]]
+  expect chosen(stock, [need(1, 100.01, 7), sooner]) == [[], [1]]
+}
+
+test "such an order gives up only a flask that will be empty, or that it's fully covered without" {
+  stock: List<Stock> = [flask(1, 100, boil_off: 0, promised_to: 1), flask(2, 2, promised_to: 1)]
+  expect chosen(stock, [need(1, 101, 1, delivered: 99)]) == [[1, 2]]
+  expect chosen(stock, [need(1, 101, 2, delivered: 99)]) == [[1]]
+  expect chosen(stock, [need(1, 100, 1, delivered: 100)]) == [[1]]
+}
+
 // Small numbers make for ties and for contention.
 type Few = Int where 0 <= it <= 4
 type Dozen = Int where 0 <= it <= 12
 
 test "any plan is sound, thrifty and keeps its promises" (
   flasks: List<(Dozen, Few, Few?)>,
-  orders: List<(Dozen, Few)>,
+  orders: List<(Dozen, Few, Few)>,
   days_early: Dozen,
 ) {
   var stock = List<Stock>(), needs = List<Need>()
@@ -67,7 +83,9 @@ test "any plan is sound, thrifty and keeps its promises" (
     stock.push(flask(id, Volume(litres), Volume(boil_off), promised_to.map(order => Int(order))))
   }
 
-  for id, (litres, days_ahead) in orders { needs.push(need(id, Volume(litres + 1), days_ahead)) }
+  for id, (litres, days_ahead, handed) in orders {
+    needs.push(need(id, Volume(litres + 1), days_ahead, Volume(45 * handed)))
+  }
 
   today = day(-days_early)
   choices = plan(stock, needs, today)
@@ -76,20 +94,24 @@ test "any plan is sound, thrifty and keeps its promises" (
   expect Set.of(taken).size == taken.size
 
   for choice in choices {
-    (wanted, days_ahead) = orders[choice.need.order_id]
+    (wanted, days_ahead, handed) = orders[choice.need.order_id]
     will_hold = flasks.map(((litres, boil_off, _)) => max(litres - boil_off * days_ahead, 0))
     total = choice.flasks.sum(each => will_hold[each.flask_id])
-    expect choice.is_covered() == (total > wanted)
+    promised = stock.filter(each => each.promised_to == choice.need.order_id)
+    in_promise = promised.sum(each => will_hold[each.flask_id])
+    allowed_gap = if handed > 0 { (45 * handed + wanted + 1) / 50 } else { 0 }
+    promise_stands = days_early + days_ahead <= 7 and in_promise + allowed_gap > wanted
+    expect choice.is_promised == (total > wanted or promise_stands)
 
-    // It needs each of its flasks, and is only short if no idle flask would help.
+    // It needs each of its flasks, and only lacks a promise if no idle flask would help.
     expect choice.flasks.all(each => will_hold[each.flask_id] > 0)
     expect choice.flasks.all(each => total - will_hold[each.flask_id] <= wanted)
     idle = stock.filter(each => not taken.has(each.flask_id))
-    expect choice.is_covered() or idle.all(each => will_hold[each.flask_id] == 0)
+    expect choice.is_promised or idle.all(each => will_hold[each.flask_id] == 0)
 
-    promised = stock.filter(each => each.promised_to == choice.need.order_id)
-    if days_early + days_ahead <= 7 and promised.sum(each => will_hold[each.flask_id]) > wanted {
-      expect choice.is_covered() and choice.flasks.all(each => promised.has(each))
+    if promise_stands {
+      expect total > wanted or total == in_promise
+      expect choice.flasks.all(each => promised.has(each))
     }
   }
 

@@ -6,7 +6,7 @@ import ./access
 import ./calendar
 import ./choosing { Need, Stock }
 
-// A reservation is a promise if its order is covered. Otherwise a sooner order may take the flask.
+// Unless a reservation is a promise, a sooner order may take the flask.
 // Whether a promise is near enough to bind changes with the date, so each plan decides that.
 data Reservation is Row { flask_id: Int, order_id: Int, is_promised: Bool }
 
@@ -24,14 +24,14 @@ pub fn replan(edit tx: Tx) {
 
   // An order that has been handed 98% of its litres stays open, but isn't worth another flask.
   needs = tx.all<Need>("""
-    select id as order_id, litres - delivered as litres,
+    select id as order_id, litres - delivered as litres, delivered,
       greatest(needed_on, {today}::date) as day
     from {orders} where status = 'open' and delivered < litres * 0.98 order by id
     """)
 
   var planned = Set<Reservation>()
   for choice in choosing.plan(stock, needs, today) {
-    (order_id, is_promised) = (choice.need.order_id, choice.is_covered())
+    (order_id, is_promised) = (choice.need.order_id, choice.is_promised)
     for flask in choice.flasks {
       planned.add(Reservation { flask_id: flask.flask_id, order_id, is_promised })
     }

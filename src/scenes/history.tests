@@ -539,7 +539,9 @@ fn Run.check_orders(edit self, action: Action) {
     }
 
     if last.is_promised and not last.is_covered() and not held.is_covered() {
-      @reached.add(if held.is_promised { :promise_kept_with_a_gap } else { :promise_ended_by_a_wider_gap })
+      @reached.add(
+        if held.is_promised { :promise_kept_with_a_gap } else { :promise_ended_by_a_wider_gap }
+      )
     }
 
     if last.is_covered() and not held.is_covered() {
