@@ -66,4 +66,4 @@
 - A month's overdue list has the flasks that were due by its last day and not back by the end of it. It goes by the due days as they stood at its closing, so a later change adds no flask to a closed month's list, takes none off and alters no day on it. Being overdue costs nothing.
 - A group is never shown another's records, but three things are shared. Its order's flasks and shortfall depend on what others have ordered. Ids are numbered across the lab, so their gaps count the others' records. And its share of the plant loss gives away how much the others used in all, which with two groups is the other's use.
 - An idempotency key belongs to the account that sent it, whichever token that has. A repeat doesn't extend its 30 days, and a refused request doesn't use it up.
-- A flask, an order, a gas record and a plant loss have at most 100,000 litres, and a litre costs at most 10,000. A group that has 200 open orders can't place another.
+- A flask, an order, a gas record and a plant loss have at most 100,000 litres, and a litre costs at most 10,000. A group can't place an order while it has 200 or more open ones that have been handed less than 98% of their litres. A correction or an undo can still take it past 200.

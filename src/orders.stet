@@ -23,8 +23,8 @@ pub fn add_routes(edit router: http.Router<Bearer>) {
   router.change("POST /orders/:id/cancel", cancel_order)
 }
 
-// Each change plans for every open order, so no group may have too many.
-const max_open_orders = 200
+// Each change makes the whole plan again, so no group may have too many orders in it.
+const max_planned_orders = 200
 
 pub type Status = open | delivered | cancelled
 pub Status is Json
@@ -125,12 +125,17 @@ fn place_order(user: User, edit tx: Tx, new: NewOrder) -> Created<OrderView> {
   error.check(new.needed_on >= calendar.today(), "That day has passed.", code: "in_the_past")
 
   orders = access.orders(user)
-  open_orders = row.required(
-    tx.one<Int>("select count(*) from {orders} where group_id = {group_id} and status = 'open'")
+  planned = row.required(
+    tx.one<Int>(
+      "select count(*) from {orders} where group_id = {group_id} and {reservations.is_planned_for}"
+    )
   )
 
-  if open_orders >= max_open_orders {
-    fail error.conflict("The group has {open_orders} open orders.", code: "too_many_orders")
+  if planned >= max_planned_orders {
+    fail error.conflict(
+      "The group has {planned} open orders that need flasks.",
+      code: "too_many_orders",
+    )
   }
 
   id = row.required(tx.execute_one<Int>("""

@@ -10,6 +10,9 @@ import ./choosing { Need, Stock }
 // Whether a promise is near enough to bind changes with the date, so each plan decides that.
 data Reservation is Row { flask_id: Int, order_id: Int, is_promised: Bool }
 
+// An order that has been handed 98% of its litres stays open, but isn't worth another flask.
+pub const is_planned_for: Sql = "(status = 'open' and delivered < litres * 0.98)"
+
 // Call this after any change to a flask or an order, in the same transaction.
 pub fn replan(edit tx: Tx) {
   (orders, reservations) = access.for_planning()
@@ -22,11 +25,10 @@ pub fn replan(edit tx: Tx) {
     where flask.litres > 0
     """)
 
-  // An order that has been handed 98% of its litres stays open, but isn't worth another flask.
   needs = tx.all<Need>("""
     select id as order_id, litres - delivered as litres, delivered,
       greatest(needed_on, {today}::date) as day
-    from {orders} where status = 'open' and delivered < litres * 0.98 order by id
+    from {orders} where {is_planned_for} order by id
     """)
 
   var planned = Set<Reservation>()
