@@ -27,11 +27,14 @@ month_end = next_month_end.replace(day=1) - datetime.timedelta(days=1)
 month_start = month_end.replace(day=1)
 
 
-def call(server, path, body=None, status=(200, 201), method=None):
+def call(server, path, body=None, status=(200, 201), method=None, key=None):
+    headers = {"authorization": f"Bearer {TOKEN}", "content-type": "application/json"}
+    if key:
+        headers["idempotency-key"] = key
     request = urllib.request.Request(
         f"http://127.0.0.1:{PORTS[server % 2]}{path}",
         None if body is None else json.dumps(body, default=str).encode(),
-        {"authorization": f"Bearer {TOKEN}", "content-type": "application/json"},
+        headers,
         method=method,
     )
     try:
@@ -107,9 +110,19 @@ def run_month():
         return call(i, f"/deliveries/{handed[i]['id']}", {"due_on": day}, method="PATCH")
 
     at_once("due days", FLASKS, lambda i: set_due(i, month_end))
-    returned = at_once("returns", FLASKS - 10, lambda i: call(i, f"/flasks/{flasks[i]}/return", {
-        "litres": i, "returned_on": month_end,
-    }))
+    before = levels(), all_pages("/deliveries")
+    at_once("mistaken returns", FLASKS, lambda i: call(
+        i, f"/flasks/{flasks[i]}/return", {"litres": 99999}))
+    at_once("undone returns", FLASKS, lambda i: call(
+        i, f"/deliveries/{handed[i]['id']}/return", status=(204,), method="DELETE"))
+    assert (levels(), all_pages("/deliveries")) == before
+
+    def take_back(server, i):
+        leftover = {"litres": i, "returned_on": month_end}
+        return call(server, f"/flasks/{flasks[i]}/return", leftover, key=f"back {i}")
+
+    returned = at_once("returns", FLASKS - 10, lambda i: take_back(i, i))
+    assert at_once("repeats", FLASKS - 10, lambda i: take_back(i + 1, i)) == returned
     at_once("recoveries", GROUPS, lambda i: call(i, "/recoveries", {
         "group_id": groups[i], "litres": 100000, "recovered_on": month_end,
     }))
