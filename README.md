@@ -49,7 +49,7 @@ Send a token as `Authorization: Bearer …`. `ADMIN_TOKEN` is the first manager'
 | manager | `POST /groups` | `name` |
 | manager | `POST /accounts`, `GET /accounts` | `name`, `role` (member, technician, manager), and for a member `group_id` |
 | manager | `POST /accounts/:id/token`, `DELETE /accounts/:id/token` | Issues a token in place of the last, or revokes it. The admin's can only be changed by setting `ADMIN_TOKEN` |
-| anyone | `GET /healthz` | |
+| anyone | `GET /healthz` | Says that the server is up. It doesn't check the database |
 
 Litres and money have two decimal places. Days look like 2027-03-01, and months like 2027-03. A list gives up to 100 `items`, and a `next` to pass as `after`. A refusal has an `error`, and often a `code`.
 
