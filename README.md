@@ -129,12 +129,14 @@ The proofs cover the calculations. They don't cover the SQL that reads and saves
 - A closing saves the due day of each flask that was out at the month's end, and those can't be changed, deleted or added to. A delivery's own due day only changes while its flask is out, and is never before its handover.
 - A delivery can only be deleted while its flask is out and its handover's month is open. An order counts just the litres of the deliveries that it has.
 
-**Only tested,** by generated histories that are compared with a plain ledger (src/scenes/model.tests). In them flasks boil off, are refilled and go out again, orders are collected and cancelled, deliveries are corrected or undone, due days are changed, gas is deleted, events are dated back, and months are closed late or skipped. One test checks that the histories really reach such cases.
+**Only tested,** by generated histories that are compared with a plain ledger (src/scenes/model.tests). In them flasks boil off, are refilled and go out again, orders are collected and cancelled, deliveries are corrected, handovers and returns are undone, due days are changed, gas is deleted, events are dated back, and months are closed late or skipped. One test checks that the histories really reach such cases.
 - That a delivery starts from the level at handover, so that earlier evaporation is left out. That level is refused if it's above the forecast and wasn't remeasured. Another test draws flasks that wait in the store and come back untouched, and expects them to cost nothing.
 - That no correction makes a flask's level rise without a fill.
+- That a leftover can't be lowered so that the next handover is above its forecast, unless the correction says `remeasured`.
 - That the plan is given the right flasks, orders and days, is saved, and is made again after each change and as days pass. Each order's flasks and shortfall are checked after every action.
 - That an order gets no flask once it has been handed 98% of its litres, and is planned for again if it drops below.
 - That an undone handover is in no list or bill, carries no gas forward, and gives its flask and its order back what they had.
+- That an undone return leaves every level, bill and closed month as if it had never been entered.
 - That a closing is given every loss that it can credit, oldest first, and that `/creditable` lists those that are left.
 - Each flask's level, the most that's still out at a month's end, and the overdue list.
 - That `/deliveries` lists a flask as overdue exactly when it's out and its due day, as last set, has passed.
@@ -147,8 +149,9 @@ The proofs cover the calculations. They don't cover the SQL that reads and saves
 - What an older build's bills show, that their losses and the gas that they carried forward can be credited late, and that its months keep their overdue lists.
 - That an order that's more than 7 days off chooses as if it had been promised nothing, and that an older build's plan is made again as the server starts.
 - Which flask is chosen when several would do, and who gets a spare cent.
-- What an undo restores for a delivery from an older build.
+- What an undo restores for a delivery from an older build, and which of its returns can be undone.
+- That an order counts toward its group's limit of 200 only until it has been handed 98% of its litres.
 - That each route refuses a token that was revoked or replaced while the request was arriving.
-- Requests that race or are retried.
+- Requests that race or are retried. Every route's write is sent again, up to the last minute of its key's 30 days.
 
-test/busy_lab.py runs a month and its late gas through two copies of the built server. Each change to a flask or an order plans for all open orders again, which took about 20 ms with 1,000 flasks and 6,000 open orders. Orders that are more than a week off choose again each time, so a new order that moved 1,000 of them to other flasks took about 40 ms. A closing that gave each of 2,000 groups three late credits took under a second, and one that saved the due days of 1,800 flasks took 0.1 s.
+test/busy_lab.py runs a month and its late gas through two copies of the built server. Each change to a flask or an order plans for all open orders again, which took about 20 ms with 1,000 flasks and 6,000 open orders. Orders that are more than a week off choose again each time, so a new order that moved 1,000 of them to other flasks took about 40 ms. Beside 50,000 open orders that were all but filled, a new one took about 20 ms. A closing that gave each of 2,000 groups three late credits took under a second, and one that saved the due days of 1,800 flasks took 0.1 s.
