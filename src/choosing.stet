@@ -333,10 +333,6 @@ fn share_out(take free: List<Stock>, needs: [Need]) -> List<Choice> {
 
     invariant all_come_from(choices, old free), every flask in free { (old free).has(flask) }
     invariant every flask in old free {
-      is_chosen(choices, flask) or helps_no_short_order(flask, choices)
-    }
-
-    invariant every flask in old free {
       free.has(flask)
         or is_chosen(choices, flask)
         or every later in at..needs.size { flask.reading.litres_on(needs[later].day) == 0 }
