@@ -1,9 +1,5 @@
 # Notes
 
-## Open questions
-1. **Should an order keep a promised flask once its handovers alone reach 98%?** An order for 100 is promised two flasks of 99.5, and is handed the first. The rule for promises says that it keeps any flask that it isn't fully covered without. The older rule, and the answer to the second review's question 5, say that it gives up the second. It does give it up, since it would otherwise hold a whole flask from a sooner order for half a litre.
-2. **Should rule 17 cover handovers from the first build?** Those don't record which leftover they followed, so lowering that leftover isn't checked against them at all. That's the answer to the first review's question 6, and it's the one gap in the rule.
-
 ## Rules that must always hold
 1. We never pay for helium that evaporated before the flask was handed to us.
 2. A month's credits, on time and late together, never exceed the helium that we took and didn't return as liquid in it, or its helium charge.
@@ -21,7 +17,7 @@
 14. Our list of deliveries shows a flask as overdue exactly when it's still out and its due day, as last set, has passed.
 15. Changing a due day changes no flask's level, no order, and no amount that we pay.
 16. A write that's sent again under its key within 30 days is done once, apart from issuing a token.
-17. Lowering an earlier leftover never leaves us billed from above the forecast, unless a technician vouched for our level.
+17. Lowering an earlier leftover never leaves us billed from above the forecast, unless a technician vouched for our level, or our handover didn't record the level before it.
 18. An undone return costs no group anything, and changes no closed month.
 
 ## Other rules
@@ -31,7 +27,7 @@
 - Each order chooses in turn, and flasks aren't swapped to cover more orders. So today's order can take a flask that boils off slowly, and leave next week's short with one that boils off fast.
 - An order gets whole flasks: the emptiest one that's enough, or else the fullest and then the same again for the rest. So a group may get more than it ordered, and pays only for what it doesn't return.
 - An order stays open until the levels measured at its handovers reach its litres, however small the gap. The group can cancel the rest. A handover before the order's day counts in full, whatever boils off by then.
-- Once an order's handovers reach 98% of its litres, without rounding, no flask is chosen for it, so it isn't "short" in rule 10's sense. It still shows what it lacks as its shortfall, and a technician can still hand it a flask. Below 98%, it's planned for all that it lacks, unless it keeps a promise with a gap. Before any handover, 98% isn't enough, so an order for 100 holds two flasks of 99.5.
+- Once an order's handovers reach 98% of its litres, without rounding, it gives up its other flasks and none is chosen for it, so it isn't "short" in rule 10's sense. It still shows what it lacks as its shortfall, and a technician can still hand it a flask. Below 98%, it's planned for all that it lacks, unless it keeps a promise with a gap. Before any handover, 98% isn't enough, so an order for 100 holds two flasks of 99.5.
 - An order can't be for a past day. One that isn't collected never lapses, and its flasks are chosen for today. That's looked at again each hour.
 - A flask that's set aside for one order goes to another only if the technician sends `reassign`, however far off the first order is. The first order then gets other flasks, or is short.
 - A handover above the level that's forecast for its day gets `above_forecast`, unless it says `remeasured`. A correction of a handover isn't held to the forecast.

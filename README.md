@@ -1,6 +1,6 @@
 # Liquid Helium Orders
 
-An HTTP service on Postgres for a cryogenics lab. Physics groups order liquid helium, and the service sets aside flasks that will still hold enough on the day. Technicians record fills, handovers, returns and recovered gas. A manager closes each month, which gives the bills and a list of overdue flasks. NOTES.md has the open questions and the finer rules.
+An HTTP service on Postgres for a cryogenics lab. Physics groups order liquid helium, and the service sets aside flasks that will still hold enough on the day. Technicians record fills, handovers, returns and recovered gas. A manager closes each month, which gives the bills and a list of overdue flasks. NOTES.md has the finer rules.
 
 ## Running it
     stet build
