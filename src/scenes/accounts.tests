@@ -1,7 +1,9 @@
 import keys
 import tasks
 import server/scenarios { anonymous, served_routes, wait }
-import ./lab { add_group, add_manager, add_member, add_technician, admin, with_server, with_token }
+import ./lab {
+  add_group, add_manager, add_member, add_technician, admin, outcome, with_server, with_token,
+}
 
 with scenarios, keys.Keys, keys.KeyChecks = lab.fake_keys()
 
@@ -78,7 +80,7 @@ test "no route serves a request whose token ended while its body was arriving" {
 test "revoking the admin's token is refused, since only the setting can change it" {
   with_server(() => {
     refusal = add_manager("mia").delete("/accounts/1/token")
-    expect refusal.status() == 409 and refusal.text_at("code") == "token_is_setting"
+    expect outcome(refusal) == "409 token_is_setting"
     expect admin().get("/accounts").status() == 200
   })
 }

@@ -7,7 +7,7 @@ import server/test_db
 import ../database { Migrations }
 import ../main
 import ./lab {
-  add_group, admin, close, deliver, labels, measured, overdue, recover, set_due, skip_days,
+  add_group, admin, close, deliver, labels, measured, outcome, overdue, recover, set_due, skip_days,
   take_back, undo, undo_return, with_server, with_token,
 }
 import ./past
@@ -392,25 +392,24 @@ test "the oldest build's return is undone only if its records show no later fill
     """
 
   expected = [
-    "undone",            // It was never filled.
-    "undone",            // It was filled on the day that it went out.
-    "flask_used_since",  // All three were on one day. Once corrected, it looks just like the last.
-    "flask_used_since",  // It was filled to its leftover on the day that it came back.
-    "flask_used_since",  // So was this one, which also went out that day.
-    "flask_used_since",  // All three were on one day, and it has the fill's level.
-    "flask_used_since",  // All three were on one day, at one level.
+    "204",  // It was never filled.
+    "204",  // It was filled on the day that it went out.
+    // All three were on one day. Once corrected, it looks just like the last.
+    "409 flask_used_since",
+    "409 flask_used_since",  // It was filled to its leftover on the day that it came back.
+    "409 flask_used_since",  // So was this one, which also went out that day.
+    "409 flask_used_since",  // All three were on one day, and it has the fill's level.
+    "409 flask_used_since",  // All three were on one day, at one level.
   ]
 
   is_corrected_first = each(false, true)
   test_db.run(main.main, Migrations.steps[..17], inserts: [rows], () => {
-    for at, outcome in expected {
+    for at, answer in expected {
       if is_corrected_first {
         expect admin().patch("/deliveries/{at + 1}", `{"litres_back":30}`).status() == 200
       }
 
-      reply = undo_return(at + 1)
-      found = if reply.status() == 204 { "undone" } else { reply.text_at("code") }
-      expect (at + 1, found) == (at + 1, Text(outcome))
+      expect (at + 1, outcome(undo_return(at + 1))) == (at + 1, Text(answer))
     }
   })
 }

@@ -5,8 +5,8 @@ import time
 import server/scenarios { move_clock }
 import ../units { Volume }
 import ./lab {
-  add_flask, add_group, add_member, admin, close, deliver, fill, hand_over, labels, order, preview,
-  skip_days, take_back, undo, with_server,
+  add_flask, add_group, add_member, admin, close, deliver, fill, hand_over, labels, order, outcome,
+  preview, skip_days, take_back, undo, with_server,
 }
 
 with scenarios, keys.Keys, keys.KeyChecks = lab.fake_keys()
@@ -197,7 +197,7 @@ test "a level that's copied from an old tag doesn't bill a group for evaporation
     before = state.map(path => admin().get(path).body)
     for litres in [Volume(110), 90.01] {
       refusal = hand_over(1, 1, litres)
-      expect refusal.status() == 409 and refusal.text_at("code") == "above_forecast"
+      expect outcome(refusal) == "409 above_forecast"
       expect refusal.text_at("error").contains("90.00")
     }
 
@@ -219,18 +219,18 @@ fn with_stale_flask(scene: fn()) {
 }
 
 test "a handover is held to its own day's forecast, unless the flask was remeasured" {
-  (fields, outcome) = each(
-    (`"litres":95.01,"handed_on":"2027-03-16"`, "above_forecast"),
-    (`"litres":95,"handed_on":"2027-03-16"`, "accepted"),
-    (`"litres":93,"remeasured":false`, "above_forecast"),
-    (`"litres":93,"remeasured":true`, "accepted"),
-    (`"litres":110.01`, "level_rose"),
-    (`"litres":110.01,"remeasured":true`, "level_rose"),
+  (fields, expected) = each(
+    (`"litres":95.01,"handed_on":"2027-03-16"`, "409 above_forecast"),
+    (`"litres":95,"handed_on":"2027-03-16"`, "201"),
+    (`"litres":93,"remeasured":false`, "409 above_forecast"),
+    (`"litres":93,"remeasured":true`, "201"),
+    (`"litres":110.01`, "409 level_rose"),
+    (`"litres":110.01,"remeasured":true`, "409 level_rose"),
   )
 
   with_stale_flask(() => {
     reply = admin().post("/flasks/1/handover", `{"order_id":1,` + fields + `}`)
-    expect outcome == if reply.status() == 201 { "accepted" } else { reply.text_at("code") }
+    expect outcome(reply) == expected
   })
 }
 
@@ -311,7 +311,7 @@ test "a lower leftover can't leave the next handover above its forecast" {
     before = state.map(path => admin().get(path).body)
     for (litres, forecast) in [("60", "40.00"), ("79.99", "59.99")] {
       refusal = admin().patch("/deliveries/1", `{"litres_back":` + litres + `}`)
-      expect refusal.status() == 409 and refusal.text_at("code") == "above_forecast"
+      expect outcome(refusal) == "409 above_forecast"
       expect refusal.contains("delivery 2") and refusal.contains(forecast)
     }
 
@@ -327,16 +327,16 @@ test "a lower leftover can't leave the next handover above its forecast" {
 
 test "remeasured vouches for the next handover, for that correction alone" {
   with_leftover_passed_on(() => {
-    for (body, outcome) in [
-      (`{"litres_back":59,"remeasured":true}`, "level_rose"),
-      (`{"litres_back":60,"remeasured":false}`, "above_forecast"),
-      (`{"litres_back":60,"remeasured":true}`, "accepted"),
-      (`{"litres_back":60,"litres_out":99}`, "accepted"),
-      (`{"litres_back":70}`, "accepted"),
-      (`{"litres_back":69}`, "above_forecast"),
+    for (body, expected) in [
+      (`{"litres_back":59,"remeasured":true}`, "409 level_rose"),
+      (`{"litres_back":60,"remeasured":false}`, "409 above_forecast"),
+      (`{"litres_back":60,"remeasured":true}`, "200"),
+      (`{"litres_back":60,"litres_out":99}`, "200"),
+      (`{"litres_back":70}`, "200"),
+      (`{"litres_back":69}`, "409 above_forecast"),
     ] {
       reply = admin().patch("/deliveries/1", body)
-      expect outcome == if reply.status() == 200 { "accepted" } else { reply.text_at("code") }
+      expect outcome(reply) == expected
     }
 
     expect admin().get("/deliveries").json_at("items.1.litres_out") == "60.00"

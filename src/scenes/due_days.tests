@@ -5,7 +5,7 @@ import tasks
 import server/scenarios { Reply, TestClient, move_clock }
 import ./lab {
   add_flask, add_group, add_member, add_technician, admin, close, deliver, labels, measured, order,
-  overdue, preview, set_due, take_back, with_server,
+  outcome, overdue, preview, set_due, take_back, with_server,
 }
 
 with scenarios, keys.Keys, keys.KeyChecks = lab.fake_keys()
@@ -23,7 +23,6 @@ fn lend_on(day: Str) -> TestClient {
 }
 
 fn patch(body: Str) -> Reply { admin().patch("/deliveries/1", body) }
-fn refusal(reply: Reply) -> Text { "{reply.status()} {reply.text_at("code")}" }
 
 fn due_days(client: TestClient, status: Str) -> List<Text> {
   page = client.get("/deliveries?status={status}")
@@ -67,7 +66,7 @@ test "a due day can be any day from the handover's on" {
     expect set_due(1, "2027-03-01").status() == 200 and due_days(ann, "overdue").is_empty()
     expect set_due(1, "2027-02-28").status() == 200 and due_days(ann, "overdue") == ["2027-02-28"]
     for _ in 0..2 { expect set_due(1, "2027-02-24").status() == 200 }
-    expect refusal(set_due(1, "2027-02-23")) == "400 due_too_soon"
+    expect outcome(set_due(1, "2027-02-23")) == "400 due_too_soon"
     expect due_days(ann, "overdue") == ["2027-02-24"]
   })
 }
@@ -77,9 +76,9 @@ test "a due day and a correction are made together, or not at all" {
     ann = lend_on("2027-03-01")
     both = patch(`{"litres_out":95,"due_on":"2027-03-31"}`)
     expect both.json_at("litres_out") == "95.00" and both.text_at("due_on") == "2027-03-31"
-    expect refusal(patch(`{"litres_out":101,"due_on":"2027-04-10"}`)) == "400 over_capacity"
-    expect refusal(patch(`{"litres_out":90,"due_on":"2027-02-28"}`)) == "400 due_too_soon"
-    expect refusal(patch(`{"litres_back":5,"due_on":"2027-04-10"}`)) == "409 flask_out"
+    expect outcome(patch(`{"litres_out":101,"due_on":"2027-04-10"}`)) == "400 over_capacity"
+    expect outcome(patch(`{"litres_out":90,"due_on":"2027-02-28"}`)) == "400 due_too_soon"
+    expect outcome(patch(`{"litres_back":5,"due_on":"2027-04-10"}`)) == "409 flask_out"
     expect ann.get("/deliveries").json_at("items.0") == both.body
     expect measured(1) == "95.00 on 2027-03-01"
     expect ann.get("/orders/1").json_at("delivered") == "95.00"
@@ -91,15 +90,15 @@ test "a due day can't be sent once the flask is back, whether or not it has been
   with_server(() => {
     ann = lend_on("2027-02-24")
     returned = take_back(1, 40)
-    expect refusal(set_due(1, returned.text_at("due_on"))) == "409 already_returned"
-    expect refusal(patch(`{"litres_back":30,"due_on":"2027-03-02"}`)) == "409 already_returned"
+    expect outcome(set_due(1, returned.text_at("due_on"))) == "409 already_returned"
+    expect outcome(patch(`{"litres_back":30,"due_on":"2027-03-02"}`)) == "409 already_returned"
     expect ann.get("/deliveries").json_at("items.0") == returned.body
     expect patch(`{"litres_back":30}`).json_at("litres_back") == "30.00"
 
     move_clock(24h * 31)
     expect close("2027-03").status() == 201
-    expect refusal(set_due(1, "2027-04-02")) == "409 already_returned"
-    expect refusal(set_due(1, "2027-02-23")) == "409 already_returned"
+    expect outcome(set_due(1, "2027-04-02")) == "409 already_returned"
+    expect outcome(set_due(1, "2027-02-23")) == "409 already_returned"
   })
 }
 

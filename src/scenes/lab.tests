@@ -1,6 +1,6 @@
 // What the scenes share. They run the real server beside an empty database, on a simulated network
 // and a clock that starts on 2027-03-01.
-import json
+import json { Json }
 import keys { FakeKeys }
 import time
 import server/db { Schema }
@@ -46,6 +46,14 @@ pub fn add_technician(name: Str) -> TestClient {
 pub fn add_manager(name: Str) -> TestClient {
   add_account(name, json.object().put("name", name).put("role", "manager").finish())
 }
+
+// Returns the status, and a refusal's code if it has one, as in "201" or "409 flask_out".
+pub fn outcome(reply: Reply) -> Text {
+  refusal = json.try_decode<Refusal>(reply.body) else return "{reply.status()}"
+  "{reply.status()} {refusal.code}"
+}
+
+data Refusal is Json { code: Text }
 
 // Time passes quickest while the server is off.
 pub fn skip_days(days: Int) {

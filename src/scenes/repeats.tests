@@ -2,8 +2,8 @@
 import keys
 import server/scenarios { Reply, TestClient, move_clock, served_routes }
 import ./lab {
-  add_group, add_member, add_technician, admin, deliver, hand_over, order, preview, skip_days,
-  take_back, with_server, with_token,
+  add_group, add_member, add_technician, admin, deliver, hand_over, order, outcome, preview,
+  skip_days, take_back, with_server, with_token,
 }
 
 with scenarios, keys.Keys, keys.KeyChecks = lab.fake_keys()
@@ -20,7 +20,7 @@ test "gas that's sent again after a day, or after 29 and a restart, is recorded 
     move_clock(25h)
     expect meter.post("/recoveries", gas).body == first.body
     other = meter.post("/recoveries", gas.replace("40", "41"))
-    expect other.status() == 409 and other.text_at("code") == "key_reused"
+    expect outcome(other) == "409 key_reused"
 
     skip_days(28)
     last = meter.post("/recoveries", gas)

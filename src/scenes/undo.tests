@@ -4,7 +4,7 @@ import tasks
 import server/scenarios { move_clock }
 import ./lab {
   add_flask, add_group, add_member, add_technician, admin, close, deliver, hand_over, labels,
-  measured, order, preview, recover, take_back, undo, with_server,
+  measured, order, outcome, preview, recover, take_back, undo, with_server,
 }
 
 with scenarios, keys.Keys, keys.KeyChecks = lab.fake_keys()
@@ -34,7 +34,7 @@ test "an undo goes back to the last leftover as it's been corrected, and it can 
     _ = (order(ann, 100, "2027-03-01"), hand_over(a, 1, 100), take_back(a, 40))
     move_clock(24h)
     _ = (order(bo, 39, "2027-03-02"), hand_over(a, 2, 39))
-    expect undo(1).status() == 409 and undo(1).text_at("code") == "already_returned"
+    expect outcome(undo(1)) == "409 already_returned"
     expect admin().patch("/deliveries/1", `{"litres_back":45}`).status() == 200
     expect undo(2).status() == 204 and measured(a) == "45.00 on 2027-03-01"
     expect admin().patch("/deliveries/1", `{"litres_back":30}`).status() == 200
@@ -49,7 +49,7 @@ test "a handover in a closed month can't be undone" {
     move_clock(24h * 31)
     march = close("2027-03")
     expect march.int_at("overdue.0.flask_id") == a
-    expect undo(1).status() == 409 and undo(1).text_at("code") == "month_closed"
+    expect outcome(undo(1)) == "409 month_closed"
     _ = take_back(b, 0)
     expect undo(2).text_at("code") == "already_returned"
     expect admin().get("/months/2027-03").body == march.body
@@ -101,8 +101,8 @@ test "of an undo and another change to its delivery at once, one comes first" {
 
     level = admin().get("/flasks/1").json_at("litres")
     delivered = ann.get("/orders/1").json_at("delivered")
-    outcome = "{undone.status()} {other.status()} {level} {delivered}"
-    expect outcome == undo_first or outcome == undo_second
+    found = "{undone.status()} {other.status()} {level} {delivered}"
+    expect found == undo_first or found == undo_second
   })
 }
 

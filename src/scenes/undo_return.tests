@@ -4,17 +4,11 @@ import tasks
 import server/scenarios
 import ./lab {
   add_flask, add_group, add_member, add_technician, admin, close, deliver, fill, hand_over, labels,
-  measured, order, overdue, preview, set_due, take_back, undo, undo_return, with_server,
+  measured, order, outcome, overdue, preview, set_due, take_back, undo, undo_return, with_server,
 }
 import ./past
 
 with scenarios, keys.Keys, keys.KeyChecks = lab.fake_keys()
-
-// Returns the status, and a refusal's code.
-fn try_undo(delivery_id: Int) -> Text {
-  reply = undo_return(delivery_id)
-  if reply.status() == 409 { "409 {reply.text_at("code")}" } else { "{reply.status()}" }
-}
 
 test "a technician undoes a return, and the flask is out and overdue again" {
   with_server(() => {
@@ -32,7 +26,7 @@ test "a technician undoes a return, and the flask is out and overdue again" {
     expect bo.get("/orders/2").json_at("shortfall") == "40.00"
     expect preview("2027-03").int_at("bills.size") == 0
     expect admin().get("/months/2027-02").body == february.body
-    expect try_undo(1) == "409 flask_out" and try_undo(2) == "404"
+    expect outcome(undo_return(1)) == "409 flask_out" and outcome(undo_return(2)) == "404"
   })
 }
 
@@ -47,30 +41,32 @@ fn with_return(scene: fn()) {
 
 test "a return can be entered again for its real day, and is final once it's billed" {
   with_return(() => {
-    expect try_undo(1) == "204"
+    expect outcome(undo_return(1)) == "204"
     _ = admin().post("/flasks/1/return", `{"litres":40,"returned_on":"2027-02-10"}`)
     february = close("2027-02")
     expect february.json_at("bills.0.total") == "1800.00" and overdue(february).is_empty()
-    expect try_undo(1) == "409 month_closed"
+    expect outcome(undo_return(1)) == "409 month_closed"
     _ = fill(1, 100)
-    expect try_undo(1) == "409 month_closed"
+    expect outcome(undo_return(1)) == "409 month_closed"
   })
 }
 
 test "a later handover keeps a return from being undone, until it's undone too" {
   with_return(() => {
     _ = hand_over(1, 2, 40)
-    expect try_undo(1) == "409 flask_used_since"
+    expect outcome(undo_return(1)) == "409 flask_used_since"
     _ = take_back(1, 40)
-    expect try_undo(1) == "409 flask_used_since"
-    expect try_undo(2) == "204" and undo(2).status() == 204 and try_undo(1) == "204"
+    expect outcome(undo_return(1)) == "409 flask_used_since"
+    expect outcome(undo_return(2)) == "204"
+      and undo(2).status() == 204
+      and outcome(undo_return(1)) == "204"
   })
 }
 
 test "a later fill keeps a return from being undone, even at the leftover's level" {
   with_return(() => {
     _ = fill(1, 40)
-    expect try_undo(1) == "409 flask_used_since"
+    expect outcome(undo_return(1)) == "409 flask_used_since"
   })
 }
 
@@ -78,7 +74,7 @@ test "a fill before the handover doesn't, even on the same day and at the same l
   with_server(() => {
     (ann, a) = (add_member("ann", add_group("Optics")), add_flask("A", 0))
     _ = (fill(a, 100), order(ann, 100, "2027-03-01"), hand_over(a, 1, 100), take_back(a, 100))
-    expect try_undo(1) == "204"
+    expect outcome(undo_return(1)) == "204"
   })
 }
 
@@ -87,7 +83,7 @@ test "an undone return leaves the handover as corrected, and the due day as last
     a = deliver(add_group("Optics"), "A", 100)
     _ = (set_due(1, "2027-05-01"), take_back(a, 40))
     _ = admin().patch("/deliveries/1", `{"litres_out":90}`)
-    expect try_undo(1) == "204" and measured(a) == "90.00 on 2027-03-01"
+    expect outcome(undo_return(1)) == "204" and measured(a) == "90.00 on 2027-03-01"
     expect admin().get("/deliveries?status=out").text_at("items.0.due_on") == "2027-05-01"
 
     _ = admin().patch("/deliveries/1", `{"litres_out":30}`)
@@ -109,8 +105,8 @@ test "of an undone return and another use of its flask at once, one comes first"
       tasks.all(() => undo_return(1), () => admin().call(method, path, body))
     })
 
-    outcome = "{undone.status()} {other.status()} {admin().get("/flasks/1").json_at("litres")}"
-    expect outcome == undo_first or outcome == undo_second
+    found = "{undone.status()} {other.status()} {admin().get("/flasks/1").json_at("litres")}"
+    expect found == undo_first or found == undo_second
   })
 }
 
@@ -118,7 +114,7 @@ test "an undone return that races with the closing is either left out of the bil
   with_server(() => {
     past.use_up(add_group("Optics"), "2027-02", 100)
     (closed, undone) =
-      simulate(only: [], () => tasks.all(() => close("2027-02"), () => try_undo(1)))
+      simulate(only: [], () => tasks.all(() => close("2027-02"), () => outcome(undo_return(1))))
     expect (undone, closed.json_at("total"), overdue(closed).size) is ("204", "0.00", 1)
       | ("409 month_closed", "3000.00", 0)
     expect admin().get("/months/2027-02").body == closed.body
