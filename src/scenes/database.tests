@@ -8,7 +8,7 @@ import ../database { Migrations }
 import ../main
 import ./lab {
   add_group, admin, close, deliver, labels, measured, outcome, overdue, recover, set_due, skip_days,
-  take_back, undo, undo_return, with_server, with_token,
+  take_back, undo_handover, undo_return, with_server, with_token,
 }
 import ./past
 
@@ -359,7 +359,7 @@ test "undoing an older build's handover finds the flask's last measurement, wher
     }
 
     for at, level in expected {
-      expect undo(101 + at).status() == 204
+      expect undo_handover(101 + at).status() == 204
       expect (at + 1, measured(at + 1)) == (at + 1, Text(level))
     }
 

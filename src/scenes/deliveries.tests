@@ -6,7 +6,7 @@ import server/scenarios { move_clock }
 import ../units { Volume }
 import ./lab {
   add_flask, add_group, add_member, admin, close, deliver, fill, hand_over, labels, order, outcome,
-  preview, skip_days, take_back, undo, with_server,
+  preview, skip_days, take_back, undo_handover, with_server,
 }
 
 with scenarios, keys.Keys, keys.KeyChecks = lab.fake_keys()
@@ -351,7 +351,7 @@ test "a leftover isn't held to a handover that followed a fill" {
 
 test "the next handover is checked at the present boil-off rate, even if it was remeasured" {
   with_leftover_passed_on(() => {
-    _ = undo(2)
+    _ = undo_handover(2)
     remeasured = `{"order_id":2,"litres":65,"remeasured":true}`
     expect admin().post("/flasks/1/handover", remeasured).status() == 201
     expect admin().patch("/deliveries/1", `{"litres_back":75}`).text_at("code") == "above_forecast"

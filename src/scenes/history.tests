@@ -41,8 +41,8 @@ pub type Action =
   | set_due(loan: Pick, from_today: DaysOff)
   | set_any_due(loan: Pick, from_today: DaysOff)
   // This undoes a handover whose flask is still out, and the next tries any.
-  | undo(Pick)
-  | undo_any(Pick)
+  | undo_handover(Pick)
+  | undo_any_handover(Pick)
   | undo_return(Pick)
   // This enters a return for a flask that's still with its group, and then undoes it.
   | return_by_mistake(loan: Pick, left: Percent)
@@ -92,11 +92,11 @@ pub type Case =
   | order_reopened
   | order_nearly_delivered
   | planned_for_just_under_98_percent
-  | undone_to_fill
-  | undone_to_leftover
-  | undo_reopened_order
-  | undo_refused_once_returned
-  | undo_refused_in_closed_month
+  | handover_undone_to_fill
+  | handover_undone_to_leftover
+  | undone_handover_reopened_order
+  | handover_kept_once_returned
+  | handover_kept_in_closed_month
   | return_undone
   | return_undone_after_a_closing
   | return_kept_once_billed
@@ -191,8 +191,8 @@ fn Run.act(edit self, action: Action) {
     :set_any_due(loan, days) => {
       @set_due(pick_recent(@ledger.loans, loan) else return, plus(today(), days))
     }
-    :undo(loan) => @undo(pick(@ledger.open_loans(), loan) else return)
-    :undo_any(loan) => @undo(pick_recent(@ledger.loans, loan) else return)
+    :undo_handover(loan) => @undo_handover(pick(@ledger.open_loans(), loan) else return)
+    :undo_any_handover(loan) => @undo_handover(pick_recent(@ledger.loans, loan) else return)
     :undo_return(loan) => @undo_return(pick_recent(@ledger.loans, loan) else return)
     :return_by_mistake(loan, left) => {
       @return_by_mistake(pick(@ledger.open_loans(), loan) else return, left)
@@ -451,7 +451,7 @@ fn Run.check_overdue(self) {
     == @ledger.open_loans().filter(loan => loan.due_on < today())
 }
 
-fn Run.undo(edit self, loan: Loan) {
+fn Run.undo_handover(edit self, loan: Loan) {
   reply = admin().delete("/deliveries/{loan.id}")
   is_back = loan.returned_on is not none
   objections: List<Objection> = [
@@ -460,16 +460,21 @@ fn Run.undo(edit self, loan: Loan) {
   ]
 
   if not @is_accepted(reply, objections) {
-    @reached.add(if is_back { :undo_refused_once_returned } else { :undo_refused_in_closed_month })
+    @reached.add(
+      if is_back { :handover_kept_once_returned } else { :handover_kept_in_closed_month }
+    )
     return
   }
 
   order = @ledger.order(loan.order_id)
   was_delivered = @ledger.status(order) == "delivered"
-  @ledger.undo(loan)
-  if was_delivered and @ledger.status(order) == "open" { @reached.add(:undo_reopened_order) }
+  @ledger.undo_handover(loan)
+  if was_delivered and @ledger.status(order) == "open" {
+    @reached.add(:undone_handover_reopened_order)
+  }
+
   is_leftover = @ledger.measurements.last()?.loan_id is not none
-  @reached.add(if is_leftover { :undone_to_leftover } else { :undone_to_fill })
+  @reached.add(if is_leftover { :handover_undone_to_leftover } else { :handover_undone_to_fill })
 }
 
 fn Run.undo_return(edit self, loan: Loan) {

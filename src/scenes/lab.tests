@@ -97,7 +97,7 @@ pub fn set_due(delivery_id: Int, day: Str) -> Reply {
   admin().patch("/deliveries/{delivery_id}", json.object().put("due_on", day).finish())
 }
 
-pub fn undo(delivery_id: Int) -> Reply { admin().delete("/deliveries/{delivery_id}") }
+pub fn undo_handover(delivery_id: Int) -> Reply { admin().delete("/deliveries/{delivery_id}") }
 
 pub fn undo_return(delivery_id: Int) -> Reply { admin().delete("/deliveries/{delivery_id}/return") }
 

@@ -172,7 +172,7 @@ pub fn Ledger.replace_loan(edit self, new: Loan) {
 }
 
 // Strikes out the loan and its measurements, as if they had never been written down.
-pub fn Ledger.undo(edit self, loan: Loan) {
+pub fn Ledger.undo_handover(edit self, loan: Loan) {
   litres = @level_before(loan)
   @loans.retain(each => each.id != loan.id)
   @measurements.retain(each => each.loan_id != loan.id)

@@ -81,7 +81,7 @@ fn rare_actions(step: Int) -> List<Action> {
     2 => [if turn % 3 == 0 { :set_any_due(turn, 0) } else { :set_due(turn, -(turn * 7 % 41)) }]
     3 => [:return_by_mistake(turn, step * 7 % 101)]
     4 => [:hand_over(turn, 0, too_high[turn % 3], turn % 2 == 0, 0)]
-    5 => [if turn % 3 == 0 { :undo_any(turn) } else { :undo(turn) }]
+    5 => [if turn % 3 == 0 { :undo_any_handover(turn) } else { :undo_handover(turn) }]
     6 => [:undo_return(turn)]
     7 => [:correct_to_nearly_all(turn, false), :correct_to_nearly_all(turn, true)]
     9 => [:correct_earlier(turn, step * 7 % 101, turn % 3 == 0)]

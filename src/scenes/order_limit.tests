@@ -9,7 +9,7 @@ import ../database { Migrations }
 import ../main
 import ../units { Volume }
 import ./lab {
-  add_flask, add_group, add_member, admin, hand_over, order, take_back, undo, with_server,
+  add_flask, add_group, add_member, admin, hand_over, order, take_back, undo_handover, with_server,
 }
 
 with scenarios, keys.Keys, keys.KeyChecks = lab.fake_keys()
@@ -65,7 +65,7 @@ test "a group has room for just 200 orders that still need a flask" (orders: [Pl
         body = json.object().put("order_id", id).put("litres", handed).put("reassign", true)
         delivery_id =
           admin().post("/flasks/{add_flask("{at}", handed)}/handover", body.finish()).int_at("id")
-        if placed.then is :undone { expect undo(delivery_id).status() == 204 }
+        if placed.then is :undone { expect undo_handover(delivery_id).status() == 204 }
       }
 
       if placed.then is :cancelled {

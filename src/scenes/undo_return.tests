@@ -4,7 +4,8 @@ import tasks
 import server/scenarios
 import ./lab {
   add_flask, add_group, add_member, add_technician, admin, close, deliver, fill, hand_over, labels,
-  measured, order, outcome, overdue, preview, set_due, take_back, undo, undo_return, with_server,
+  measured, order, outcome, overdue, preview, set_due, take_back, undo_handover, undo_return,
+  with_server,
 }
 import ./past
 
@@ -58,7 +59,7 @@ test "a later handover keeps a return from being undone, until it's undone too" 
     _ = take_back(1, 40)
     expect outcome(undo_return(1)) == "409 flask_used_since"
     expect outcome(undo_return(2)) == "204"
-      and undo(2).status() == 204
+      and undo_handover(2).status() == 204
       and outcome(undo_return(1)) == "204"
   })
 }
