@@ -1,5 +1,4 @@
 // These find each route by themselves, including any that's added later.
-import json
 import keys
 import server/access_test { Customer }
 import server/request_search
@@ -10,7 +9,7 @@ import ./lab {
   add_flask, add_group, add_member, add_technician, admin, close, deliver, fill, hand_over, order,
   recover, set_due, take_back, with_server,
 }
-import ./past
+import ./past { use_up_in }
 
 with scenarios, keys.Keys, keys.KeyChecks = lab.fake_keys()
 
@@ -32,8 +31,7 @@ fn set_up_group(name: Str) -> Customer {
 
   // Each group has a bill, from a past month of its own.
   month = "2001-0{2 * group_id - 1}"
-  gas = json.object().put("group_id", group_id).put("litres", 7).put("recovered_on", "{month}-15")
-  _ = (admin().post("/recoveries", gas.finish()), close(month))
+  _ = (recover(group_id, 7, on: "{month}-15"), close(month))
   _ = admin().get("/months/2027-03/preview?recovered_price=4&lost_price=30&plant_loss_litres=1")
 
   Customer {
@@ -74,7 +72,7 @@ fn set_up_with_stock(name: Str) -> Customer {
   // Each group loses helium in the month after its first bill.
   group_id = group.people[0].get("/groups").int_at("items.0.id")
   month = "2001-0{2 * group_id}"
-  past.use_up(group_id, month, 9)
+  use_up_in(month, group_id, 9)
   _ = close(month)
   group
 }

@@ -10,7 +10,7 @@ import ./lab {
   add_group, admin, close, deliver, labels, measured, outcome, overdue, recover, set_due, skip_days,
   take_back, undo_handover, undo_return, with_server, with_token,
 }
-import ./past
+import ./past { recover_in, use_up_in }
 
 with scenarios, keys.Keys, keys.KeyChecks = lab.fake_keys()
 
@@ -185,13 +185,13 @@ test "the database refuses a late credit that doesn't agree with its bill or its
   with_server(() => {
     _ = add_group("Optics")
     for month in ["2026-01", "2026-02"] {
-      past.use_up(1, month, 10)
+      use_up_in(month, 1, 10)
       _ = close(month)
     }
 
-    past.recover(1, "2026-03", 1)
+    recover_in("2026-03", 1, 1)
     _ = close("2026-03")
-    past.recover(1, "2026-05", 11)
+    recover_in("2026-05", 1, 11)
 
     broken: List<(Str, Sql)> = [
       ("late_credit_is_final", "update late_credit set lost_in = '2026-02'"),

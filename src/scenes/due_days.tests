@@ -1,5 +1,4 @@
 // Changing a flask's due day.
-import json
 import keys
 import tasks
 import server/scenarios { Reply, TestClient, move_clock }
@@ -10,16 +9,10 @@ import ./lab {
 
 with scenarios, keys.Keys, keys.KeyChecks = lab.fake_keys()
 
-// Fills flask A on that day, and hands its 100 litres to order 1, as delivery 1. Returns a member
-// of the group.
-fn lend_on(day: Str) -> TestClient {
-  ann = add_member("ann", add_group("Optics"))
-  flask = json.object().put("label", "A").put("capacity", 100).put("boil_off_per_day", 1)
-  _ = admin().post("/flasks", flask.put("litres", 100).put("measured_on", day).finish())
-  _ = order(ann, 100, "2027-03-01")
-  handover = json.object().put("order_id", 1).put("litres", 100).put("handed_on", day)
-  expect admin().post("/flasks/1/handover", handover.finish()).status() == 201
-  ann
+// Returns a member of a group that was handed flask A on that day, as delivery 1 of order 1.
+fn borrower_since(day: Str) -> TestClient {
+  _ = deliver(add_group("Optics"), "A", 100, on: day)
+  add_member("ann", 1)
 }
 
 fn patch(body: Str) -> Reply { admin().patch("/deliveries/1", body) }
@@ -31,7 +24,7 @@ fn due_days(client: TestClient, status: Str) -> List<Text> {
 
 test "a technician gives an overdue flask more time, and nothing else changes" {
   with_server(() => {
-    (ann, tess) = (lend_on("2027-02-09"), add_technician("tess"))
+    (ann, tess) = (borrower_since("2027-02-09"), add_technician("tess"))
     expect due_days(ann, "overdue") == ["2027-02-23"]
     delivery = tess.get("/deliveries").json_at("items.0")
     others = ["/flasks/1", "/orders/1"]
@@ -49,7 +42,7 @@ test "a technician gives an overdue flask more time, and nothing else changes" {
 
 test "a due day leaves the orders alone, even when a new plan would change one" {
   with_server(() => {
-    ann = lend_on("2027-03-01")
+    ann = borrower_since("2027-03-01")
     _ = (add_flask("B", 50), add_flask("C", 100), order(ann, 50, "2027-03-01"))
 
     // B is no longer enough, and the hourly plan hasn't run yet.
@@ -61,7 +54,7 @@ test "a due day leaves the orders alone, even when a new plan would change one" 
 
 test "a due day can be any day from the handover's on" {
   with_server(() => {
-    ann = lend_on("2027-02-24")
+    ann = borrower_since("2027-02-24")
     expect set_due(1, "9999-12-31").status() == 200 and due_days(ann, "out") == ["9999-12-31"]
     expect set_due(1, "2027-03-01").status() == 200 and due_days(ann, "overdue").is_empty()
     expect set_due(1, "2027-02-28").status() == 200 and due_days(ann, "overdue") == ["2027-02-28"]
@@ -73,10 +66,10 @@ test "a due day can be any day from the handover's on" {
 
 test "a due day and a correction are made together, or not at all" {
   with_server(() => {
-    ann = lend_on("2027-03-01")
+    ann = borrower_since("2027-03-01")
     both = patch(`{"litres_out":95,"due_on":"2027-03-31"}`)
     expect both.json_at("litres_out") == "95.00" and both.text_at("due_on") == "2027-03-31"
-    expect outcome(patch(`{"litres_out":101,"due_on":"2027-04-10"}`)) == "400 over_capacity"
+    expect outcome(patch(`{"litres_out":251,"due_on":"2027-04-10"}`)) == "400 over_capacity"
     expect outcome(patch(`{"litres_out":90,"due_on":"2027-02-28"}`)) == "400 due_too_soon"
     expect outcome(patch(`{"litres_back":5,"due_on":"2027-04-10"}`)) == "409 flask_out"
     expect ann.get("/deliveries").json_at("items.0") == both.body
@@ -88,7 +81,7 @@ test "a due day and a correction are made together, or not at all" {
 
 test "a due day can't be sent once the flask is back, whether or not it has been billed" {
   with_server(() => {
-    ann = lend_on("2027-02-24")
+    ann = borrower_since("2027-02-24")
     returned = take_back(1, 40)
     expect outcome(set_due(1, returned.text_at("due_on"))) == "409 already_returned"
     expect outcome(patch(`{"litres_back":30,"due_on":"2027-03-02"}`)) == "409 already_returned"
@@ -104,7 +97,7 @@ test "a due day can't be sent once the flask is back, whether or not it has been
 
 test "a due day has to be a date, from staff, for a delivery that exists" {
   with_server(() => {
-    (ann, tess) = (lend_on("2027-03-01"), add_technician("tess"))
+    (ann, tess) = (borrower_since("2027-03-01"), add_technician("tess"))
     expect ann.patch("/deliveries/1", `{"due_on":"2027-03-02"}`).status() == 403
     expect tess.patch("/deliveries/1", `{"due_on":null}`).status() == 400
     expect tess.patch("/deliveries/1", `{"due_on":"2027-02-30"}`).status() == 400
@@ -115,7 +108,7 @@ test "a due day has to be a date, from staff, for a delivery that exists" {
 
 test "a preview and a closing go by the new due day" {
   with_server(() => {
-    _ = lend_on("2027-02-01")
+    _ = borrower_since("2027-02-01")
     expect overdue(preview("2027-02")) == ["A due 2027-02-15"]
     _ = set_due(1, "2027-02-28")
     expect overdue(preview("2027-02")) == ["A due 2027-02-28"]
@@ -147,7 +140,7 @@ test "a closed month's overdue list stays as it was, whichever way a due day the
 
 test "a due day that races with the closing is either in the month's list or leaves it alone" {
   with_server(() => {
-    ann = lend_on("2027-02-01")
+    ann = borrower_since("2027-02-01")
     (closed, changed) = simulate(only: [], () => {
       tasks.all(() => close("2027-02"), () => set_due(1, "2027-02-20"))
     })
@@ -160,7 +153,7 @@ test "a due day that races with the closing is either in the month's list or lea
 
 test "a due day that races with a return either comes first or is refused" {
   with_server(() => {
-    ann = lend_on("2027-03-01")
+    ann = borrower_since("2027-03-01")
     (returned, changed) = simulate(only: [], () => {
       tasks.all(() => take_back(1, 40), () => set_due(1, "2027-03-20"))
     })
@@ -173,7 +166,7 @@ test "a due day that races with a return either comes first or is refused" {
 
 test "a due day and a correction that race are both kept" {
   with_server(() => {
-    ann = lend_on("2027-03-01")
+    ann = borrower_since("2027-03-01")
     _ = simulate(only: [], () => {
       tasks.all(() => patch(`{"litres_out":95}`), () => set_due(1, "2027-03-20"))
     })

@@ -62,12 +62,16 @@ pub fn skip_days(days: Int) {
   start([])
 }
 
+// The helpers that take an `on` date their event that day. Without it they send no day, so the
+// server takes today.
+fn dated(take body: json.Writer, field: Str, on: Str?) -> Text {
+  if on is some(day) { body.put(field, day).finish() } else { body.finish() }
+}
+
 // Adds a flask of 250 litres.
-pub fn add_flask(label: Str, litres: Volume, boil_off: Volume = 1) -> Int {
-  body = json.object().put("label", label).put("litres", litres)
-  admin()
-    .post("/flasks", body.put("capacity", 250).put("boil_off_per_day", boil_off).finish())
-    .int_at("id")
+pub fn add_flask(label: Str, litres: Volume, boil_off: Volume = 1, on: Str? = none) -> Int {
+  flask = json.object().put("label", label).put("capacity", 250).put("boil_off_per_day", boil_off)
+  admin().post("/flasks", dated(flask.put("litres", litres), "measured_on", on)).int_at("id")
 }
 
 pub fn fill(flask_id: Int, litres: Volume) -> Reply {
@@ -84,13 +88,14 @@ pub fn labels(order_id: Int) -> List<Text> {
   List.filled_by(reply.int_at("flasks.size"), i => reply.text_at("flasks.{i}.label"))
 }
 
-pub fn hand_over(flask_id: Int, order_id: Int, litres: Volume) -> Reply {
+pub fn hand_over(flask_id: Int, order_id: Int, litres: Volume, on: Str? = none) -> Reply {
   body = json.object().put("order_id", order_id).put("litres", litres)
-  admin().post("/flasks/{flask_id}/handover", body.finish())
+  admin().post("/flasks/{flask_id}/handover", dated(body, "handed_on", on))
 }
 
-pub fn take_back(flask_id: Int, litres: Volume) -> Reply {
-  admin().post("/flasks/{flask_id}/return", json.object().put("litres", litres).finish())
+pub fn take_back(flask_id: Int, litres: Volume, on: Str? = none) -> Reply {
+  body = json.object().put("litres", litres)
+  admin().post("/flasks/{flask_id}/return", dated(body, "returned_on", on))
 }
 
 pub fn set_due(delivery_id: Int, day: Str) -> Reply {
@@ -107,17 +112,18 @@ pub fn measured(flask_id: Int) -> Text {
   "{flask.json_at("litres")} on {flask.text_at("measured_on")}"
 }
 
-pub fn recover(group_id: Int, litres: Volume) -> Reply {
-  admin()
-    .post("/recoveries", json.object().put("group_id", group_id).put("litres", litres).finish())
+pub fn recover(group_id: Int, litres: Volume, on: Str? = none) -> Reply {
+  body = json.object().put("group_id", group_id).put("litres", litres)
+  admin().post("/recoveries", dated(body, "recovered_on", on))
 }
 
-// Orders a new flask for a group and hands it over today. Returns the flask's id.
-pub fn deliver(group_id: Int, label: Str, litres: Volume) -> Int {
-  flask_id = add_flask(label, litres)
+// Orders a new flask for a group, and hands it over on the day that it's measured. Returns the
+// flask's id.
+pub fn deliver(group_id: Int, label: Str, litres: Volume, on: Str? = none) -> Int {
+  flask_id = add_flask(label, litres, on: on)
   body = json.object().put("group_id", group_id).put("litres", litres)
   placed = admin().post("/orders", body.put("needed_on", time.date(Clock.now())).finish())
-  expect hand_over(flask_id, placed.int_at("id"), litres).status() == 201
+  expect hand_over(flask_id, placed.int_at("id"), litres, on).status() == 201
   flask_id
 }
 

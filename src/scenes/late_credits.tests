@@ -5,7 +5,7 @@ import tasks
 import server/scenarios { Reply, TestClient }
 import ../units { Money, Volume }
 import ./lab { add_group, add_member, add_technician, admin, close, with_server }
-import ./past { lend, recover, take_back, use_up }
+import ./past { deliver_in, recover_in, take_back_in, use_up_in }
 
 with scenarios, keys.Keys, keys.KeyChecks = lab.fake_keys()
 
@@ -45,15 +45,15 @@ fn figures(statement: Reply, names: [Str]) -> List<Text> {
 test "lost litres are listed by month and group, until the third month after is closed" {
   with_groups(() => {
     (bo, tess) = (add_member("bo", b), add_technician("tess"))
-    use_up(b, "2026-01", 10)
+    use_up_in("2026-01", b, 10)
     expect creditable(tess) == []
     _ = close("2026-01")
-    use_up(b, "2026-02", 30)
-    use_up(a, "2026-02", 20)
-    recover(a, "2026-02", 5)
+    use_up_in("2026-02", b, 30)
+    use_up_in("2026-02", a, 20)
+    recover_in("2026-02", a, 5)
     _ = close("2026-02")
-    use_up(a, "2026-03", 7)
-    recover(a, "2026-03", 7)
+    use_up_in("2026-03", a, 7)
+    recover_in("2026-03", a, 7)
     _ = close("2026-03")
 
     all: List<Text> = ["2 2026-01 10.00", "1 2026-02 15.00", "2 2026-02 30.00"]
@@ -69,15 +69,15 @@ test "lost litres are listed by month and group, until the third month after is 
 
 test "late gas is credited on the new bill, at the prices of the month that lost it" {
   with_groups(() => {
-    use_up(a, "2026-01", 100)
-    recover(a, "2026-01", 20)
+    use_up_in("2026-01", a, 100)
+    recover_in("2026-01", a, 20)
     january = close("2026-01")
     expect january.json_at("total") == "2480.00"
     expect admin().get("/creditable").json_at("items")
       == `[{"group_id":1,"month":"2026-01","litres":80.00,"credit_per_litre":26.00,`
         + `"until":"2026-04-30"}]`
 
-    recover(a, "2026-02", 75)
+    recover_in("2026-02", a, 75)
     credits = `[{"month":"2026-01","litres":75.00,"amount":1950.00}]`
     preview =
       admin().get("/months/2026-02/preview?recovered_price=5&lost_price=40&plant_loss_litres=0")
@@ -96,17 +96,17 @@ test "late gas is credited on the new bill, at the prices of the month that lost
 
 test "gas goes to the month's own use, and then to the oldest loss" {
   with_groups(() => {
-    use_up(a, "2026-01", 50)
-    use_up(a, "2026-02", 50)
+    use_up_in("2026-01", a, 50)
+    use_up_in("2026-02", a, 50)
     _ = (close("2026-01"), close("2026-02", prices: (5, 40)))
-    use_up(a, "2026-03", 40)
-    recover(a, "2026-03", 110)
+    use_up_in("2026-03", a, 40)
+    recover_in("2026-03", a, 110)
     march = close("2026-03")
     expect late_credits(march) == ["2026-01 50.00 1300.00", "2026-02 20.00 700.00"]
     expect figures(march, ["litres_credited", "late_credit", "total"])
       == ["40.00", "2000.00", "-1840.00"]
 
-    recover(a, "2026-04", 50)
+    recover_in("2026-04", a, 50)
     april = close("2026-04")
     expect late_credits(april) == ["2026-02 30.00 1050.00"]
     expect figures(april, ["gas_uncredited", "total"]) == ["20.00", "-1050.00"]
@@ -116,13 +116,13 @@ test "gas goes to the month's own use, and then to the oldest loss" {
 
 test "skipped months count toward the three, even across a year's end" {
   with_groups(() => {
-    use_up(a, "2026-10", 100)
+    use_up_in("2026-10", a, 100)
     _ = close("2026-10")
     expect admin().get("/creditable").text_at("items.0.until") == "2027-01-31"
-    recover(a, "2027-01", 10)
+    recover_in("2027-01", a, 10)
     expect close("2027-01").json_at("total") == "-260.00" and creditable(admin()) == []
 
-    recover(a, "2027-02", 10)
+    recover_in("2027-02", a, 10)
     february = close("2027-02")
     expect late_credits(february) == []
     expect figures(february, ["gas_uncredited", "total"]) == ["10.00", "0.00"]
@@ -131,9 +131,9 @@ test "skipped months count toward the three, even across a year's end" {
 
 test "a closing that skips all three months credits nothing late" {
   with_groups(() => {
-    use_up(a, "2026-01", 100)
+    use_up_in("2026-01", a, 100)
     _ = close("2026-01")
-    recover(a, "2026-05", 10)
+    recover_in("2026-05", a, 10)
     expect creditable(admin()) == ["1 2026-01 100.00"]
     expect figures(close("2026-05"), ["gas_uncredited", "total"]) == ["10.00", "0.00"]
   })
@@ -141,15 +141,15 @@ test "a closing that skips all three months credits nothing late" {
 
 test "gas is credited late before any is carried forward" {
   with_groups(() => {
-    use_up(a, "2026-01", 30)
+    use_up_in("2026-01", a, 30)
     _ = close("2026-01")
-    kept = lend(a, "2026-02", 100)
-    recover(a, "2026-02", 150)
+    kept = deliver_in("2026-02", a, 100)
+    recover_in("2026-02", a, 150)
     february = close("2026-02")
     expect late_credits(february) == ["2026-01 30.00 780.00"]
     expect figures(february, ["gas_carried_forward", "gas_uncredited"]) == ["100.00", "20.00"]
 
-    take_back(kept, "2026-03", 40)
+    take_back_in("2026-03", kept, 40)
     march = close("2026-03")
     expect late_credits(march) == []
     expect figures(march, ["litres_credited", "gas_uncredited", "total"])
@@ -159,10 +159,10 @@ test "gas is credited late before any is carried forward" {
 
 test "rounding doesn't build up over several late credits" {
   with_groups(() => {
-    use_up(a, "2026-01", 0.03)
+    use_up_in("2026-01", a, 0.03)
     expect close("2026-01", prices: (0, 0.5)).json_at("total") == "0.02"
     for (month, amount) in [("2026-02", "0.01"), ("2026-03", "0.00"), ("2026-04", "0.01")] {
-      recover(a, month, 0.01)
+      recover_in(month, a, 0.01)
       expect late_credits(close(month)) == ["2026-01 0.01 {amount}"]
     }
   })
@@ -171,12 +171,12 @@ test "rounding doesn't build up over several late credits" {
 test "a group's gas credits only its own losses, and leaves the plant loss as it was" {
   with_groups(() => {
     (ann, bo) = (add_member("ann", a), add_member("bo", b))
-    use_up(a, "2026-01", 100)
+    use_up_in("2026-01", a, 100)
     _ = close("2026-01")
-    use_up(a, "2026-02", 10)
-    recover(a, "2026-02", 60)
-    use_up(b, "2026-02", 20)
-    recover(b, "2026-02", 30)
+    use_up_in("2026-02", a, 10)
+    recover_in("2026-02", a, 60)
+    use_up_in("2026-02", b, 20)
+    recover_in("2026-02", b, 30)
 
     february = close("2026-02", plant_loss: 1)
     expect figures(february, ["late_credit", "plant_loss_share", "total"])
@@ -192,10 +192,10 @@ test "a group's gas credits only its own losses, and leaves the plant loss as it
 
 test "closings that race or are sent again credit a loss once" {
   with_groups(() => {
-    use_up(a, "2026-01", 100)
+    use_up_in("2026-01", a, 100)
     _ = close("2026-01")
-    recover(a, "2026-02", 70)
-    recover(a, "2026-03", 70)
+    recover_in("2026-02", a, 70)
+    recover_in("2026-03", a, 70)
     keyed = admin().with_header("idempotency-key", "February")
     terms = `{"recovered_price":4,"lost_price":30,"plant_loss_litres":0}`
     (february, _) = simulate(only: [], () => {
@@ -227,16 +227,16 @@ test "recovering more raises neither that bill nor the sum of the bills" (
     var still_out = List<Int>(), paid = Map<Int, Money>()
     for at, each in months {
       month = "2026-0{at + 1}"
-      for flask_id in replace(edit still_out, []) { take_back(flask_id, month, 0) }
+      for flask_id in replace(edit still_out, []) { take_back_in(month, flask_id, 0) }
       for group_id in [a, b] {
         if each.lent > 0 {
-          flask_id = lend(group_id, month, each.lent)
-          if each.stays_out { still_out.push(flask_id) } else { take_back(flask_id, month, 0) }
+          flask_id = deliver_in(month, group_id, each.lent)
+          if each.stays_out { still_out.push(flask_id) } else { take_back_in(month, flask_id, 0) }
         }
 
         has_extra = group_id == b and at == Int(when) % months.size
         gas: Volume = if has_extra { each.gas + extra } else { each.gas }
-        if gas > 0 { recover(group_id, month, gas) }
+        if gas > 0 { recover_in(month, group_id, gas) }
       }
 
       closed = close(month, prices: (4, each.credit_per_litre + 4))

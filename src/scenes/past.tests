@@ -1,32 +1,21 @@
-// Records what a group did in a month that's already over as a scene begins.
-import json
+// For scenes that go month by month. These date the lab's steps in a month that's already over,
+// and expect them to be accepted.
 import ../units { Volume }
-import ./lab { admin }
+import ./lab
 
-// Hands the group a flask that was just filled. Returns the flask's id.
-pub fn lend(group_id: Int, month: Str, litres: Volume) -> Int {
-  flask = json.object().put("label", "{group_id} in {month}").put("boil_off_per_day", 1)
-  filled = flask.put("capacity", 250).put("litres", litres).put("measured_on", "{month}-01")
-  flask_id = admin().post("/flasks", filled.finish()).int_at("id")
-  order = json.object().put("group_id", group_id).put("litres", litres)
-  placed = admin().post("/orders", order.put("needed_on", "2027-03-01").finish())
-  handover = json.object().put("order_id", placed.int_at("id")).put("litres", litres)
-  body = handover.put("handed_on", "{month}-01").finish()
-  expect admin().post("/flasks/{flask_id}/handover", body).status() == 201
-  flask_id
+// Returns the flask's id.
+pub fn deliver_in(month: Str, group_id: Int, litres: Volume) -> Int {
+  lab.deliver(group_id, "{group_id} in {month}", litres, on: "{month}-01")
 }
 
-pub fn take_back(flask_id: Int, month: Str, litres: Volume) {
-  body = json.object().put("litres", litres).put("returned_on", "{month}-27").finish()
-  expect admin().post("/flasks/{flask_id}/return", body).status() == 200
+pub fn take_back_in(month: Str, flask_id: Int, litres: Volume) {
+  expect lab.take_back(flask_id, litres, on: "{month}-27").status() == 200
 }
 
-pub fn use_up(group_id: Int, month: Str, litres: Volume) {
-  take_back(lend(group_id, month, litres), month, 0)
+pub fn use_up_in(month: Str, group_id: Int, litres: Volume) {
+  take_back_in(month, deliver_in(month, group_id, litres), 0)
 }
 
-pub fn recover(group_id: Int, month: Str, litres: Volume) {
-  body = json.object().put("group_id", group_id).put("litres", litres)
-  expect admin().post("/recoveries", body.put("recovered_on", "{month}-28").finish()).status()
-    == 201
+pub fn recover_in(month: Str, group_id: Int, litres: Volume) {
+  expect lab.recover(group_id, litres, on: "{month}-28").status() == 201
 }

@@ -7,14 +7,14 @@ import ./lab {
   measured, order, outcome, overdue, preview, set_due, take_back, undo_handover, undo_return,
   with_server,
 }
-import ./past
+import ./past { deliver_in, use_up_in }
 
 with scenarios, keys.Keys, keys.KeyChecks = lab.fake_keys()
 
 test "a technician undoes a return, and the flask is out and overdue again" {
   with_server(() => {
     (ann, bo) = (add_member("ann", add_group("Optics")), add_member("bo", add_group("Magnets")))
-    a = past.lend(1, "2027-02", 100)
+    a = deliver_in("2027-02", 1, 100)
     february = close("2027-02")
     expect overdue(february).size == 1
     _ = (take_back(a, 40), order(bo, 40, "2027-03-01"))
@@ -34,7 +34,7 @@ test "a technician undoes a return, and the flask is out and overdue again" {
 // Flask 1 went to Optics at 100 on the 1st of February, and has just been returned at 40.
 fn with_return(scene: fn()) {
   with_server(() => {
-    _ = take_back(past.lend(add_group("Optics"), "2027-02", 100), 40)
+    _ = take_back(deliver_in("2027-02", add_group("Optics"), 100), 40)
     _ = order(add_member("bo", add_group("Magnets")), 40, "2027-03-01")
     scene()
   })
@@ -43,7 +43,7 @@ fn with_return(scene: fn()) {
 test "a return can be entered again for its real day, and is final once it's billed" {
   with_return(() => {
     expect outcome(undo_return(1)) == "204"
-    _ = admin().post("/flasks/1/return", `{"litres":40,"returned_on":"2027-02-10"}`)
+    _ = take_back(1, 40, on: "2027-02-10")
     february = close("2027-02")
     expect february.json_at("bills.0.total") == "1800.00" and overdue(february).is_empty()
     expect outcome(undo_return(1)) == "409 month_closed"
@@ -113,7 +113,7 @@ test "of an undone return and another use of its flask at once, one comes first"
 
 test "an undone return that races with the closing is either left out of the bills or refused" {
   with_server(() => {
-    past.use_up(add_group("Optics"), "2027-02", 100)
+    use_up_in("2027-02", add_group("Optics"), 100)
     (closed, undone) =
       simulate(only: [], () => tasks.all(() => close("2027-02"), () => outcome(undo_return(1))))
     expect (undone, closed.json_at("total"), overdue(closed).size) is ("204", "0.00", 1)
