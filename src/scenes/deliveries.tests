@@ -5,8 +5,8 @@ import time
 import server/scenarios { move_clock }
 import ../units { Volume }
 import ./lab {
-  add_flask, add_group, add_member, admin, close, deliver, fill, hand_over, labels, order, outcome,
-  preview, skip_days, take_back, undo_handover, with_server,
+  AmountUpTo100, add_flask, add_group, add_member, admin, close, deliver, fill, hand_over, labels,
+  order, outcome, preview, skip_days, take_back, undo_handover, with_server,
 }
 
 with scenarios, keys.Keys, keys.KeyChecks = lab.fake_keys()
@@ -242,16 +242,21 @@ test "a correction may go above the forecast" {
 }
 
 // A flask is measured, and waits in the store. Its handover is recorded some days late.
-data Stay { source: Source, litres: UpTo100, boil_off: UpTo5, in_store: FewDays, late: FewDays }
+data Stay {
+  source: Source,
+  litres: AmountUpTo100,
+  boil_off: UpTo5,
+  in_store: FewDays,
+  late: FewDays,
+}
 
 type Source = new_flask | filled | leftover | corrected_leftover
-type UpTo100 = Volume where 0 < it <= 100
 type UpTo5 = Volume where 0 <= it <= 5
 type FewDays = Int where 0 <= it <= 15
 
 test "whatever level is entered, a flask that comes back untouched costs nothing" (
   stay: Stay,
-  entered: UpTo100,
+  entered: AmountUpTo100,
 ) {
   set_time_limit(5m)
   with_server(() => {
@@ -361,7 +366,7 @@ test "the next handover is checked at the present boil-off rate, even if it was 
 }
 
 test "whatever a leftover is lowered to, the next group pays nothing for an untouched flask" (
-  leftover: UpTo100,
+  leftover: AmountUpTo100,
   boil_off: UpTo5,
   in_store: FewDays,
   late: FewDays,

@@ -4,12 +4,11 @@ import json { Json }
 import time { Date, YearMonth }
 import server/scenarios { Reply, move_clock, wait }
 import ../units { Money, Volume }
-import ./lab { add_group, admin, with_server }
+import ./lab { AmountUpTo100, add_group, admin, with_server }
 import ./ledger { Bill, Creditable, Flask, Gas, Ledger, Loan, Order, group_ids }
 import ./set_aside { Holding, ShownOrder }
 
 pub type Group = Int where 1 <= it <= 3
-pub type Litres = Volume where 0 < it <= 100
 pub type Little = Volume where 0 <= it <= 2
 pub type Percent = Int where 0 <= it <= 100
 pub type Days = Int where 0 <= it <= 20
@@ -22,16 +21,16 @@ pub type Pick = Int where 0 <= it < 60
 pub type Entered = below_forecast(Little) | above_forecast(Little) | from_tag | above_tag
 
 pub type Action =
-  | add_flask(litres: Litres, boil_off: Little)
-  | fill(flask: Pick, litres: Litres, ago: Days)
+  | add_flask(litres: AmountUpTo100, boil_off: Little)
+  | fill(flask: Pick, litres: AmountUpTo100, ago: Days)
   | set_boil_off(flask: Pick, litres: Little)
-  | order(group: Group, litres: Litres, ahead: Days)
+  | order(group: Group, litres: AmountUpTo100, ahead: Days)
   | cancel(Pick)
   // This hands over a flask that's set aside for the order, and the next hands over any.
   | collect(order: Pick, below_forecast: Little)
   | hand_over(flask: Pick, order: Pick, level: Entered, remeasured: Bool, ago: Days)
   | take_back(loan: Pick, left: Percent, ago: Days)
-  | correct_out(loan: Pick, litres: Litres)
+  | correct_out(loan: Pick, litres: AmountUpTo100)
   | correct_back(loan: Pick, left: Percent)
   // This corrects the leftover of an unbilled loan whose flask has been measured again.
   | correct_earlier(loan: Pick, left: Percent, remeasured: Bool)
@@ -46,7 +45,7 @@ pub type Action =
   | undo_return(Pick)
   // This enters a return for a flask that's still with its group, and then undoes it.
   | return_by_mistake(loan: Pick, left: Percent)
-  | recover(group: Group, litres: Litres, ago: Days)
+  | recover(group: Group, litres: AmountUpTo100, ago: Days)
   | delete_gas(Pick)
   | wait(Days)
   | close_oldest(plant_loss: Little)

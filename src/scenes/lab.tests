@@ -10,6 +10,10 @@ import ../database
 import ../main
 import ../units { Money, Volume }
 
+// Litres for generated inputs. As in units.stet, a level may be 0 and an amount may not.
+pub type LevelUpTo100 = Volume where 0 <= it <= 100
+pub type AmountUpTo100 = Volume where 0 < it <= 100
+
 const admin_token: Str = "the admin's token for tests"
 
 // The test database accepts any client, so its password is empty.

@@ -4,7 +4,7 @@ import keys
 import tasks
 import server/scenarios { Reply, TestClient }
 import ../units { Money, Volume }
-import ./lab { add_group, add_member, add_technician, admin, close, with_server }
+import ./lab { LevelUpTo100, add_group, add_member, add_technician, admin, close, with_server }
 import ./past { deliver_in, recover_in, take_back_in, use_up_in }
 
 with scenarios, keys.Keys, keys.KeyChecks = lab.fake_keys()
@@ -210,16 +210,15 @@ test "closings that race or are sent again credit a loss once" {
 }
 
 // A month's flask comes back empty, in the next month if it `stays_out`.
-data Month { lent: UpTo100, stays_out: Bool, gas: UpTo100, credit_per_litre: Saving }
+data Month { lent: LevelUpTo100, stays_out: Bool, gas: LevelUpTo100, credit_per_litre: Saving }
 
-type UpTo100 = Volume where 0 <= it <= 100
 type Saving = Money where 0 < it <= 50
 type Months = List<Month> where 2 <= it.size <= 6
 
 // Both groups do the same, apart from B's extra gas in one month.
 test "recovering more raises neither that bill nor the sum of the bills" (
   months: Months,
-  extra: UpTo100,
+  extra: LevelUpTo100,
   when: u8,
 ) {
   set_time_limit(5m)

@@ -4,7 +4,7 @@ import random { Rng }
 import server/scenarios
 import ../units { Volume }
 import ./history { Action, Case, Entered, play }
-import ./lab
+import ./lab { AmountUpTo100 }
 
 with scenarios, keys.Keys, keys.KeyChecks = lab.fake_keys()
 
@@ -42,7 +42,7 @@ test "a promise lasts as long as it should, whatever follows the first handover"
 }
 
 // Half are a multiple of 25, which makes for ties and for exact fits.
-fn draw_litres(edit rng: Rng) -> history.Litres {
+fn draw_litres(edit rng: Rng) -> AmountUpTo100 {
   Volume.units(if rng.chance(0.5) { 2500 * rng.between(1, 4) } else { rng.between(1, 10_000) })
 }
 
@@ -129,7 +129,7 @@ test "a few long histories reach each of the hard cases" {
 }
 
 // Hands a new, full flask to a group. Of up to six records, a Pick of 59 is the newest.
-fn delivery(group: history.Group, litres: history.Litres) -> List<Action> {
+fn delivery(group: history.Group, litres: AmountUpTo100) -> List<Action> {
   [:add_flask(litres, 1), :order(group, litres, 0), :hand_over(59, 0, :below_forecast(0), false, 0)]
 }
 

@@ -2,10 +2,9 @@ import json
 import keys
 import tasks
 import server/scenarios { move_clock }
-import ../units { Volume }
 import ./lab {
-  add_flask, add_group, add_member, add_technician, admin, close, deliver, hand_over, order,
-  recover, skip_days, take_back, with_server,
+  AmountUpTo100, add_flask, add_group, add_member, add_technician, admin, close, deliver, hand_over,
+  order, recover, skip_days, take_back, with_server,
 }
 
 with scenarios, keys.Keys, keys.KeyChecks = lab.fake_keys()
@@ -187,10 +186,9 @@ test "gas isn't lost because a handover's level was still wrong when the month c
 
 // A flask of 100 litres is handed over at `litres_out`, which is first entered as `mistyped`.
 // Meanwhile the group recovers gas, and uses up another flask each month.
-data Mistake { litres_out: UpTo100, mistyped: UpTo100, months: FewMonths }
-data Month { gas: UpTo100, other_flask: UpTo100 }
+data Mistake { litres_out: AmountUpTo100, mistyped: AmountUpTo100, months: FewMonths }
+data Month { gas: AmountUpTo100, other_flask: AmountUpTo100 }
 
-type UpTo100 = Volume where 0 < it <= 100
 type FewMonths = List<Month> where 1 <= it.size <= 3
 
 test "a handover that's corrected in time is billed as if it had been right" (mistake: Mistake) {
