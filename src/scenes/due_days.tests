@@ -3,8 +3,8 @@ import keys
 import tasks
 import server/scenarios { Reply, TestClient, move_clock }
 import ./lab {
-  add_flask, add_group, add_member, add_technician, admin, close, deliver, labels, measured, order,
-  outcome, overdue, preview, set_due, take_back, with_server,
+  add_flask, add_group, add_member, add_technician, admin, close, correct, deliver, labels,
+  measured, order, outcome, overdue, preview, set_due, take_back, with_server,
 }
 
 with scenarios, keys.Keys, keys.KeyChecks = lab.fake_keys()
@@ -14,8 +14,6 @@ fn borrower_since(day: Str) -> TestClient {
   _ = deliver(add_group("Optics"), "A", 100, on: day)
   add_member("ann", 1)
 }
-
-fn patch(body: Str) -> Reply { admin().patch("/deliveries/1", body) }
 
 fn due_days(client: TestClient, status: Str) -> List<Text> {
   page = client.get("/deliveries?status={status}")
@@ -48,7 +46,7 @@ test "a due day leaves the orders alone, even when a new plan would change one" 
     // B is no longer enough, and the hourly plan hasn't run yet.
     move_clock(24h)
     expect set_due(1, "2027-03-20").status() == 200 and labels(2) == ["B"]
-    expect patch(`{"litres_out":100}`).status() == 200 and labels(2) == ["C"]
+    expect correct(1, `{"litres_out":100}`).status() == 200 and labels(2) == ["C"]
   })
 }
 
@@ -67,15 +65,16 @@ test "a due day can be any day from the handover's on" {
 test "a due day and a correction are made together, or not at all" {
   with_server(() => {
     ann = borrower_since("2027-03-01")
-    both = patch(`{"litres_out":95,"due_on":"2027-03-31"}`)
+    both = correct(1, `{"litres_out":95,"due_on":"2027-03-31"}`)
     expect both.json_at("litres_out") == "95.00" and both.text_at("due_on") == "2027-03-31"
-    expect outcome(patch(`{"litres_out":251,"due_on":"2027-04-10"}`)) == "400 over_capacity"
-    expect outcome(patch(`{"litres_out":90,"due_on":"2027-02-28"}`)) == "400 due_too_soon"
-    expect outcome(patch(`{"litres_back":5,"due_on":"2027-04-10"}`)) == "409 flask_out"
+    expect outcome(correct(1, `{"litres_out":251,"due_on":"2027-04-10"}`)) == "400 over_capacity"
+    expect outcome(correct(1, `{"litres_out":90,"due_on":"2027-02-28"}`)) == "400 due_too_soon"
+    expect outcome(correct(1, `{"litres_back":5,"due_on":"2027-04-10"}`)) == "409 flask_out"
     expect ann.get("/deliveries").json_at("items.0") == both.body
     expect measured(1) == "95.00 on 2027-03-01"
     expect ann.get("/orders/1").json_at("delivered") == "95.00"
-    expect patch(`{"litres_out":96}`).status() == 200 and due_days(ann, "out") == ["2027-03-31"]
+    expect correct(1, `{"litres_out":96}`).status() == 200
+      and due_days(ann, "out") == ["2027-03-31"]
   })
 }
 
@@ -84,9 +83,9 @@ test "a due day can't be sent once the flask is back, whether or not it has been
     ann = borrower_since("2027-02-24")
     returned = take_back(1, 40)
     expect outcome(set_due(1, returned.text_at("due_on"))) == "409 already_returned"
-    expect outcome(patch(`{"litres_back":30,"due_on":"2027-03-02"}`)) == "409 already_returned"
+    expect outcome(correct(1, `{"litres_back":30,"due_on":"2027-03-02"}`)) == "409 already_returned"
     expect ann.get("/deliveries").json_at("items.0") == returned.body
-    expect patch(`{"litres_back":30}`).json_at("litres_back") == "30.00"
+    expect correct(1, `{"litres_back":30}`).json_at("litres_back") == "30.00"
 
     move_clock(24h * 31)
     expect close("2027-03").status() == 201
@@ -168,7 +167,7 @@ test "a due day and a correction that race are both kept" {
   with_server(() => {
     ann = borrower_since("2027-03-01")
     _ = simulate(only: [], () => {
-      tasks.all(() => patch(`{"litres_out":95}`), () => set_due(1, "2027-03-20"))
+      tasks.all(() => correct(1, `{"litres_out":95}`), () => set_due(1, "2027-03-20"))
     })
 
     expect ann.get("/deliveries").json_at("items.0.litres_out") == "95.00"

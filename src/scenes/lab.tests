@@ -72,9 +72,15 @@ fn dated(take body: json.Writer, field: Str, on: Str?) -> Text {
   if on is some(day) { body.put(field, day).finish() } else { body.finish() }
 }
 
-// Adds a flask of 250 litres.
-pub fn add_flask(label: Str, litres: Volume, boil_off: Volume = 1, on: Str? = none) -> Int {
-  flask = json.object().put("label", label).put("capacity", 250).put("boil_off_per_day", boil_off)
+pub fn add_flask(
+  label: Str,
+  litres: Volume,
+  boil_off: Volume = 1,
+  on: Str? = none,
+  capacity: Volume = 250,
+) -> Int {
+  flask =
+    json.object().put("label", label).put("capacity", capacity).put("boil_off_per_day", boil_off)
   admin().post("/flasks", dated(flask.put("litres", litres), "measured_on", on)).int_at("id")
 }
 
@@ -92,6 +98,12 @@ pub fn labels(order_id: Int) -> List<Text> {
   List.filled_by(reply.int_at("flasks.size"), i => reply.text_at("flasks.{i}.label"))
 }
 
+// Returns an order's flasks and its shortfall, as in "A B, short by 0.01".
+pub fn standing(order_id: Int) -> Text {
+  shortfall = admin().get("/orders/{order_id}").json_at("shortfall")
+  "{labels(order_id).join(" ")}, short by {shortfall}"
+}
+
 pub fn hand_over(flask_id: Int, order_id: Int, litres: Volume, on: Str? = none) -> Reply {
   body = json.object().put("order_id", order_id).put("litres", litres)
   admin().post("/flasks/{flask_id}/handover", dated(body, "handed_on", on))
@@ -102,8 +114,12 @@ pub fn take_back(flask_id: Int, litres: Volume, on: Str? = none) -> Reply {
   admin().post("/flasks/{flask_id}/return", dated(body, "returned_on", on))
 }
 
+pub fn correct(delivery_id: Int, body: Str) -> Reply {
+  admin().patch("/deliveries/{delivery_id}", body)
+}
+
 pub fn set_due(delivery_id: Int, day: Str) -> Reply {
-  admin().patch("/deliveries/{delivery_id}", json.object().put("due_on", day).finish())
+  correct(delivery_id, json.object().put("due_on", day).finish())
 }
 
 pub fn undo_handover(delivery_id: Int) -> Reply { admin().delete("/deliveries/{delivery_id}") }

@@ -4,7 +4,8 @@ import tasks
 import server/scenarios { becomes_true, move_clock }
 import ../units { Volume }
 import ./lab {
-  add_flask, add_group, add_member, admin, fill, hand_over, labels, order, skip_days, with_server,
+  add_flask, add_group, add_member, admin, fill, hand_over, labels, order, skip_days, standing,
+  with_server,
 }
 
 with scenarios, keys.Keys, keys.KeyChecks = lab.fake_keys()
@@ -123,12 +124,6 @@ test "no flask is set aside for an order that has been handed 98% of its litres"
     _ = admin().patch("/deliveries/1", json.object().put("litres_out", least - 0.01).finish())
     expect labels(1) == ["B"] and ann.get("/orders/1").json_at("shortfall") == "0.00"
   })
-}
-
-// Returns an order's flasks and its shortfall, as in "A B, short by 0.01".
-fn standing(order_id: Int) -> Text {
-  shortfall = admin().get("/orders/{order_id}").json_at("shortfall")
-  "{labels(order_id).join(" ")}, short by {shortfall}"
 }
 
 test "an order that has a handover keeps its other promised flask, down to 98%" {
