@@ -39,6 +39,15 @@ data Delivery is Json, Row {
   returned_on: Date?,
 }
 
+fn Delivery.handover(self) -> Measurement {
+  Measurement { litres: @litres_out, day: @handed_on, delivery_id: @id }
+}
+
+// It's none while the flask is out.
+fn Delivery.leftover(self) -> Measurement? {
+  Measurement { litres: try @litres_back, day: try @returned_on, delivery_id: @id }
+}
+
 // An overdue flask is also out.
 type Status = out | overdue | returned
 
@@ -94,8 +103,9 @@ fn hand_over(staff: Technician, edit tx: Tx, id: Int, new: Handover) -> Created<
   calendar.check_open(edit tx, day)
   due_on = new.due_on else day.plus_days(usual_loan_days) else panic("it's before the year 9999")
   check_due_day(day, due_on)
-  flasks.check_in_order(flask, day)
 
+  // This comes first, since a day before the last measurement has no forecast to be above.
+  flasks.check_in_order(flask, day)
   forecast = flask.reading.litres_on(day)
   if new.litres > forecast and not new.remeasured {
     fail error.conflict(
@@ -114,7 +124,8 @@ fn hand_over(staff: Technician, edit tx: Tx, id: Int, new: Handover) -> Created<
     returning *
     """))
 
-  flasks.record_level(edit tx, staff, flask, new.litres, day, delivery.id)
+  // The level fits the flask, since it's no higher than the last.
+  flasks.set_level(edit tx, staff, id, delivery.handover())
   reservations.replan(edit tx)
   Created(delivery)
 }
@@ -132,7 +143,8 @@ fn take_back(staff: Technician, edit tx: Tx, id: Int, new: Return) -> Delivery {
 
   day = calendar.day_of_event(new.returned_on)
   calendar.check_open(edit tx, day)
-  flasks.record_level(edit tx, staff, flask, new.litres, day, delivery.id)
+  leftover = Measurement { litres: new.litres, day, delivery_id }
+  flasks.record_level(edit tx, staff, flask, leftover)
   returned = Delivery { ..delivery, litres_back: new.litres, returned_on: day }
   tx.save(access.deliveries(staff), delivery, returned)
   reservations.replan(edit tx)
@@ -209,8 +221,7 @@ fn correct(staff: Technician, edit tx: Tx, id: Int, new: Correction) -> Delivery
 
   // The flask's own level is wrong too, unless it has been measured since.
   if flask.measured_by == id {
-    level = after.litres_back else after.litres_out
-    flasks.record_level(edit tx, staff, flask, level, flask.reading.measured_on, id)
+    flasks.record_level(edit tx, staff, flask, after.leftover() else after.handover())
   }
 
   reservations.replan(edit tx)
@@ -263,7 +274,7 @@ fn undo_handover(staff: Technician, edit tx: Tx, id: Int) {
   check_still_out(delivery)
   calendar.check_open(edit tx, delivery.handed_on)
   last = measurement_before(edit tx, staff, delivery)
-    else Measurement { litres: delivery.litres_out, day: delivery.handed_on, delivery_id: none }
+    else Measurement { ..delivery.handover(), delivery_id: none }
   flasks.set_level(edit tx, staff, delivery.flask_id, last)
   tx.delete(access.deliveries(staff), delivery)
   count_toward_order(edit tx, staff, delivery.order_id, -delivery.litres_out)
@@ -294,9 +305,7 @@ fn measurement_before(edit tx: Tx, staff: Technician, delivery: Delivery) -> Mea
     """)
     else return fill
 
-  (some(litres), some(day)) = (previous.litres_back, previous.returned_on)
-    else panic("a flask comes back before it goes out again")
-  leftover = Measurement { litres, day, delivery_id: previous.id }
+  leftover = previous.leftover() else panic("a flask comes back before it goes out again")
   filled = fill else return leftover
   if filled.day < leftover.day or before.leftover_of is not none { return leftover }
   if filled.day > previous.handed_on or before.litres_before is not none { return filled }
@@ -319,8 +328,7 @@ fn undo_return(staff: Technician, edit tx: Tx, id: Int) {
 
   still_out = Delivery { ..delivery, litres_back: none, returned_on: none }
   tx.save(access.deliveries(staff), delivery, still_out)
-  handover = Measurement { litres: delivery.litres_out, day: delivery.handed_on, delivery_id: id }
-  flasks.set_level(edit tx, staff, delivery.flask_id, handover)
+  flasks.set_level(edit tx, staff, delivery.flask_id, delivery.handover())
   reservations.replan(edit tx)
 }
 

@@ -70,24 +70,17 @@ pub fn check_in_order(flask: Flask, day: Date) {
   }
 }
 
-// Saves a new measurement, and which delivery's handover or return it was.
-pub fn record_level(
-  edit tx: Tx,
-  staff: Technician,
-  flask: Flask,
-  litres: Level,
-  day: Date,
-  delivery_id: Int?,
-) {
-  check_fits(litres, flask.capacity)
-  check_in_order(flask, day)
-  set_level(edit tx, staff, flask.id.value, Measurement { litres, day, delivery_id })
+// A flask's level on a day, and the delivery whose handover or return that was. A fill has none.
+pub data Measurement { litres: Level, day: Date, delivery_id: Int? }
+
+// Saves a measurement, unless it doesn't fit the flask or is older than its last.
+pub fn record_level(edit tx: Tx, staff: Technician, flask: Flask, new: Measurement) {
+  check_fits(new.litres, flask.capacity)
+  check_in_order(flask, new.day)
+  set_level(edit tx, staff, flask.id.value, new)
 }
 
-pub data Measurement { litres: Level, day: Date, delivery_id: Int? }
-pub Measurement is Row
-
-// Unlike `record_level`, this can go back to an earlier measurement.
+// Unlike `record_level`, this checks nothing, so it can go back to an earlier measurement.
 pub fn set_level(edit tx: Tx, staff: Technician, id: Int, to: Measurement) {
   tx.must_change("""
     update {access.flasks(staff)}
@@ -183,7 +176,7 @@ pub fn last_fill(edit tx: Tx, staff: Technician, id: Int) -> Measurement? {
 fn record_fill(staff: Technician, edit tx: Tx, id: Int, new: NewFill) -> Created<Fill> {
   flask = find_in_store(edit tx, staff, id)
   day = calendar.day_of_event(new.filled_on)
-  record_level(edit tx, staff, flask, new.litres, day, delivery_id: none)
+  record_level(edit tx, staff, flask, Measurement { litres: new.litres, day, delivery_id: none })
   fill = row.required(tx.execute_one<Fill>("""
     insert into {access.fills(staff)} (flask_id, litres, filled_on)
     values ({id}, {new.litres}, {day}) returning *
