@@ -1,4 +1,6 @@
 // A delivery is one flask's stay with a group, from its handover to its return.
+part older_builds
+
 import error
 import json { Json }
 import sql { Row }
@@ -46,6 +48,26 @@ fn Delivery.handover(self) -> Measurement {
 // It's none while the flask is out.
 fn Delivery.leftover(self) -> Measurement? {
   Measurement { litres: try @litres_back, day: try @returned_on, delivery_id: @id }
+}
+
+// A delivery's prior measurement is its flask's last one before the handover. This is what the
+// delivery recorded of that. Only builds 1 and 2 left out the level or the day.
+data Prior is Row {
+  litres_before: Level?,
+  measured_before_on: Date?,
+  leftover_of: Int?,  // The delivery whose leftover it was, unless it was a fill or a new flask.
+}
+
+fn find_prior(edit tx: Tx, staff: Technician, delivery: Delivery) -> Prior {
+  row.required(tx.one<Prior>("select * from {access.deliveries(staff)} where id = {delivery.id}"))
+}
+
+fn Prior.measurement(self) -> Measurement? {
+  Measurement {
+    litres: try @litres_before,
+    day: try @measured_before_on,
+    delivery_id: @leftover_of,
+  }
 }
 
 // An overdue flask is also out.
@@ -202,7 +224,7 @@ fn correct(staff: Technician, edit tx: Tx, id: Int, new: Correction) -> Delivery
 
   flask = flasks.find(edit tx, staff, before.flask_id)
   flasks.check_fits(after.litres_out, flask.capacity)
-  check_level_before(edit tx, staff, after)
+  check_within_prior(after.litres_out, find_prior(edit tx, staff, after))
   if (after.litres_back, after.returned_on) is (some(litres_back), some(returned_on)) {
     check_leftover(after.litres_out, litres_back)
     is_lowered = before.litres_back is some(earlier) and litres_back < earlier
@@ -229,13 +251,8 @@ fn correct(staff: Technician, edit tx: Tx, id: Int, new: Correction) -> Delivery
 }
 
 // A group can't have been handed more than the flask last held.
-fn check_level_before(edit tx: Tx, staff: Technician, delivery: Delivery) {
-  held = tx.one<Level>("""
-    select litres_before from {access.deliveries(staff)}
-    where id = {delivery.id} and litres_before is not null
-    """)
-
-  if held is some(litres) and delivery.litres_out > litres {
+fn check_within_prior(litres_out: Amount, prior: Prior) {
+  if prior.litres_before is some(held) and litres_out > held {
     fail error.conflict("That's more than the flask held before its handover.", code: "level_rose")
   }
 }
@@ -273,43 +290,15 @@ fn undo_handover(staff: Technician, edit tx: Tx, id: Int) {
   delivery = error.found(tx.find<Delivery>(access.deliveries(staff), id))
   check_still_out(delivery)
   calendar.check_open(edit tx, delivery.handed_on)
-  last = measurement_before(edit tx, staff, delivery)
+
+  prior = find_prior(edit tx, staff, delivery)
+  last = prior.measurement()
+    else guess_prior(edit tx, staff, delivery, prior)
     else Measurement { ..delivery.handover(), delivery_id: none }
   flasks.set_level(edit tx, staff, delivery.flask_id, last)
   tx.delete(access.deliveries(staff), delivery)
   count_toward_order(edit tx, staff, delivery.order_id, -delivery.litres_out)
   reservations.replan(edit tx)
-}
-
-// What a delivery recorded of the flask's last measurement. Older builds left out the day,
-// and the oldest recorded nothing.
-data Before is Row { litres_before: Level?, measured_before_on: Date?, leftover_of: Int? }
-
-fn recorded_before(edit tx: Tx, staff: Technician, delivery: Delivery) -> Before {
-  row.required(tx.one<Before>("select * from {access.deliveries(staff)} where id = {delivery.id}"))
-}
-
-// Returns the flask's last measurement before an open delivery, if that can be known.
-fn measurement_before(edit tx: Tx, staff: Technician, delivery: Delivery) -> Measurement? {
-  deliveries = access.deliveries(staff)
-  before = recorded_before(edit tx, staff, delivery)
-  if (before.litres_before, before.measured_before_on) is (some(litres), some(day)) {
-    return Measurement { litres, day, delivery_id: before.leftover_of }
-  }
-
-  // The flask has been out ever since, so it's the later of its last fill and its last return.
-  fill = flasks.last_fill(edit tx, staff, delivery.flask_id)
-  previous = tx.one<Delivery>("""
-    select * from {deliveries} where flask_id = {delivery.flask_id} and id < {delivery.id}
-    order by id desc limit 1
-    """)
-    else return fill
-
-  leftover = previous.leftover() else panic("a flask comes back before it goes out again")
-  filled = fill else return leftover
-  if filled.day < leftover.day or before.leftover_of is not none { return leftover }
-  if filled.day > previous.handed_on or before.litres_before is not none { return filled }
-  none  // It was filled, handed over and returned on one day, and the fill could be first or last.
 }
 
 // Leaves the flask with its group, as if the return had never been recorded.
@@ -330,14 +319,6 @@ fn undo_return(staff: Technician, edit tx: Tx, id: Int) {
   tx.save(access.deliveries(staff), delivery, still_out)
   flasks.set_level(edit tx, staff, delivery.flask_id, delivery.handover())
   reservations.replan(edit tx)
-}
-
-// For the oldest build's deliveries, `measured_by` was guessed from levels and days. So nothing
-// shows whether a fill on the return's day came before it or after.
-fn may_hide_a_fill(edit tx: Tx, staff: Technician, delivery: Delivery, returned_on: Date) -> Bool {
-  recorded_before(edit tx, staff, delivery).litres_before is none
-    and flasks.last_fill(edit tx, staff, delivery.flask_id) is some(fill)
-    and fill.day >= returned_on
 }
 
 fn count_toward_order(edit tx: Tx, staff: Technician, order_id: Int, litres: Volume) {
