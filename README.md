@@ -103,7 +103,7 @@ Leftovers and gas are taken on trust too, but a leftover can't be above its hand
 - Any other order is short only if no idle flask would help, and only such a promise lets a later order go ahead of it. It can be short though swapping flasks would cover everyone.
 - An open order's shortfall is what it lacks after its deliveries and the litres shown for its flasks.
 
-**This is proved of a due day:** it's only changed for a flask that's still out, and never to a day before the handover (src/deliveries.stet).
+**This is proved of a due day:** it's only changed for a flask that's still out, and never to a day before the handover (src/corrections.stet).
 
 **The database checks the records at each commit** (src/database.stet). A flask can't be set aside for two orders, be out with two groups or come back fuller than it left. A closing has to bill every return and all the gas, its bills have to agree with those records and add up, and a closed month can't be changed.
 

@@ -1,5 +1,5 @@
 // A delivery is one flask's stay with a group, from its handover to its return.
-part older_builds
+part corrections, older_builds
 
 import error
 import json { Json }
@@ -12,7 +12,7 @@ import server/verbs { Verbs }
 import ./access { Bearer, Technician, User }
 import ./calendar
 import ./evaporation { Reading }
-import ./flasks { Measurement }
+import ./flasks { Flask, Measurement }
 import ./inputs { Paging }
 import ./orders { Order }
 import ./reservations
@@ -171,118 +171,6 @@ fn take_back(staff: Technician, edit tx: Tx, id: Int, new: Return) -> Delivery {
   tx.save(access.deliveries(staff), delivery, returned)
   reservations.replan(edit tx)
   returned
-}
-
-data Correction {
-  litres_out: Amount?,
-  litres_back: Level?,
-  due_on: Date?,
-  // Vouches for the flask's next handover, which a lower leftover may put above its forecast.
-  remeasured: Bool = false,
-}
-
-Correction is Json { null_is_none = false }
-
-// Mends a level that was entered wrongly, until the delivery has been billed, or changes the due
-// day, until the flask is back.
-fn correct(staff: Technician, edit tx: Tx, id: Int, new: Correction) -> Delivery {
-  claim if succeeds and new.due_on is some(day) {
-    result.due_on == day and day >= result.handed_on and result.returned_on is none
-  }
-
-  // A due day alone changes no flask's level and no order.
-  claim if new.due_on is not none and new.litres_out is none {
-    flasks.set_level never called
-      and count_toward_order never called
-      and reservations.replan never called
-  }
-
-  before = error.found(tx.find<Delivery>(access.deliveries(staff), id))
-  if new.due_on is some(due_on) {
-    check_still_out(before)
-    check_due_day(before.handed_on, due_on)
-  }
-
-  if before.returned_on is some(day) {
-    calendar.check_open(edit tx, day)
-  } else if new.litres_back is not none {
-    fail not_back_yet()
-  }
-
-  after = Delivery {
-    ..before,
-    litres_out: new.litres_out else before.litres_out,
-    litres_back: new.litres_back else before.litres_back,
-    due_on: new.due_on else before.due_on,
-  }
-
-  // A due day alone mustn't change any order, and a new plan could give one other flasks.
-  if new.due_on is not none and new.litres_out is none {
-    tx.save(access.deliveries(staff), before, after)
-    return after
-  }
-
-  flask = flasks.find(edit tx, staff, before.flask_id)
-  flasks.check_fits(after.litres_out, flask.capacity)
-  check_within_prior(after.litres_out, find_prior(edit tx, staff, after))
-  if (after.litres_back, after.returned_on) is (some(litres_back), some(returned_on)) {
-    check_leftover(after.litres_out, litres_back)
-    is_lowered = before.litres_back is some(earlier) and litres_back < earlier
-    leftover = Reading { ..flask.reading, litres: litres_back, measured_on: returned_on }
-    pass_leftover_on(
-      edit tx,
-      staff,
-      id,
-      leftover,
-      checks_forecast: is_lowered and not new.remeasured,
-    )
-  }
-
-  tx.save(access.deliveries(staff), before, after)
-  count_toward_order(edit tx, staff, before.order_id, after.litres_out - before.litres_out)
-
-  // The flask's own level is wrong too, unless it has been measured since.
-  if flask.measured_by == id {
-    flasks.record_level(edit tx, staff, flask, after.leftover() else after.handover())
-  }
-
-  reservations.replan(edit tx)
-  after
-}
-
-// A group can't have been handed more than the flask last held.
-fn check_within_prior(litres_out: Amount, prior: Prior) {
-  if prior.litres_before is some(held) and litres_out > held {
-    fail error.conflict("That's more than the flask held before its handover.", code: "level_rose")
-  }
-}
-
-// If the flask went out again without a fill, that delivery started from this one's leftover.
-fn pass_leftover_on(
-  edit tx: Tx,
-  staff: Technician,
-  id: Int,
-  leftover: Reading,
-  checks_forecast: Bool,
-) {
-  deliveries = access.deliveries(staff)
-  next = tx.one<Delivery>("select * from {deliveries} where leftover_of = {id}") else return
-  if next.litres_out > leftover.litres {
-    fail error.conflict(
-      "The flask then went out with more than that. Correct delivery {next.id} first.",
-      code: "level_rose",
-    )
-  }
-
-  forecast = leftover.litres_on(next.handed_on)
-  if checks_forecast and next.litres_out > forecast {
-    fail error.conflict(
-      "That puts delivery {next.id} above its forecast of {forecast} litres. Correct it first, or send remeasured.",
-      code: "above_forecast",
-    )
-  }
-
-  tx.must_change("update {deliveries} set litres_before = {leftover.litres} where id = {next.id}")
 }
 
 // Leaves things as if the handover had never been recorded.
