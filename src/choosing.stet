@@ -7,19 +7,28 @@ import ./units { Amount, Level, Litres, Volume }
 // A promise only binds when its order's day is at most this far from today.
 const promise_days = 7
 
+pub type Share = Decimal(2)
+
+// After a handover, this share of an order's litres is enough. If its handovers and its promised
+// flasks reach it, the order keeps them (`Need.settles_for`). If its handovers alone do, it gets no
+// flask (`reservations.is_planned_for`).
+pub const nearly_all: Share = 0.98
+
 // A flask in the store. The last plan may have promised it to an order.
 pub data Stock { flask_id: Int, reading: Reading, promised_to: Int? }
 pub Stock is Row
 
 // What an order still lacks, the day on which its flasks have to hold that, and what it's been
 // handed.
-pub data Need { order_id: Int, litres: Amount, day: Date, delivered: Litres }
+pub data Need { order_id: Int, lacking: Amount, day: Date, delivered: Litres }
 pub Need is Row
 
-// Whether a promise of these litres still stands. After a handover, 98% of the order will do.
+// Whether a promise of these litres still stands.
 fn Need.settles_for(self, promised: Volume) -> Bool {
-  promised >= @litres
-    or (@delivered > 0 and (@delivered + promised) * 100 >= (@delivered + @litres) * 98)
+  (ordered, will_have) = (@delivered + @lacking, @delivered + promised)
+
+  // The share's units are hundredths, so this rounds nothing.
+  promised >= @lacking or (@delivered > 0 and will_have * 100 >= ordered * nearly_all.units)
 }
 
 // The next plan is told of the flasks that are promised.
@@ -39,13 +48,14 @@ spec fn will_hold(flasks: [Stock], day: Date) -> Int {
 }
 
 spec fn holds_enough(flasks: [Stock], need: Need) -> Bool {
-  will_hold(flasks, need.day) >= need.litres.units
+  will_hold(flasks, need.day) >= need.lacking.units
 }
 
 // The flasks leave no gap, or the order has a handover and the gap is at most 2% of all its litres.
+// This doesn't use `nearly_all`, so that a slip there fails the proof.
 spec fn will_do(flasks: [Stock], need: Need) -> Bool {
-  gap = need.litres.units - will_hold(flasks, need.day)
-  gap <= 0 or (need.delivered > 0 and gap * 50 <= need.delivered.units + need.litres.units)
+  gap = need.lacking.units - will_hold(flasks, need.day)
+  gap <= 0 or (need.delivered > 0 and gap * 50 <= need.delivered.units + need.lacking.units)
 }
 
 spec fn times_in(flasks: [Stock], id: Int) -> Int { flasks.count(flask => flask.flask_id == id) }
@@ -133,7 +143,7 @@ spec fn is_passed_over(short: Choice, other: Choice) -> Bool {
 // Without any one of the flasks, the order would be short.
 spec fn has_none_to_spare(flasks: [Stock], need: Need) -> Bool {
   every flask in flasks {
-    will_hold(flasks, need.day) - flask.reading.litres_on(need.day).units < need.litres.units
+    will_hold(flasks, need.day) - flask.reading.litres_on(need.day).units < need.lacking.units
   }
 }
 
@@ -354,7 +364,7 @@ fn choose_afresh(edit pool: List<Stock>, need: Need) -> Choice {
   claim are_parts_of(old pool, result.flasks, pool)
 
   flasks = take_flasks(edit pool, need)
-  is_promised = litres_in(flasks, need.day) >= need.litres
+  is_promised = litres_in(flasks, need.day) >= need.lacking
   Choice { need, flasks, is_promised }
 }
 
@@ -365,9 +375,9 @@ fn take_flasks(edit pool: List<Stock>, need: Need) -> List<Stock> {
   claim every flask in result { flask.reading.litres_on(need.day) > 0 }
   claim are_parts_of(old pool, result, pool), has_none_to_spare(result, need)
 
-  var taken = List<Stock>(), lacking: Volume = need.litres
+  var taken = List<Stock>(), lacking: Volume = need.lacking
   while lacking > 0 {
-    invariant lacking.units == need.litres.units - will_hold(taken, need.day)
+    invariant lacking.units == need.lacking.units - will_hold(taken, need.day)
     invariant will_hold(taken, need.day) + will_hold(pool, need.day)
       == will_hold(old pool, need.day)
 

@@ -5,8 +5,8 @@ fn flask(flask_id: Int, litres: Level, boil_off: Level = 1, promised_to: Int? = 
   Stock { flask_id, reading, promised_to }
 }
 
-fn need(order_id: Int, litres: Amount, days_ahead: Int, delivered: Litres = 0) -> Need {
-  Need { order_id, litres, day: day(days_ahead), delivered }
+fn need(order_id: Int, lacking: Amount, days_ahead: Int, delivered: Litres = 0) -> Need {
+  Need { order_id, lacking, day: day(days_ahead), delivered }
 }
 
 // Returns the ids of each need's flasks.

@@ -125,11 +125,9 @@ fn place_order(user: User, edit tx: Tx, new: NewOrder) -> Created<OrderView> {
   error.check(new.needed_on >= calendar.today(), "That day has passed.", code: "in_the_past")
 
   orders = access.orders(user)
-  planned = row.required(
-    tx.one<Int>(
-      "select count(*) from {orders} where group_id = {group_id} and {reservations.is_planned_for}"
-    )
-  )
+  planned = row.required(tx.one<Int>("""
+    select count(*) from {orders} where group_id = {group_id} and {reservations.is_planned_for()}
+    """))
 
   if planned >= max_planned_orders {
     fail error.conflict(

@@ -10,8 +10,12 @@ import ./choosing { Need, Stock }
 // Whether a promise is near enough to bind changes with the date, so each plan decides that.
 data Reservation is Row { flask_id: Int, order_id: Int, is_promised: Bool }
 
-// An order that has been handed 98% of its litres stays open, but isn't worth another flask.
-pub const is_planned_for: Sql = "(status = 'open' and delivered < litres * 0.98)"
+pub type OrderCondition {}
+
+// An order that has been handed nearly all of its litres stays open, but isn't worth another flask.
+pub fn is_planned_for() -> sql.Fragment<OrderCondition> {
+  "(status = 'open' and delivered < litres * {choosing.nearly_all})"
+}
 
 // Call this after any change to a flask or an order, in the same transaction.
 pub fn replan(edit tx: Tx) {
@@ -26,9 +30,9 @@ pub fn replan(edit tx: Tx) {
     """)
 
   needs = tx.all<Need>("""
-    select id as order_id, litres - delivered as litres, delivered,
+    select id as order_id, litres - delivered as lacking, delivered,
       greatest(needed_on, {today}::date) as day
-    from {orders} where {is_planned_for} order by id
+    from {orders} where {is_planned_for()} order by id
     """)
 
   var planned = Set<Reservation>()
