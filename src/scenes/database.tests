@@ -2,9 +2,10 @@
 import keys
 import sql
 import server/scenarios
+import ../units { Money, Volume }
 import ./lab { add_group, close, deliver, recover, skip_days, take_back, with_server }
 import ./past { recover_in, use_up_in }
-import ./rows { refusal }
+import ./rows { Bill, ClosedMonth, refusal }
 
 with scenarios, keys.Keys, keys.KeyChecks = lab.fake_keys()
 
@@ -16,16 +17,14 @@ test "the database refuses a write that breaks a rule" {
     skip_days(31)
     expect close("2027-03").status() == 201
 
+    used_4 = Bill { month: "2027-03", group_id: 2, litres_taken: 5, litres_returned: 1 }
     broken: List<(Str, Sql)> = [
       ("bill_is_final", "update bill set litres_lost = 0"),
       ("month_is_final", "update closed_month set lost_price = 31"),
       ("bill_is_kept", "delete from bill where total = 0"),
       ("month_is_kept", "delete from closed_month where month = '2027-02'"),
-      ("bills_add_up", "insert into closed_month values ('2027-04', 1, 2, 0, 0, 5)"),
-      (
-        "credit_within_use",
-        "insert into bill values ('2027-03', 2, 5, 1, 9, 0, 5, 0, 0, 0, 0, 0, 0)",
-      ),
+      ("bills_add_up", ClosedMonth { month: "2027-04", total: 5 }.insert()),
+      ("credit_within_use", Bill { ..used_4, gas_recovered: 9, litres_credited: 5 }.insert()),
       ("delivered_adds_up", "update helium_order set delivered = 0"),
       ("level_only_falls", "update delivery set litres_out = 100.01 where id = 2"),
       ("reserved_is_in_store", "insert into reservation values (2, 1, true)"),
@@ -59,8 +58,8 @@ test "the database keeps a closed month's records as they were billed" {
       ("gas_in_open_month", "insert into recovery values (9, 1, 5, '2027-01-31')"),
       ("gas_is_final", "update recovery set recovered_on = '2027-04-01'"),
       ("billed_gas_is_kept", "delete from recovery"),
-      ("bill_matches_records", "insert into bill values ('2027-03', 2, 0,0,0,0, 0,0,0, 0,0,0,0)"),
-      ("closing_bills_everyone", "insert into closed_month values ('2027-02', 1, 2, 0, 0, 0)"),
+      ("bill_matches_records", Bill { month: "2027-03", group_id: 2 }.insert()),
+      ("closing_bills_everyone", ClosedMonth { month: "2027-02" }.insert()),
     ]
 
     for (rule, statement) in broken { expect refusal([statement]).contains(rule) }
@@ -98,37 +97,29 @@ test "the database refuses a closing whose bills don't agree with the records" {
     expect close("2027-03").status() == 201
     _ = (take_back(deliver(1, "B", 100), 20), recover(2, 5))
 
-    // The columns after the group are the litres taken and returned, and the gas recovered and
-    // brought forward.
-    april: Sql = """
-      with saved as (insert into due_at_closing values ('2027-04', 1, '2027-03-15'))
-      insert into closed_month values ('2027-04', 1, 2, 0, 0, 0)
-      """
-
-    bills: List<Sql> = [
-      "insert into bill values ('2027-04', 1, 100, 20, 0, 0, 0,0,0, 0,0,0,0)",
-      "insert into bill values ('2027-04', 2, 0, 0, 5, 0, 0,0,0, 0,0,0,0)",
-      "insert into bill values ('2027-04', 3, 0, 0, 0, 7, 0,0,0, 0,0,0,0)",
+    april: List<Sql> = [
+      ClosedMonth { month: "2027-04" }.insert(),
+      "insert into due_at_closing values ('2027-04', 1, '2027-03-15')",
     ]
 
-    wrong: List<(Int, Sql)> = [
-      (0, "insert into bill values ('2027-04', 1, 101, 20, 0, 0, 0,0,0, 0,0,0,0)"),
-      (0, "insert into bill values ('2027-04', 1, 100, 19, 0, 0, 0,0,0, 0,0,0,0)"),
-      (1, "insert into bill values ('2027-04', 2, 0, 0, 4, 0, 0,0,0, 0,0,0,0)"),
-      (2, "insert into bill values ('2027-04', 3, 0, 0, 0, 6, 0,0,0, 0,0,0,0)"),
-    ]
-
-    for (at, bill) in wrong {
-      var others = copy bills
-      _ = others.remove(at)
-      expect refusal([april] + others).contains("closing_bills_everyone")
-      expect refusal([april, bill] + others).contains("bill_matches_records")
+    optics = Bill { month: "2027-04", group_id: 1, litres_taken: 100, litres_returned: 20 }
+    magnets = Bill { month: "2027-04", group_id: 2, gas_recovered: 5 }
+    lasers = Bill { month: "2027-04", group_id: 3, gas_brought_forward: 7 }
+    bills = [optics, magnets, lasers]
+    for wrong in [
+      Bill { ..optics, litres_taken: 101 },
+      Bill { ..optics, litres_returned: 19 },
+      Bill { ..magnets, gas_recovered: 4 },
+      Bill { ..lasers, gas_brought_forward: 6 },
+    ] {
+      others = bills.filter(bill => bill.group_id != wrong.group_id).map(bill => bill.insert())
+      expect refusal(april + others).contains("closing_bills_everyone")
+      expect refusal(april + [wrong.insert()] + others).contains("bill_matches_records")
     }
 
-    may: Sql = "insert into closed_month values ('2027-05', 1, 2, 0, 0, 0)"
-    expect refusal([may, "insert into bill values ('2027-05', 3, 0, 0, 0, 7, 0,0,0, 0,0,0,0)"])
-      .contains("closing_bills_everyone")
-    expect refusal([april] + bills) == ""
+    may = [ClosedMonth { month: "2027-05" }.insert(), Bill { ..lasers, month: "2027-05" }.insert()]
+    expect refusal(may).contains("closing_bills_everyone")
+    expect refusal(april + bills.map(bill => bill.insert())) == ""
   })
 }
 
@@ -151,7 +142,7 @@ test "the database has a closing save each due day as it is, and then keeps it" 
     for (rule, statement) in broken { expect refusal([statement]).contains(rule) }
 
     april: List<Sql> = [
-      "insert into closed_month values ('2027-04', 1, 2, 0, 0, 0)",
+      ClosedMonth { month: "2027-04" }.insert(),
       "insert into due_at_closing values ('2027-04', 1, '2027-03-15')",
     ]
 
@@ -161,6 +152,13 @@ test "the database has a closing save each due day as it is, and then keeps it" 
     expect refusal(april + [wrong]).contains("due_at_closing_matches_delivery")
     expect refusal(april + [right]) == ""
   })
+}
+
+fn late_credit(month: Str, lost_in: Str, litres: Volume, amount: Money) -> Sql {
+  """
+    insert into late_credit (month, group_id, lost_in, litres, amount)
+    values ({month}, 1, {lost_in}, {litres}, {amount})
+    """
 }
 
 test "the database refuses a late credit that doesn't agree with its bill or its loss" {
@@ -175,58 +173,58 @@ test "the database refuses a late credit that doesn't agree with its bill or its
     _ = close("2026-03")
     recover_in("2026-05", 1, 11)
 
+    for_february = late_credit("2026-03", lost_in: "2026-02", litres: 1, amount: 26)
     broken: List<(Str, Sql)> = [
       ("late_credit_is_final", "update late_credit set lost_in = '2026-02'"),
       ("late_credits_add_up", "delete from late_credit"),
-      ("late_credits_add_up", "insert into late_credit values ('2026-03', 1, '2026-02', 1, 26)"),
+      ("late_credits_add_up", for_february),
     ]
 
     for (rule, statement) in broken { expect refusal([statement]).contains(rule) }
-    expect refusal([
-      "delete from late_credit",
-      "insert into late_credit values ('2026-03', 1, '2026-02', 1, 26)",
-    ]).contains("late_credit_is_kept")
+    expect refusal(["delete from late_credit", for_february]).contains("late_credit_is_kept")
 
-    // A bill's last columns are its total, its uncredited gas and its late credit.
-    for_one_litre: List<Sql> = [
-      "insert into closed_month values ('2026-05', 4, 30, 0, 0, -26)",
-      "insert into bill values ('2026-05', 1, 0, 0, 11, 0, 0,0,0, 0,0,0, -26, 10, 26)",
+    // These three rows agree. They credit one of May's 11 litres against February's loss.
+    may = ClosedMonth { month: "2026-05", total: -26 }
+    bill = Bill {
+      month: "2026-05",
+      gas_recovered: 11,
+      gas_uncredited: 10,
+      late_credit: 26,
+      total: -26,
+    }
+
+    credit = late_credit("2026-05", lost_in: "2026-02", litres: 1, amount: 26)
+
+    too_late = [
+      may.insert(),
+      bill.insert(),
+      late_credit("2026-05", lost_in: "2026-01", litres: 1, amount: 26),
     ]
 
-    right: Sql = "insert into late_credit values ('2026-05', 1, '2026-02', 1, 26)"
-    too_late: Sql = "insert into late_credit values ('2026-05', 1, '2026-01', 1, 26)"
-    more_than_lost: List<Sql> = [
-      "insert into closed_month values ('2026-05', 4, 30, 0, 0, -286)",
-      "insert into bill values ('2026-05', 1, 0, 0, 11, 0, 0,0,0, 0,0,0, -286, 0, 286)",
-      "insert into late_credit values ('2026-05', 1, '2026-02', 11, 286)",
+    more_than_lost = [
+      ClosedMonth { ..may, total: -286 }.insert(),
+      Bill { ..bill, gas_uncredited: 0, late_credit: 286, total: -286 }.insert(),
+      late_credit("2026-05", lost_in: "2026-02", litres: 11, amount: 286),
     ]
 
-    at_new_prices: List<Sql> = [
-      "insert into closed_month values ('2026-05', 5, 40, 0, 0, -35)",
-      "insert into bill values ('2026-05', 1, 0, 0, 11, 0, 0,0,0, 0,0,0, -35, 10, 35)",
-      "insert into late_credit values ('2026-05', 1, '2026-02', 1, 35)",
+    at_new_prices = [
+      ClosedMonth { ..may, recovered_price: 5, lost_price: 40, total: -35 }.insert(),
+      Bill { ..bill, late_credit: 35, total: -35 }.insert(),
+      late_credit("2026-05", lost_in: "2026-02", litres: 1, amount: 35),
     ]
 
-    for closing in [for_one_litre + [too_late], more_than_lost, at_new_prices] {
+    for closing in [too_late, more_than_lost, at_new_prices] {
       expect refusal(closing).contains("late_credit_matches_loss")
     }
 
-    wrong_bills: List<(Str, Sql)> = [
-      (
-        "late_credits_add_up",
-        "insert into bill values ('2026-05', 1, 0,0,11,0, 0,0,0, 0,0,0, -26, 11, 26)",
-      ),
-      (
-        "late_credits_add_up",
-        "insert into bill values ('2026-05', 1, 0,0,11,0, 0,0,0, 1,0,0, -26, 10, 27)",
-      ),
-      ("lines_add_up", "insert into bill values ('2026-05', 1, 0,0,11,0, 0,0,0, 0,0,0, 0, 10, 26)"),
-    ]
-
-    for (rule, bill) in wrong_bills {
-      expect refusal([for_one_litre[0], bill, right]).contains(rule)
+    for (rule, wrong) in [
+      ("late_credits_add_up", Bill { ..bill, gas_uncredited: 11 }),
+      ("late_credits_add_up", Bill { ..bill, helium_charge: 1, late_credit: 27 }),
+      ("lines_add_up", Bill { ..bill, total: 0 }),
+    ] {
+      expect refusal([may.insert(), wrong.insert(), credit]).contains(rule)
     }
 
-    expect refusal(for_one_litre + [right]) == ""
+    expect refusal([may.insert(), bill.insert(), credit]) == ""
   })
 }
