@@ -5,7 +5,7 @@ import server/scenarios
 import ../units { Money, Volume }
 import ./lab { add_group, close, deliver, recover, skip_days, take_back, with_server }
 import ./past { recover_in, use_up_in }
-import ./rows { Bill, ClosedMonth, refusal }
+import ./rows { Bill, ClosedMonth, gas, late_credit, refusal }
 
 with scenarios, keys.Keys, keys.KeyChecks = lab.fake_keys()
 
@@ -54,8 +54,8 @@ test "the database keeps a closed month's records as they were billed" {
         "billed_delivery_is_fixed",
         "update delivery set returned_on = '2027-03-31', litres_back = 0 where id = 2",
       ),
-      ("gas_in_open_month", "insert into recovery values (9, 1, 5, '2027-03-31')"),
-      ("gas_in_open_month", "insert into recovery values (9, 1, 5, '2027-01-31')"),
+      ("gas_in_open_month", gas(5, "2027-03-31")),
+      ("gas_in_open_month", gas(5, "2027-01-31")),
       ("gas_is_final", "update recovery set recovered_on = '2027-04-01'"),
       ("billed_gas_is_kept", "delete from recovery"),
       ("bill_matches_records", Bill { month: "2027-03", group_id: 2 }.insert()),
@@ -152,13 +152,6 @@ test "the database has a closing save each due day as it is, and then keeps it" 
     expect refusal(april + [wrong]).contains("due_at_closing_matches_delivery")
     expect refusal(april + [right]) == ""
   })
-}
-
-fn late_credit(month: Str, lost_in: Str, litres: Volume, amount: Money) -> Sql {
-  """
-    insert into late_credit (month, group_id, lost_in, litres, amount)
-    values ({month}, 1, {lost_in}, {litres}, {amount})
-    """
 }
 
 test "the database refuses a late credit that doesn't agree with its bill or its loss" {
