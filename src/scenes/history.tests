@@ -4,6 +4,7 @@ import json { Json }
 import time { Date, YearMonth }
 import server/scenarios { Reply, move_clock, wait }
 import ../units { Money, Volume }
+import ./hard_cases { Case }
 import ./lab { AmountUpTo100, add_group, admin, with_server }
 import ./ledger { Bill, Creditable, Flask, Gas, Ledger, Loan, Order, group_ids }
 import ./set_aside { Holding, ShownOrder }
@@ -51,67 +52,14 @@ pub type Action =
   | close_oldest(plant_loss: Little)
   | close_last_month(plant_loss: Little)
 
-// What a history has to reach in order to be a fair test.
-pub type Case =
-  | evaporated_before_handover
-  | handover_above_forecast
-  | remeasured_above_forecast
-  | flask_used_twice_in_a_month
-  | flask_refilled
-  | gas_brought_forward
-  | gas_beyond_use
-  | credited_late
-  | credited_in_third_month
-  | loss_credited_in_part
-  | loss_expired
-  | plant_loss_shared
-  | flask_overdue
-  | dated_into_open_month
-  | refused_in_closed_month
-  | gas_deleted
-  | corrected_while_out
-  | corrected_after_return
-  | corrected_after_next_measurement
-  | corrected_upward
-  | correction_above_earlier_level
-  | correction_below_next_handover
-  | correction_put_next_above_forecast
-  | next_handover_vouched_for
-  | correction_refused_once_billed
-  | closing_out_of_turn
-  | gas_carried_over_skipped_month
-  | order_of_several_flasks
-  | promise_kept_from_sooner_order
-  | promise_kept_with_a_gap
-  | promise_ended_by_a_wider_gap
-  | far_order_gave_way
-  | covered_order_fell_short
-  | flasks_changed_by_waiting
-  | flask_reassigned
-  | order_reopened
-  | order_nearly_delivered
-  | planned_for_just_under_98_percent
-  | handover_undone_to_fill
-  | handover_undone_to_leftover
-  | undone_handover_reopened_order
-  | handover_kept_once_returned
-  | handover_kept_in_closed_month
-  | return_undone
-  | return_undone_after_a_closing
-  | return_kept_once_billed
-  | return_kept_once_flask_used
-  | overdue_flask_given_longer
-  | due_day_moved_out_of_closed_month
-  | due_day_moved_into_closed_month
-  | due_day_refused_once_returned
-  | due_day_refused_before_handover
-
 type Run {
   ledger: Ledger = Ledger {},
   statements: List<(YearMonth, Text)> = [],  // What each closing replied.
   holdings: List<Holding> = [],              // The open orders, as they were after the last action.
   reached: Set<Case> = Set(),
 }
+
+fn Run.note(edit self, cases: [Case]) { @reached.extend(cases) }
 
 // Ends by bringing each flask back and closing each month, so that all that happened is billed.
 pub fn play(actions: [Action]) -> Set<Case> {
@@ -367,49 +315,30 @@ fn Run.correct(
     litres_back: litres_back else loan.litres_back,
   }
 
-  is_billed = @ledger.billed_loans.has(loan.id)
-  level = corrected.litres_back else corrected.litres_out
   var if_accepted = copy @ledger
   if_accepted.replace_loan(corrected)
+  level_rose = if_accepted.has_level_that_rose()
   is_lowered = (corrected.litres_back else 0) < (loan.litres_back else 0)
-  overcharges_next = is_lowered
-    and if_accepted.is_next_above_forecast(corrected)
-    and not if_accepted.has_level_that_rose()
+  overcharges_next = is_lowered and if_accepted.is_next_above_forecast(corrected)
   objections: List<Objection> = [
-    ("month_closed", is_billed),
+    ("month_closed", @ledger.billed_loans.has(loan.id)),
     ("flask_out", litres_back is not none and loan.returned_on is none),
-    ("level_rose", if_accepted.has_level_that_rose()),
-    ("above_forecast", overcharges_next and not remeasured),
+    ("level_rose", level_rose),
+    ("above_forecast", overcharges_next and not level_rose and not remeasured),
   ]
 
-  if is_billed { @reached.add(:correction_refused_once_billed) }
-  if not is_billed and corrected.litres_out > @ledger.level_before(loan) {
-    @reached.add(:correction_above_earlier_level)
-  }
-
-  if not is_billed and litres_back is not none and if_accepted.has_level_that_rose() {
-    @reached.add(:correction_below_next_handover)
-  }
-
-  if not is_billed and overcharges_next {
-    @reached.add(
-      if remeasured { :next_handover_vouched_for } else { :correction_put_next_above_forecast }
-    )
-  }
-
-  if not @is_accepted(reply, objections) { return }
-
-  @ledger.replace_loan(corrected)
-  if corrected.litres_out > loan.litres_out { @reached.add(:corrected_upward) }
-  if @ledger.is_measured_since(loan) {
-    @reached.add(:corrected_after_next_measurement)
+  if not @is_accepted(reply, objections) {
+    @note(hard_cases.in_refused_correction(@ledger, loan, corrected, reply.text_at("code")))
     return
   }
 
-  @ledger.measure(loan.flask_id, level, loan.returned_on else loan.handed_on, loan.id)
-  @reached.add(
-    if loan.returned_on is none { :corrected_while_out } else { :corrected_after_return }
-  )
+  @ledger.replace_loan(corrected)
+  if not @ledger.is_measured_since(loan) {
+    level = corrected.litres_back else corrected.litres_out
+    @ledger.measure(loan.flask_id, level, loan.returned_on else loan.handed_on, loan.id)
+  }
+
+  @note(hard_cases.in_correction(@ledger, loan, corrected))
 }
 
 data Correction is Json { litres_out: Volume?, litres_back: Volume?, remeasured: Bool }
@@ -523,43 +452,7 @@ fn shown_orders() -> List<ShownOrder> {
 
 fn Run.check_orders(edit self, action: Action) {
   now = set_aside.check_orders(shown_orders(), @ledger, today(), @holdings)
-  if @ledger.orders.any(order => @ledger.is_nearly_delivered(order)) {
-    @reached.add(:order_nearly_delivered)
-  }
-
-  for held in now {
-    if held.flasks.size > 1 { @reached.add(:order_of_several_flasks) }
-    if not held.is_covered() and now.any(other => held.goes_before(other) and other.is_covered()) {
-      @reached.add(:promise_kept_from_sooner_order)
-    }
-
-    last = @holdings.first_where(each => each.order_id == held.order_id) else {
-      if action is :correct_out(_, _) { @reached.add(:order_reopened) }
-      if action is :correct_to_nearly_all(_, true) and not held.flasks.is_empty() {
-        @reached.add(:planned_for_just_under_98_percent)
-      }
-
-      continue
-    }
-
-    if last.is_promised and not last.is_covered() and not held.is_covered() {
-      @reached.add(
-        if held.is_promised { :promise_kept_with_a_gap } else { :promise_ended_by_a_wider_gap }
-      )
-    }
-
-    if last.is_covered() and not held.is_covered() {
-      @reached.add(:covered_order_fell_short)
-      if action is :order(_, _, _) and held.is_far_off(today()) {
-        @reached.add(:far_order_gave_way)
-      }
-    }
-
-    if action is :wait(_) and held.flasks.any(flask => not last.has(flask.id)) {
-      @reached.add(:flasks_changed_by_waiting)
-    }
-  }
-
+  @note(hard_cases.in_plan(@ledger, @holdings, now, action, today()))
   @holdings = now
 }
 
@@ -581,9 +474,9 @@ fn Run.delete_gas(edit self, gas: Gas) {
 
 // ## Months
 
-data FullBill is Json { lines: format.Flat<Bill>, plant_loss_share: Money, total: Money }
-data Overdue is Json { delivery_id: Int, due_on: Date }
-data Statement is Json { total: Money, bills: List<FullBill>, overdue: List<Overdue> }
+pub data FullBill is Json { lines: format.Flat<Bill>, plant_loss_share: Money, total: Money }
+pub data Overdue is Json { delivery_id: Int, due_on: Date }
+pub data Statement is Json { total: Money, bills: List<FullBill>, overdue: List<Overdue> }
 data Page<T> { items: List<T> }
 
 Page<T: Json> is Json
@@ -610,9 +503,7 @@ fn Run.close(edit self, month: YearMonth, plant_loss: Volume) {
   ]
 
   if not @is_accepted(reply, objections) { return }
-  if month > @oldest_open_month() and @ledger.spare_gas.any((_, litres) => litres > 0) {
-    @reached.add(:gas_carried_over_skipped_month)
-  }
+  @note(hard_cases.in_unbilled_month(@ledger, month, @oldest_open_month()))
 
   @statements.push((month, reply.body))
   statement = json.decode<Statement>(reply.body)
@@ -622,35 +513,7 @@ fn Run.close(edit self, month: YearMonth, plant_loss: Volume) {
   expect statement.overdue.map(flask => (flask.delivery_id, flask.due_on)).sorted()
     == @ledger.overdue(month).map(loan => (loan.id, loan.due_on))
 
-  if Set.of(loans.map(loan => loan.flask_id)).size < loans.size {
-    @reached.add(:flask_used_twice_in_a_month)
-  }
-
-  for bill in bills {
-    if bill.litres_credited > bill.gas_recovered { @reached.add(:gas_brought_forward) }
-    if bill.gas_uncredited > bill.gas_brought_forward { @reached.add(:gas_beyond_use) }
-
-    for credit in bill.late_credits {
-      @reached.add(:credited_late)
-      if credit.month.months_until(month) == 3 { @reached.add(:credited_in_third_month) }
-      if @ledger.creditable()
-          .any(left => left.group_id == bill.group_id and left.month == credit.month) {
-        @reached.add(:loss_credited_in_part)
-      }
-    }
-  }
-
-  if @ledger.accounts.any(
-    each => each.litres_credited < each.used and each.month.months_until(month) >= 3
-  ) {
-    @reached.add(:loss_expired)
-  }
-
-  if statement.bills.count(bill => bill.plant_loss_share > 0) > 1 {
-    @reached.add(:plant_loss_shared)
-  }
-
-  if not statement.overdue.is_empty() { @reached.add(:flask_overdue) }
+  @note(hard_cases.in_bills(@ledger, month, statement))
 }
 
 fn Run.check_closed_months(self) {

@@ -3,7 +3,8 @@ import keys
 import random { Rng }
 import server/scenarios
 import ../units { Volume }
-import ./history { Action, Case, Entered, play }
+import ./hard_cases { Case }
+import ./history { Action, Entered, play }
 import ./lab { AmountUpTo100 }
 
 with scenarios, keys.Keys, keys.KeyChecks = lab.fake_keys()
