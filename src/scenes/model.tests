@@ -74,18 +74,23 @@ fn draw_action(edit rng: Rng) -> Action {
 }
 
 // Each of these comes once in ten steps, since chance alone wouldn't reach its cases.
-fn rare_actions(step: Int) -> List<Action> {
+fn rare_actions(edit rng: Rng, step: Int) -> List<Action> {
+  (one, left, days) = (rng.below(60), rng.between(0, 100), rng.between(0, 40))
+
+  // The kinds of an action take turns, so that each history has all of them.
   turn = step / 10
+  (is_second_turn, is_third_turn) = (turn % 2 == 0, turn % 3 == 0)
   too_high: List<Entered> = [:above_forecast(0.01), :from_tag, :above_tag]
+
   match step % 10 {
-    1 => [:set_due(turn, turn * 11 % 41)]
-    2 => [if turn % 3 == 0 { :set_any_due(turn, 0) } else { :set_due(turn, -(turn * 7 % 41)) }]
-    3 => [:return_by_mistake(turn, step * 7 % 101)]
-    4 => [:hand_over(turn, 0, too_high[turn % 3], turn % 2 == 0, 0)]
-    5 => [if turn % 3 == 0 { :undo_any_handover(turn) } else { :undo_handover(turn) }]
-    6 => [:undo_return(turn)]
-    7 => [:correct_to_nearly_all(turn, false), :correct_to_nearly_all(turn, true)]
-    9 => [:correct_earlier(turn, step * 7 % 101, turn % 3 == 0)]
+    1 => [:set_due(one, days)]
+    2 => [if is_third_turn { :set_any_due(one, 0) } else { :set_due(one, -days) }]
+    3 => [:return_by_mistake(one, left)]
+    4 => [:hand_over(one, 0, too_high[turn % too_high.size], remeasured: is_second_turn, ago: 0)]
+    5 => [if is_third_turn { :undo_any_handover(one) } else { :undo_handover(one) }]
+    6 => [:undo_return(one)]
+    7 => [:correct_to_nearly_all(one, is_under: false), :correct_to_nearly_all(one, is_under: true)]
+    9 => [:correct_earlier(one, left, remeasured: is_third_turn)]
     else => []
   }
 }
@@ -100,7 +105,7 @@ fn long_history(seed: u64) -> List<Action> {
 
   for step in 0..200 {
     actions.push(draw_action(edit rng))
-    actions.append(rare_actions(step))
+    actions.append(rare_actions(edit rng, step))
 
     // The lab shuts for the summer, which leaves a month that can be skipped.
     if step == 120 {
