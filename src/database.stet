@@ -1,4 +1,5 @@
-// The tables. `stet test` checks every statement in the program against them.
+// The tables. `stet test` checks every statement in the program against them. README.md's
+// "Upgrading" names the older builds.
 import server/db
 import server/db_rules
 import server/idempotency_sql
@@ -251,7 +252,7 @@ pub Migrations is db.Schema {
       "not exists (select 1 from closed_month where month >= to_char(old.recovered_on, 'YYYY-MM'))",
     ),
     // The flask's last level before the handover, and the delivery whose leftover that was, if it
-    // hadn't been filled since. Deliveries from before this step have neither.
+    // hadn't been filled since. Build 1's deliveries have neither.
     db.step(
       "add_delivery_litres_before",
       """
@@ -270,7 +271,7 @@ pub Migrations is db.Schema {
           add constraint admin_has_no_stored_token check (id <> 1 or token_hash is null)
         """,
     ),
-    // The day on which litres_before was measured. Deliveries from before this step don't have it.
+    // The day on which litres_before was measured. Deliveries from builds 1 and 2 don't have it.
     db.step(
       "add_delivery_measured_before_on",
       "alter table delivery add column measured_before_on date",
@@ -284,7 +285,7 @@ pub Migrations is db.Schema {
         """,
     ),
     db_rules.drop("delivery_is_kept"),
-    // Bills from before this step don't have it, since a bill is never changed.
+    // Bills from builds 1 to 3 don't have it, since a bill is never changed.
     db.step(
       "add_bill_gas_uncredited",
       "alter table bill add column gas_uncredited numeric(18, 2) check (gas_uncredited >= 0)",
@@ -310,7 +311,7 @@ pub Migrations is db.Schema {
         create index late_credit_by_loss on late_credit (lost_in, group_id)
         """,
     ),
-    // A bill that has no gas_uncredited is an older build's, and has no late credits.
+    // A bill that has no gas_uncredited is from builds 1 to 3, and has no late credits.
     db_rules.always(
       "late_credits_add_up",
       "bill",
@@ -357,7 +358,7 @@ pub Migrations is db.Schema {
         create index due_at_closing_by_delivery on due_at_closing (delivery_id)
         """,
     ),
-    // This comes before the fill, so that an older build can't close a month that the fill misses.
+    // This comes before the fill, so that builds 1 to 4 can't close a month that the fill misses.
     db_rules.on_insert(
       "closing_saves_due_days",
       "closed_month",
@@ -410,7 +411,7 @@ pub Migrations is db.Schema {
       "delivery",
       "new.due_on = old.due_on or old.returned_on is null",
     ),
-    // An older build would show a changed due day in a closed month, so it mustn't start.
+    // Builds 1 to 4 would show a changed due day in a closed month, so they mustn't start.
     db_rules.drop("billed_delivery_is_final").block_rollback(),
     // `router.change` saves each idempotency key for 24 hours, and has no setting for that. This
     // makes it 30 days, for every route. scenes/repeats.tests fails if the library stops going by

@@ -214,7 +214,7 @@ data PricedBill is Row {
 
 fn PricedBill.whole_bill(self) -> Bill { Bill { ..@bill, late_credits: @late_credits.value } }
 
-// An older build didn't save gas_uncredited, so that's worked out from its bill's other figures.
+// Builds 1 to 3 didn't save gas_uncredited, so that's worked out from their bills' other figures.
 fn saved_bills(user: User) -> sql.Rows<PricedBill> {
   """
     select bill.month, recovered_price, lost_price, plant_loss_litres, group_id, litres_taken,

@@ -1,4 +1,5 @@
-// A plain ledger of the lab, written from SPEC.md and NOTES.md. It shares no code with the service.
+// A plain ledger of the lab, written from SPEC.md, README.md and NOTES.md. It shares no code with
+// the service.
 import json { Json }
 import time { Date, YearMonth }
 import ../units { Money, Volume }
